@@ -1,0 +1,140 @@
+// The whole history of the hull: when each cell rusted under each coat of paint, and why.
+import ./calendar { Day }
+import ./docks { Coat, coat_count, coat_on, dock_days, painted_on }
+import ./plating { Cell, are_neighbours, cell_count, is_steel }
+
+// A land is all the rust that came of one piece of damage, and has that damage's position in the
+// hull's list as its number.
+pub type Land = Size
+
+// Rust that has more `fatigue` slows down sooner as it travels.
+pub data Damage { day: Day, cells: List<Cell>, fatigue: u8 }
+
+pub type Cause = struck | crept(from: Cell) | blistered
+
+// `steps` counts the cells that this rust has crossed since it left the damage.
+pub data Rust { land: Land, since: Day, cause: Cause, steps: Int = 0 }
+
+pub type Hull { pub readonly damage: List<Damage>, coats: List<List<Rust?>> }
+  claim @coats.size == coat_count and every coat in @coats { coat.size == cell_count }
+  // Rust grows only from logged damage.
+  claim every coat in 0..coat_count {
+    every cell in 0..cell_count {
+      if @coats[coat][cell] is some(rust) {
+        coat_on(cell, rust.since) == coat and has_cause(@damage, @coats, cell, rust)
+      }
+    }
+  }
+
+// Rust starts where and when its damage was done, or comes from older rust of the same land that
+// is next to it or under the paint.
+fn has_cause(damage: [Damage], coats: [List<Rust?>], cell: Cell, rust: Rust) -> Bool {
+  proved require coats.size == coat_count and every coat in coats { coat.size == cell_count }
+
+  if not is_steel(cell) or rust.land >= damage.size { return false }
+  coat = coat_on(cell, rust.since)
+  match rust.cause {
+    :struck => damage[rust.land].day == rust.since and damage[rust.land].cells.has(cell)
+    :crept(from) => are_neighbours(from, cell) and is_parent(coats[coat][from], rust)
+    :blistered => coat > 0 and is_parent(coats[coat - 1][cell], rust)
+  }
+}
+
+fn is_parent(older: Rust?, rust: Rust) -> Bool {
+  older is some(parent) and parent.land == rust.land and parent.since < rust.since
+}
+
+pub fn Hull.new(take damage: List<Damage>) -> Hull {
+  bare: List<Rust?> = List.filled(cell_count, none)
+  Hull { damage, coats: List.filled(coat_count, bare) }
+}
+
+// The rust that gets through this coat at this cell, whenever that is.
+pub fn Hull.rust_in(self, coat: Coat, cell: Cell) -> Rust? { @coats[coat][cell] }
+
+// The rust that can be seen at this cell on this day.
+pub fn Hull.rust_on(self, cell: Cell, day: Day) -> Rust? {
+  rust = try @coats[coat_on(cell, day)][cell]
+  if rust.since <= day { rust } else { none }
+}
+
+// The land that the latest coat of paint covered at this cell.
+pub fn Hull.drowned_on(self, cell: Cell, day: Day) -> Land? {
+  coat = coat_on(cell, day)
+  if coat == 0 { none } else { @coats[coat - 1][cell]?.land }
+}
+
+// Whether two hulls have the same history until the day before `day`.
+pub spec fn same_before(a: Hull, b: Hull, day: Day) -> Bool {
+  every coat in 0..coat_count {
+    every cell in 0..cell_count {
+      if_before(a.coats[coat][cell], day) == if_before(b.coats[coat][cell], day)
+    }
+  }
+}
+
+fn if_before(rust: Rust?, day: Day) -> Rust? {
+  if rust is some(found) and found.since < day { rust } else { none }
+}
+
+// This is the only way to add rust. It refuses rust that has no cause, or whose cell is taken.
+pub fn Hull.admit(edit self, cell: Cell, rust: Rust) -> Bool {
+  claim @damage == old @damage
+  claim if result { @rust_on(cell, rust.since) == rust } else { identical(self, old self) }
+  claim same_before(self, old self, rust.since)
+
+  coat = coat_on(cell, rust.since)
+  if @coats[coat][cell] is not none or not has_cause(@damage, @coats, cell, rust) { return false }
+  @coats[coat][cell] = rust
+  true
+}
+
+// Logs one more piece of damage, and forgets all rust from that day on, so that it can grow afresh.
+pub fn Hull.rewound_for(self, damage: Damage) -> Hull {
+  claim result.damage == @damage + [damage]
+  claim same_before(result, self, damage.day)
+
+  coats = @coats.map(coat => coat.map(rust => if_before(rust, damage.day)))
+  Hull { damage: @damage + [damage], coats }
+}
+
+// Rust stays, and stays in the same land, until the painters reach it.
+pub proof fn retreats_only_under_paint(hull: Hull, cell: Cell, day: Day, later: Day) {
+  require day <= later and hull.rust_on(cell, day) is not none
+  claim hull.rust_on(cell, later) == hull.rust_on(cell, day)
+    or any dock_day in dock_days { day < painted_on(dock_day, cell) <= later }
+}
+
+// Follows the causes back, and returns the cell and the day at which they end.
+spec fn origin(hull: Hull, coat: Coat, cell: Cell, limit: Size) -> (Cell, Day)? {
+  rust = try hull.coats[coat][cell]
+  match rust.cause {
+    :struck => (cell, rust.since)
+    :crept(from) if limit > 0 => origin(hull, coat, from, limit - 1)
+    :blistered if limit > 0 and coat > 0 => origin(hull, coat - 1, cell, limit - 1)
+    else => none
+  }
+}
+
+// No speck of rust is blamed on an incident that it didn't come from, or that hadn't yet happened.
+pub proof fn traces_back_to_its_damage(
+  hull: Hull,
+  coat: Coat,
+  cell: Cell,
+  rust: Rust,
+  limit: Size,
+) {
+  require hull.rust_in(coat, cell) == rust and limit >= rust.since
+  claim rust.land < hull.damage.size
+  claim origin(hull, coat, cell, limit) is some((start, day))
+    and hull.damage[rust.land].cells.has(start)
+    and hull.damage[rust.land].day == day <= rust.since
+
+  if rust.cause is :crept(from) and hull.coats[coat][from] is some(parent) {
+    traces_back_to_its_damage(hull, coat, from, parent, limit - 1)
+  }
+
+  if rust.cause is :blistered and hull.coats[coat - 1][cell] is some(parent) {
+    traces_back_to_its_damage(hull, coat - 1, cell, parent, limit - 1)
+  }
+}
