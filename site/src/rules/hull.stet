@@ -12,8 +12,9 @@ pub data Damage { day: Day, cells: List<Cell>, fatigue: u8 }
 
 pub type Cause = struck | crept(from: Cell) | blistered
 
-// `steps` counts the cells that this rust has crossed since it left the damage.
-pub data Rust { land: Land, since: Day, cause: Cause, steps: Int = 0 }
+// `steps` counts the cells that this rust has crossed since it left the damage, whose `fatigue` it
+// carries along.
+pub data Rust { land: Land, since: Day, cause: Cause, steps: Int = 0, fatigue: u8 = 0 }
 
 pub type Hull { pub readonly damage: List<Damage>, coats: List<List<Rust?>> }
   claim @coats.size == coat_count and every coat in @coats { coat.size == cell_count }
