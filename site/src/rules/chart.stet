@@ -1,0 +1,58 @@
+// What can be seen of the hull on one day. Coasts, names and headlines are all read from a chart,
+// which knows nothing of the days after its own.
+import ./calendar { Day }
+import ./hull { Hull, Land, Rust, same_before }
+import ./plating { Cell, cell_count, is_steel }
+
+pub type Chart {
+  pub readonly day: Day,
+  pub readonly rust: List<Rust?>,
+  pub readonly drowned: List<Land?>,
+  areas: Map<Land, Int>,
+}
+  claim @rust.size == cell_count and @drowned.size == cell_count
+  claim every land: Land {
+    (@areas.get(land) else 0) == @rust.count(rust => rust?.land == land)
+  }
+
+fn Chart.new(day: Day, take rust: List<Rust?>, take drowned: List<Land?>) -> Chart {
+  require rust.size == cell_count and drowned.size == cell_count
+
+  var areas = Map<Land, Int>()
+  for speck in rust {
+    if speck is some(found) { areas.get_or_insert(found.land, 0) += 1 }
+  }
+
+  Chart { day, rust, drowned, areas }
+}
+
+pub fn chart_on(hull: Hull, day: Day) -> Chart {
+  claim result.day == day
+  claim every cell in 0..cell_count { result.rust[cell] == hull.rust_on(cell, day) }
+
+  Chart(
+    day,
+    List.filled_by(cell_count, cell => hull.rust_on(cell, day)),
+    List.filled_by(cell_count, cell => hull.drowned_on(cell, day)),
+  )
+}
+
+pub proof fn depends_only_on_the_past(a: Hull, b: Hull, parting: Day, day: Day) {
+  require same_before(a, b, parting) and day < parting
+  claim identical(chart_on(a, day), chart_on(b, day))
+}
+
+pub fn Chart.land_at(self, cell: Cell) -> Land? { @rust[cell]?.land }
+pub fn Chart.is_sea(self, cell: Cell) -> Bool { @rust[cell] is none and is_steel(cell) }
+
+// Areas are in square feet.
+pub fn Chart.area(self, land: Land) -> Int {
+  claim result == @rust.count(rust => rust?.land == land)
+
+  @areas.get(land) else 0
+}
+
+pub fn Chart.rusted_area(self) -> Int { @rust.count(rust => rust is not none) }
+
+// The lands that are above water, with the largest first.
+pub fn Chart.lands(self) -> List<Land> { @areas.keys().sorted_by(land => (-@area(land), land)) }

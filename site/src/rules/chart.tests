@@ -1,0 +1,18 @@
+import ./docks { dock_days }
+import ./logbook { logged_damage }
+import ./spread { weather }
+
+test "every logged incident founds a land on its own day" {
+  hull = weather(logged_damage)
+  for land, damage in logged_damage {
+    expect chart_on(hull, damage.day - 1).area(land) == 0
+    expect chart_on(hull, damage.day).area(land) == damage.cells.size
+  }
+}
+
+test "the lands are listed by size, and add up to all of the rust" {
+  chart = chart_on(weather(logged_damage), dock_days[0] - 1)
+  areas = chart.lands().map(land => chart.area(land))
+  expect areas.size == 8 and areas == areas.sorted().reversed()
+  expect areas.sum() == chart.rusted_area()
+}

@@ -1,0 +1,91 @@
+// Everything that ever happened to the M.V. Adequate.
+import ./calendar { Day, day_of }
+import ./hull { Damage, Land }
+import ./plating { Cell, cell_at, column_of, row_of, steel_at }
+
+// A mark is `length` cells long, and moves by `across` and `down` from each cell to the next.
+table Mark | length: Int | across: Int | down: Int {
+  chip     | 2           | 1           | 0
+  graze    | 8           | 1           | 0
+  gouge    | 4           | 1           | 1
+  drip     | 9           | 0           | 1
+}
+
+table Incident | date: (Int, Int, Int) | place: (Int, Int) | mark: Mark | fatigue: u8 {
+  bottle       | (1954, 6, 12)         | (216, 30)         | :chip      | 35
+  quay         | (1955, 2, 3)          | (84, 40)          | :graze     | 30
+  other_quay   | (1956, 1, 17)         | (138, 40)         | :graze     | 28
+  tug          | (1957, 5, 29)         | (14, 24)          | :gouge     | 190
+  ladle        | (1958, 11, 4)         | (46, 14)          | :chip      | 250
+  anchor       | (1960, 3, 21)         | (200, 17)         | :gouge     | 80
+  shoal        | (1961, 10, 9)         | (186, 64)         | :graze     | 110
+  scupper      | (1963, 7, 2)          | (166, 9)          | :drip      | 200
+  buoy         | (1968, 4, 19)         | (34, 56)          | :chip      | 110
+  barge        | (1970, 9, 8)          | (54, 44)          | :graze     | 60
+  piano        | (1972, 12, 14)        | (122, 10)         | :gouge     | 60
+  ice          | (1975, 1, 27)         | (208, 48)         | :graze     | 110
+  spanner      | (1979, 8, 6)          | (28, 9)           | :chip      | 120
+  lock         | (1982, 3, 15)         | (190, 38)         | :graze     | 90
+  trolley      | (1988, 10, 22)        | (58, 66)          | :gouge     | 30
+  gull         | (1990, 6, 1)          | (228, 6)          | :chip      | 60
+  surveyor     | (1992, 4, 7)          | (128, 66)         | :chip      | 10
+}
+
+pub data Entry { land_name: Text, remark: Text, lunch: Text }
+
+table entry_for(incident: Incident) -> (Str, Str, Str) {
+  :bottle     => ("New Champagne", "Ship named, belatedly. Bottle broke at third attempt.", "Sandwiches")
+  :quay       => ("Quaysia", "Bumped quay.", "Soup")
+  :other_quay => ("Antiquaysia", "Bumped other quay.", "Same soup")
+  :tug        => ("Tugoslavia", "Tug somewhat familiar.", "Mince")
+  :ladle      => ("Ladelaide", "Cook lost ladle over side.", "No soup")
+  :anchor     => ("Sri Anchor", "Anchor came up sideways.", "Rissoles")
+  :shoal      => ("Mongoolia", "Touched bottom off Goole. Not hard.", "Tripe")
+  :scupper    => ("Dripoli", "Scupper dripping. Told bosun.", "Cold tongue")
+  :buoy       => ("Buoyhemia", "Found buoy.", "Pilchards")
+  :barge      => ("Bargentina", "Barge.", "Corned beef")
+  :piano      => ("Pianotagonia", "Piano swung wide while loading. B flat.", "Liver")
+  :ice        => ("Floerida", "Some ice.", "Salad, regrettably,")
+  :spanner    => ("Hispannerola", "Second engineer no longer has his spanner.", "An egg")
+  :lock       => ("Locksembourg", "Lock narrower than remembered.", "Macaroni")
+  :trolley    => ("Trolleynesia", "Berthed on shopping trolley.", "Quiche, apparently,")
+  :gull       => ("Gullgaria", "Gull dropped whelk.", "Whelk")
+  :surveyor   => ("Tapmania", "Surveyor tapped hull to show it was sound.", "Crispbread")
+}
+
+const visitor_entry = Entry {
+  land_name: "Yourope",
+  remark: "Member of public seen near hull with key. Did not pursue.",
+  lunch: "Scraps",
+}
+
+pub const logged_damage = Incident.all.map(incident => Damage {
+  day: day_of(incident.date.0, incident.date.1, incident.date.2),
+  cells: cells_marked(cell_at(incident.place.0, incident.place.1), incident.mark),
+  fatigue: incident.fatigue,
+})
+
+// The visitor's scrape is added to the end of the list, whatever its date.
+pub const visitor_land: Land = logged_damage.size
+
+pub data Scrape { day: Day, cell: Cell }
+
+pub fn Scrape.damage(self) -> Damage {
+  Damage { day: @day, cells: cells_marked(@cell, :gouge), fatigue: 16 }
+}
+
+pub fn entry_of(land: Land) -> Entry {
+  if land == visitor_land { return visitor_entry }
+  (land_name, remark, lunch) = entry_for(Incident.all[land])
+  Entry { land_name, remark, lunch }
+}
+
+pub fn name_of(land: Land) -> Text { entry_of(land).land_name }
+
+pub fn Entry.wording(self) -> Text { "{@remark} {@lunch} for lunch." }
+
+fn cells_marked(start: Cell, mark: Mark) -> List<Cell> {
+  List
+    .filled_by(mark.length, i => i)
+    .filter_map(i => steel_at(column_of(start) + i * mark.across, row_of(start) + i * mark.down))
+}
