@@ -1,0 +1,28 @@
+path { fill-rule: evenodd; stroke-linejoin: round }
+
+.coat-0 { fill: var(--coat-0) }
+.coat-1 { fill: var(--coat-1) }
+.coat-2 { fill: var(--coat-2) }
+.coat-3 { fill: var(--coat-3) }
+
+.drowned { fill: #ffffff0d; stroke: #ffffff40; stroke-width: 2.5; stroke-dasharray: 3 9 }
+.ship-name { fill: var(--paper); font: bold 36px Arial, sans-serif; letter-spacing: 3px; text-anchor: middle }
+.load-line { fill: none; stroke: var(--paper); stroke-width: 6 }
+
+.shallows { fill: none; stroke: #c9f5e624 }
+.rust { fill: #8e3a17 }
+.land { stroke: #4a1a0999; stroke-width: 2.5 }
+.tint-0 { fill: #d9843a }
+.tint-1 { fill: #c4561f }
+.tint-2 { fill: #dc7428 }
+.tint-3 { fill: #a84420 }
+.tint-4 { fill: #b9692f }
+.tint-5 { fill: #973818 }
+.land.visitor { fill: var(--gold) }
+.coast { stroke: #3a1408; stroke-width: 3.5 }
+.pit { fill: #4a1a0955 }
+.flake { fill: #ffd08a55 }
+
+.seams { fill: none; stroke: #0000002e; stroke-width: 2 }
+.rivets { fill: none; stroke: #ffffff30; stroke-width: 4; stroke-dasharray: 0 17; stroke-linecap: round }
+.hull-edge { fill: none; stroke: var(--ink); stroke-width: 9 }
