@@ -1,0 +1,19 @@
+// Charts with shapes that are drawn by hand, for other tests to use.
+import ./chart { Chart, chart_on }
+import ./hull { Damage }
+import ./plating { Cell, cell_at }
+import ./spread { weather }
+
+pub fn block(left: Int, top: Int, width: Int, height: Int) -> List<Cell> {
+  List.filled_by(width * height, i => cell_at(left + i % width, top + i / width))
+}
+
+// A chart on which each list of cells is one land.
+pub fn sketch(lands: [List<Cell>]) -> Chart {
+  chart_on(weather(lands.map(cells => Damage { day: 14_610, cells, fatigue: 0 })), 14_610)
+}
+
+// A frame round 4 by 4 cells of paint, which start at column 101 and row 31.
+pub fn atoll() -> List<Cell> {
+  block(100, 30, 6, 6).filter(cell => not block(101, 31, 4, 4).has(cell))
+}
