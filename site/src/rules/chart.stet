@@ -56,3 +56,17 @@ pub fn Chart.rusted_area(self) -> Int { @rust.count(rust => rust is not none) }
 
 // The lands that are above water, with the largest first.
 pub fn Chart.lands(self) -> List<Land> { @areas.keys().sorted_by(land => (-@area(land), land)) }
+
+pub fn Chart.largest_land(self) -> Land? {
+  claim if result is some(land) {
+    @area(land) > 0 and every other: Land { @area(other) <= @area(land) }
+  } else {
+    every rust in @rust { rust is none }
+  }
+
+  prove every speck in @rust {
+    if speck is some(found) { @area(found.land) > 0 and @areas.has(found.land) }
+  }
+
+  @areas.keys().filter(land => @area(land) > 0).max_by(land => @area(land))
+}

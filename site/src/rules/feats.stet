@@ -1,0 +1,112 @@
+// The things that a headline can announce, and what has to be on the hull for each to be true.
+import ./chart { Chart }
+import ./docks { columns_painted, days_in_dock, dock_days }
+import ./geography { Border, Cape, Sea, is_landlocked }
+import ./hull { Land }
+import ./plating { Cell, are_neighbours, column_of, columns, is_steel, row_of, steel_area }
+
+pub table Rank | least_area: Int | title: Str {
+  speck        | 1               | "a speck"
+  island       | 20              | "an island"
+  kingdom      | 150             | "a kingdom"
+  continent    | 400             | "a continent"
+  empire       | 1000            | "an empire"
+}
+
+pub fn rank_of(area: Int) -> Rank? { Rank.all.last_where(rank => rank.least_area <= area) }
+
+pub table Share  | quarters: Int {
+  quarter        | 1
+  half           | 2
+  three_quarters | 3
+}
+
+pub type Landmark = keel | rail | load_line | ship_name | stem
+
+pub fn Landmark.includes(self, cell: Cell) -> Bool {
+  (column, row) = (column_of(cell), row_of(cell))
+  match self {
+    :keel => row == 68
+    :rail => row < 10 and is_steel(cell) and not is_steel(cell - columns)
+    :load_line => 118 <= column <= 122 and 51 <= row <= 53
+    :ship_name => 209 <= column <= 229 and 13 <= row <= 14
+    :stem => column > 220 and row > 10 and is_steel(cell) and not is_steel(cell + 1)
+  }
+}
+
+pub type Feat =
+  | spotless
+  | deluge
+  | debut(land: Land)
+  | in_vain(incident: Land, land: Land, cell: Cell)
+  | encore(land: Land)
+  | promotion(land: Land, rank: Rank)
+  | touch(border: Border)
+  | hemispheres(border: Border)
+  | cape(cape: Cape, number: Size)
+  | sea(sea: Sea, number: Size)
+  | arrival(land: Land, landmark: Landmark, cell: Cell)
+  | share(share: Share)
+  | reign(land: Land)
+  | finale(land: Land)
+
+pub fn Feat.is_visible(self, chart: Chart) -> Bool {
+  claim if result { is_true(self, chart) }
+
+  match self {
+    :spotless => chart.rusted_area() == 0
+    :deluge => columns_painted(chart.day) is not none
+    :debut(land) => chart.area(land) > 0
+    :in_vain(_, land, cell) => chart.land_at(cell) == land
+    :encore(land) => chart.area(land) > 0 and chart.drowned.has(land)
+    :promotion(land, rank) => chart.area(land) >= rank.least_area
+    :touch(border) => border.is_on(chart)
+    :hemispheres(border) => border.is_on(chart)
+      and min(chart.area(border.land), chart.area(border.other_land)) >= Rank.empire.least_area
+    :cape(cape, _) => cape.tip_on(chart) is not none
+    :sea(sea, _) => sea.water_on(chart) is not none
+    :arrival(land, landmark, cell) => chart.land_at(cell) == land and landmark.includes(cell)
+    :share(share) => 4 * chart.rusted_area() >= share.quarters * steel_area
+    :reign(land) | :finale(land) => chart.largest_land() == land
+  }
+}
+
+// Something that can be announced whatever the chart shows.
+pub fn standing_attraction(chart: Chart) -> Feat {
+  claim is_true(result, chart)
+
+  if columns_painted(chart.day) is not none { return :deluge }
+  if chart.largest_land() is some(land) { :reign(land) } else { :spotless }
+}
+
+// What each announcement promises the public, in terms of the cells that they can see.
+pub spec fn is_true(feat: Feat, chart: Chart) -> Bool {
+  match feat {
+    :spotless => every rust in chart.rust { rust is none }
+    :deluge => any first in dock_days { first <= chart.day < first + days_in_dock }
+    :debut(land) => cells_held(chart, land) > 0
+    :in_vain(_, land, cell) => chart.rust[cell]?.land == land
+    :encore(land) => cells_held(chart, land) > 0 and chart.drowned.has(land)
+    :promotion(land, rank) => cells_held(chart, land) >= rank.least_area
+    :touch(border) => do_touch(chart, border)
+    :hemispheres(border) => do_touch(chart, border)
+      and cells_held(chart, border.land) >= 1000
+      and cells_held(chart, border.other_land) >= 1000
+    :cape(cape, _) => cape.tip_on(chart) is some(tip) and chart.rust[tip]?.land == cape.land
+    :sea(sea, _) => sea.water_on(chart) is some(water) and is_landlocked(water, chart)
+    :arrival(land, landmark, cell) => chart.rust[cell]?.land == land and landmark.includes(cell)
+    :share(share) => 4 * chart.rust.count(rust => rust is not none) >= share.quarters * steel_area
+    :reign(land) | :finale(land) => cells_held(chart, land) > 0
+      and every other: Land { cells_held(chart, other) <= cells_held(chart, land) }
+  }
+}
+
+spec fn cells_held(chart: Chart, land: Land) -> Int { chart.rust.count(rust => rust?.land == land) }
+
+spec fn do_touch(chart: Chart, border: Border) -> Bool {
+  chart.rust[border.cell] is some(one)
+    and chart.rust[border.other_cell] is some(other)
+    and (one.land, other.land) == (border.land, border.other_land)
+    and one.land != other.land
+    and are_neighbours(border.cell, border.other_cell)
+}

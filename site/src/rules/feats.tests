@@ -1,0 +1,26 @@
+import ./plating { cell_at }
+import ./sketches { block, sketch }
+
+test "ranks begin at their least areas" {
+  expect rank_of(0) is none
+  expect rank_of(19) == :speck and rank_of(20) == :island
+  expect rank_of(999) == :continent and rank_of(1000) == :empire
+}
+
+test "two islands may touch, but only two empires are hemispheres" {
+  border = Border { land: 0, cell: cell_at(99, 30), other_land: 1, other_cell: cell_at(100, 30) }
+  unequal = sketch([block(75, 20, 25, 40), block(100, 30, 5, 5)])
+  expect Feat.touch(border).is_visible(unequal) and not Feat.hemispheres(border).is_visible(unequal)
+  expect Feat.hemispheres(border)
+    .is_visible(sketch([block(75, 20, 25, 40), block(100, 20, 25, 40)]))
+}
+
+test "nothing is announced of a land that isn't there, or that is too small" {
+  chart = sketch([block(50, 20, 4, 5), block(70, 20, 10, 15)])
+  expect Feat.debut(1).is_visible(chart) and not Feat.debut(2).is_visible(chart)
+  expect Feat.promotion(1, :kingdom).is_visible(chart)
+  expect not Feat.promotion(0, :kingdom).is_visible(chart)
+  expect not Feat.encore(1).is_visible(chart) and not Feat.spotless.is_visible(chart)
+  expect standing_attraction(chart) == :reign(1)
+  expect standing_attraction(sketch([])) == :spotless
+}
