@@ -1,0 +1,167 @@
+// The running order. The ringmaster visits the hull every few months, and books the best thing
+// there that he hasn't booked before.
+import ./calendar { Day, last_day }
+import ./chart { Chart, chart_on }
+import ./docks { days_in_dock, dock_days, newest_coat }
+import ./feats { Feat, Landmark, Rank, Share, is_true, rank_of, standing_attraction }
+import ./geography { Border, capes, inland_seas, is_resurfacing, short_borders }
+import ./hull { Hull, Land }
+import ./logbook { visitor_land }
+import ./plating { Cell, cell_count, distance_squared }
+import ./spread { paint_guarantee }
+
+pub data Act { day: Day, feat: Feat }
+
+const days_between_visits = 130
+const shortest_run = 80
+const least_feet_between_capes = 16
+
+// The acts from `first_day` on, given the ones before it.
+pub fn book_acts(hull: Hull, take earlier: List<Act>, first_day: Day) -> List<Act> {
+  claim result.filter(act => act.day < first_day) == earlier.filter(act => act.day < first_day)
+
+  var acts = earlier
+  fixed = fixed_days(hull)
+  for day in first_day..=last_day {
+    if fixed.has(day) {
+      acts.push(Act { day, feat: fixture(hull, chart_on(hull, day)) })
+    } else if is_visiting_day(day, fixed) and novelty(chart_on(hull, day), acts) is some(feat) {
+      acts.push(Act { day, feat })
+    }
+  }
+
+  acts
+}
+
+// The latest act stays on the poster for as long as it can still be seen.
+pub fn top_of_the_bill(acts_so_far: [Act], chart: Chart) -> Feat {
+  claim is_true(result, chart)
+  claim if acts_so_far.last() is some(act) and act.feat.is_visible(chart) {
+    identical(result, act.feat)
+  }
+
+  if acts_so_far.last() is some(act) and act.feat.is_visible(chart) { return act.feat }
+  standing_attraction(chart)
+}
+
+fn fixed_days(hull: Hull) -> List<Int> {
+  var days: List<Int> = [0, last_day]
+  for damage in hull.damage { days.push(damage.day) }
+  for day in dock_days {
+    days.extend([day, day + days_in_dock, day + days_in_dock + paint_guarantee])
+  }
+
+  days
+}
+
+fn is_visiting_day(day: Day, fixed: [Int]) -> Bool {
+  day % days_between_visits == 0 and fixed.all(other => (other - day).abs() >= shortest_run)
+}
+
+fn fixture(hull: Hull, chart: Chart) -> Feat {
+  if hull.damage.find_last_where(damage => damage.day == chart.day) is some(incident) {
+    for cell in hull.damage[incident].cells {
+      if chart.area(incident) == 0 and chart.land_at(cell) is some(land) {
+        return :in_vain(incident, land, cell)
+      }
+    }
+
+    return :debut(incident)
+  }
+
+  match standing_attraction(chart) {
+    :reign(land) if chart.day == last_day => :finale(land)
+    :reign(land) if chart.drowned.has(land) => :encore(land)
+    other => other
+  }
+}
+
+fn novelty(chart: Chart, acts: [Act]) -> Feat? {
+  if is_resurfacing(chart) {
+    this_coat = acts.filter(act => newest_coat(act.day) == newest_coat(chart.day))
+    encores = billing_order(chart).map(land => Feat.encore(land))
+    return first_unbooked(encores[..min(4, encores.size)], this_coat, chart)
+  }
+
+  headliners = meetings(chart, acts)
+    + promotions(chart, Rank.continent)
+    + Share.all.map(share => Feat.share(share))
+  first_unbooked(headliners, acts, chart)
+    else new_sea(chart, acts)
+    else first_unbooked(arrivals(chart, acts), acts, chart)
+    else new_cape(chart, acts)
+    else first_unbooked(promotions(chart, Rank.island), acts, chart)
+}
+
+fn first_unbooked(feats: [Feat], acts: [Act], chart: Chart) -> Feat? {
+  feats.first_where(feat => not acts.any(act => act.feat == feat) and feat.is_visible(chart))
+}
+
+// The visitor's land comes first, since that's the one they came to see.
+fn billing_order(chart: Chart) -> List<Land> {
+  chart.lands().sorted_by(land => land != visitor_land)
+}
+
+fn meetings(chart: Chart, acts: [Act]) -> List<Feat> {
+  borders = short_borders(chart).filter(border => not has_met(border, acts))
+  borders.map(border => Feat.hemispheres(border)) + borders.map(border => Feat.touch(border))
+}
+
+fn has_met(border: Border, acts: [Act]) -> Bool {
+  acts.any(
+    act => act.feat is :touch(met) | :hemispheres(met)
+      and (met.land, met.other_land) == (border.land, border.other_land)
+  )
+}
+
+// Every step up is news for the visitor's land, and the rest have to reach `least`.
+fn promotions(chart: Chart, least: Rank) -> List<Feat> {
+  var feats = List<Feat>()
+  for land in billing_order(chart) {
+    rank = rank_of(chart.area(land)) else continue
+    needed = if land == visitor_land { Rank.island } else { least }
+    if rank.least_area >= needed.least_area { feats.push(:promotion(land, rank)) }
+  }
+
+  feats
+}
+
+const landmark_cells: List<(Landmark, Cell)> = Landmark.all.flat_map(
+  landmark => List
+    .filled_by(cell_count, cell => (landmark, Cell(cell)))
+    .filter(((_, cell)) => landmark.includes(cell))
+)
+
+// Only the first land to reach a landmark is billed, and being born there doesn't count.
+fn arrivals(chart: Chart, acts: [Act]) -> List<Feat> {
+  reached =
+    acts.filter_map(act => if act.feat is :arrival(_, landmark, _) { landmark } else { none })
+  var feats = List<Feat>()
+  for (landmark, cell) in landmark_cells {
+    if not reached.has(landmark) and chart.rust[cell] is some(rust) and rust.steps >= 8 {
+      feats.push(:arrival(rust.land, landmark, cell))
+    }
+  }
+
+  feats
+}
+
+fn new_sea(chart: Chart, acts: [Act]) -> Feat? {
+  named = acts.filter_map(act => if act.feat is :sea(sea, _) { sea } else { none })
+  found = try inland_seas(chart)
+    .filter(sea => not named.any(other => other.basin.has_any(sea.basin)))
+    .max_by(sea => sea.basin.size)
+  :sea(found, named.size)
+}
+
+fn new_cape(chart: Chart, acts: [Act]) -> Feat? {
+  // The public won't sit through two capes running.
+  if acts.last()?.feat is some(:cape(_, _)) { return none }
+  named = acts.filter_map(act => if act.feat is :cape(cape, _) { cape } else { none })
+  found = try capes(chart).first_where(
+    cape => named.all(
+      other => distance_squared(other.tip, cape.tip) >= least_feet_between_capes.pow(2)
+    )
+  )
+  :cape(found, named.size)
+}
