@@ -16,13 +16,32 @@ const days_between_visits = 130
 const shortest_run = 80
 const least_feet_between_capes = 16
 
-// The acts from `first_day` on, given the ones before it.
-pub fn book_acts(hull: Hull, take earlier: List<Act>, first_day: Day) -> List<Act> {
-  claim result.filter(act => act.day < first_day) == earlier.filter(act => act.day < first_day)
+pub fn acts_until(acts: [Act], day: Int) -> List<Act> { acts.filter(act => act.day <= day) }
 
-  var acts = earlier
+proof fn cut_twice(acts: [Act], late: Int, early: Int) {
+  require early <= late
+  claim identical(acts_until(acts_until(acts, late), early), acts_until(acts, early))
+
+  if acts.size > 0 { cut_twice(acts[..acts.size - 1], late, early) }
+}
+
+// Keeps the acts that were booked before `first_day`, and books the rest afresh.
+pub fn book_acts(hull: Hull, booked: [Act], first_day: Day) -> List<Act> {
+  claim every day in 0..first_day { identical(acts_until(result, day), acts_until(booked, day)) }
+
+  var acts = acts_until(booked, first_day - 1)
+  prove every past in 0..first_day {
+    identical(acts_until(acts, past), acts_until(booked, past))
+  } by {
+    cut_twice(booked, first_day - 1, past)
+  }
+
   fixed = fixed_days(hull)
   for day in first_day..=last_day {
+    invariant every past in 0..first_day {
+      identical(acts_until(acts, past), acts_until(booked, past))
+    }
+
     if fixed.has(day) {
       acts.push(Act { day, feat: fixture(hull, chart_on(hull, day)) })
     } else if is_visiting_day(day, fixed) and novelty(chart_on(hull, day), acts) is some(feat) {

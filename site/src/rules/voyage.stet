@@ -1,0 +1,69 @@
+// The forty years from end to end, with or without the visitor's scrape, and the poster for any
+// day.
+import ./calendar { Day }
+import ./chart { Chart, chart_on, depends_only_on_the_past }
+import ./feats { Feat, is_true }
+import ./hull { Hull, Land }
+import ./logbook { Scrape, logged_damage, visitor_land }
+import ./plating { cell_count }
+import ./programme { Act, acts_until, book_acts, top_of_the_bill }
+import ./spread { weather, weather_again }
+
+pub type Voyage { hull: Hull, pub readonly acts: List<Act>, pub readonly scrape: Scrape? }
+  // There is no damage but what's in the log, and one scrape at most.
+  claim @hull.damage
+    == if @scrape is some(scrape) { logged_damage + [scrape.damage()] } else { logged_damage }
+
+// Everything that the poster is drawn from. It has only the acts and the scrape that have happened.
+pub type Poster {
+  pub readonly chart: Chart,
+  pub readonly acts: List<Act>,
+  pub readonly headliner: Feat,
+  pub readonly scrape: Scrape?,
+}
+  claim is_true(@headliner, @chart)
+
+pub fn Voyage.new() -> Voyage {
+  hull = weather(logged_damage)
+  acts = book_acts(hull, [], 0)
+  Voyage { hull, acts, scrape: none }
+}
+
+pub fn Voyage.with_scrape(self, scrape: Scrape) -> Voyage {
+  require @scrape is none
+  claim result.scrape == scrape
+
+  hull = weather_again(@hull, scrape.damage())
+  acts = book_acts(hull, @acts, scrape.day)
+  Voyage { hull, acts, scrape }
+}
+
+pub fn Voyage.poster_on(self, day: Day) -> Poster {
+  claim result.chart.day == day
+  claim every cell in 0..cell_count { result.chart.rust[cell] == @hull.rust_on(cell, day) }
+
+  chart = chart_on(@hull, day)
+  acts = acts_until(@acts, day)
+  headliner = top_of_the_bill(acts, chart)
+  scrape = if @scrape is some(made) and made.day <= day { made } else { none }
+  Poster { chart, acts, headliner, scrape }
+}
+
+pub proof fn scrape_changes_nothing_before_it(voyage: Voyage, scrape: Scrape, day: Day) {
+  require voyage.scrape is none and day < scrape.day
+  claim if voyage.with_scrape(scrape) returns scraped
+      and scraped.poster_on(day) returns after
+      and voyage.poster_on(day) returns before {
+    identical(after, before)
+  }
+
+  if voyage.with_scrape(scrape) returns scraped {
+    depends_only_on_the_past(scraped.hull, voyage.hull, scrape.day, day)
+  }
+}
+
+// The day of the incident that founded this land, or tried to.
+pub fn Poster.founding_day(self, land: Land) -> Day {
+  if land != visitor_land { return logged_damage[land].day }
+  @scrape?.day else panic("the visitor has no land before they scrape")
+}

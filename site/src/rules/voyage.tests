@@ -1,0 +1,34 @@
+import ./calendar { last_day }
+import ./docks { dock_days }
+import ./plating { cell_at }
+
+test "a scrape changes its own day, but not the day before" {
+  logged = Voyage()
+  for day in [1, 398, dock_days[0], dock_days[0] + 60, last_day] {
+    scraped = logged.with_scrape(Scrape { day, cell: cell_at(120, 50) })
+    expect scraped.poster_on(day - 1) == logged.poster_on(day - 1)
+    expect scraped.poster_on(day).headliner == :debut(visitor_land)
+    expect scraped.poster_on(day).chart.area(visitor_land) == 4
+  }
+}
+
+test "an early scrape in open sea becomes an empire, and a late one doesn't" {
+  logged = Voyage()
+  early = logged.with_scrape(Scrape { day: 0, cell: cell_at(50, 42) })
+  expect early.acts.any(act => act.feat == :promotion(visitor_land, :empire))
+  late = logged.with_scrape(Scrape { day: 14_000, cell: cell_at(120, 50) })
+  expect late.poster_on(last_day).chart.area(visitor_land) < 150
+}
+
+test "a scrape on rust founds nothing, ever" {
+  logged = Voyage()
+  scraped = logged.with_scrape(Scrape { day: 4000, cell: cell_at(84, 40) })
+  expect scraped.poster_on(4000).headliner == :in_vain(visitor_land, 1, cell_at(84, 40))
+  expect scraped.poster_on(last_day).chart == logged.poster_on(last_day).chart
+}
+
+test "a scrape can get to the scene of a later incident first" {
+  scraped = Voyage().with_scrape(Scrape { day: 0, cell: cell_at(56, 44) })
+  expect scraped.poster_on(logged_damage[9].day).headliner
+    == :in_vain(9, visitor_land, cell_at(54, 44))
+}
