@@ -8,10 +8,34 @@
   --red: #b3231b;
   --gold: #f4b62c;
   --navy: #16314a;
+  --night: #0e1f30;
+  --serif: Georgia, "Times New Roman", serif;
+  --typewriter: "Courier New", Courier, monospace;
+  --font-sans: var(--serif);
+  --radius: 3px;
 
   /* The ship's four coats of paint. */
   --coat-0: #16525c;
   --coat-1: #1d4573;
   --coat-2: #1f5c48;
   --coat-3: #1b5670;
+}
+
+html, body, main { margin: 0; background: var(--night) }
+
+/* The poster is as wide as it can be with its controls still in the window. */
+main {
+  width: min(100%, max(960px, (100dvh - 160px) * 1.8));
+  margin: 0 auto;
+  padding: 10px;
+}
+
+.poster {
+  container-type: inline-size;
+  border: 3px solid var(--gold);
+  color: var(--ink);
+  background:
+    radial-gradient(70% 34% at 50% 17%, var(--paper) 35%, transparent),
+    radial-gradient(75% 90% at 50% 55%, transparent 55%, #b9701f55),
+    repeating-conic-gradient(from -3deg at 50% 66%, #f3c860 0 6deg, var(--paper) 6.1deg 11.9deg, #f3c860 12deg);
 }

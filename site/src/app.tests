@@ -14,3 +14,12 @@ test "returning to a date shows the same coastlines" {
     expect tab.attribute(css(".coast"), "d") == coast
   }
 }
+
+test "the page opens on the hemispheres, with both quays in the log" {
+  tab = open_tab("/")
+  expect tab.texts(css(".headline")) == ["Two hemispheres will now touch, without a net"]
+  expect tab.texts(css(".causes li")) == [
+    "Ship's log, 3 February 1955: Bumped quay. Soup for lunch.",
+    "Ship's log, 17 January 1956: Bumped other quay. Same soup for lunch.",
+  ]
+}

@@ -1,12 +1,13 @@
 // What the page knows, and the only ways to change it.
-import ./rules/calendar { Day }
-import ./rules/chart { chart_on }
-import ./rules/logbook { logged_damage }
-import ./rules/spread { weather }
+import ./rules/calendar { Day, day_of }
+import ./rules/voyage { Voyage }
 
-var hull = weather(logged_damage)
-pub var day: Day = 11_000
+// The page opens on its best act.
+const opening_day = day_of(1984, 5, 1)
 
-pub live chart = chart_on(@hull, @day)
+var voyage = Voyage()
+pub var day: Day = opening_day
+
+pub live poster = @voyage.poster_on(@day)
 
 pub fn go_to(chosen: Day) { @day = chosen }
