@@ -3,7 +3,7 @@ import ./rules/headlines { causes, headline_for }
 import ./state
 import ./views/billing { Banner, Billing }
 import ./views/lettering { TypeCase }
-import ./views/world { World }
+import ./views/stage { Stage }
 
 view Page() {
   <main class="light">
@@ -11,9 +11,7 @@ view Page() {
     <article class="poster">
       <Banner/>
       <Billing headline={headline_for(state.poster.headliner)} causes={causes(state.poster)}/>
-      <svg viewBox="-90 -230 2580 1010" role="img" aria-label="The hull">
-        <World chart={state.poster.chart}/>
-      </svg>
+      <Stage/>
       <input
         type="range"
         aria-label="Date"

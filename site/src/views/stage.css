@@ -1,0 +1,1 @@
+.ship { display: block; width: 100% }
