@@ -39,3 +39,29 @@ main {
     radial-gradient(75% 90% at 50% 55%, transparent 55%, #b9701f55),
     repeating-conic-gradient(from -3deg at 50% 66%, #f3c860 0 6deg, var(--paper) 6.1deg 11.9deg, #f3c860 12deg);
 }
+
+.ringside {
+  position: relative;
+  display: grid;
+  grid-template-columns: 1fr 16em 1fr;
+  align-items: center;
+  gap: 6px 12px;
+  margin-top: -1px;
+  padding: 2px 22px 12px;
+  background: var(--navy);
+  color: var(--paper);
+}
+
+.ringside button {
+  min-height: 40px;
+  min-width: 40px;
+  border: 2px solid var(--paper);
+  background: none;
+  color: var(--paper);
+  font: bold 13px var(--serif);
+  letter-spacing: 0.08em;
+  text-transform: uppercase;
+}
+
+.ringside button:enabled:hover { background: var(--red); color: var(--paper) }
+.ringside button:focus-visible { outline: 2px solid var(--gold); outline-offset: 2px }

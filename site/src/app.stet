@@ -1,9 +1,10 @@
-import ./rules/calendar { date_text, last_day }
+import widgets/tooltips
 import ./rules/headlines { causes, headline_for }
 import ./state
 import ./views/billing { Banner, Billing }
 import ./views/lettering { TypeCase }
 import ./views/stage { Stage }
+import ./views/timeline { Dateline, Timeline, Transport }
 
 view Page() {
   <main class="light">
@@ -12,15 +13,12 @@ view Page() {
       <Banner/>
       <Billing headline={headline_for(state.poster.headliner)} causes={causes(state.poster)}/>
       <Stage/>
-      <input
-        type="range"
-        aria-label="Date"
-        min="0"
-        max={last_day}
-        value={state.day}
-        on.input={state.go_to(value)}
-      />
-      <p class="date">{date_text(state.day)}</p>
+      <div class="ringside">
+        <Timeline/>
+        <Transport/>
+        <Dateline/>
+      </div>
     </article>
+    <tooltips.Tooltips/>
   </main>
 }

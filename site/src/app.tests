@@ -1,4 +1,4 @@
-import test_tabs { css, open_tab }
+import test_tabs { css, open_tab, wait }
 
 with test_tabs
 
@@ -43,4 +43,62 @@ test "dry dock drowns the world from the stern, and the old lands come back" {
   tab.type("Date", "4400")
   expect tab.texts(css(".headline")) == ["Quaysia rises again by popular demand"]
   expect tab.count(css(".land")) == 8
+}
+
+test "the acts can be stepped through from the launch to the finale" {
+  set_time_limit(120s)
+  tab = open_tab("/")
+  tab.click("Back to the launch")
+  expect tab.texts(css(".date")) == ["1 January 1954"] and tab.is_disabled("Previous act")
+  tab.click("Next act")
+  expect tab.texts(css(".headline")) == ["Introducing New Champagne the smallest nation afloat"]
+  tab.click("Previous act")
+  expect tab.texts(css(".headline")) == ["Not one speck of rust for a strictly limited season"]
+
+  while not tab.is_disabled("Next act") {
+    tab.click("Next act")
+    expect tab.count(css(".headline .face")) == 2 and tab.count(css(".causes li")) > 0
+  }
+
+  expect tab.texts(css(".date")) == ["1 January 1994"]
+  expect tab.texts(css(".headline")) == ["Antiquaysia takes a bow the greatest rust on earth"]
+}
+
+test "the tally counts the bottle's two square feet on the day that it breaks" {
+  tab = open_tab("/")
+  tab.type("Date", "161")
+  expect tab.has_text(css(".tally"), "Rust: 0 of")
+  tab.press_in("Date", "shift+right")
+  expect tab.texts(css(".date")) == ["12 June 1954"] and tab.has_text(css(".tally"), "Rust: 2 of")
+}
+
+test "arrow keys move by thirty days, and stop at the launch" {
+  tab = open_tab("/")
+  tab.type("Date", "10")
+  tab.press_in("Date", "left")
+  expect tab.value("Date") == "0"
+  tab.press_in("Date", "right")
+  expect tab.value("Date") == "30"
+}
+
+test "the show plays until it's paused, dragged or over, and then starts again" {
+  tab = open_tab("/")
+  tab.set_frame_rate(5)
+  tab.click("Play")
+  wait(1s)
+  tab.click("Pause")
+  paused_on = tab.value("Date")
+  wait(1s)
+  expect tab.value("Date") == paused_on and tab.texts(css(".date")) != ["10 April 1984"]
+
+  tab.click("Play")
+  tab.type("Date", "14590")
+  wait(1s)
+  expect tab.value("Date") == "14590"
+
+  tab.click("Play")
+  wait(2s)
+  expect tab.value("Date") == "14610"
+  tab.click("Play")
+  expect tab.has_text(css(".date"), "January 1954") and tab.is_visible("Pause")
 }

@@ -1,13 +1,41 @@
 // What the page knows, and the only ways to change it.
-import ./rules/calendar { Day, day_of }
+import ./rules/calendar { Day, day_of, last_day }
+import ./rules/running_order { days_a_second }
 import ./rules/voyage { Voyage }
 
 // The page opens on its best act.
-const opening_day = day_of(1984, 5, 1)
+const opening_day = day_of(1984, 4, 10)
 
-var voyage = Voyage()
+pub var voyage = Voyage()
 pub var day: Day = opening_day
+pub var is_playing = false
 
 pub live poster = @voyage.poster_on(@day)
 
-pub fn go_to(chosen: Day) { @day = chosen }
+pub fn go_to(chosen: Day) {
+  @is_playing = false
+  @day = chosen
+}
+
+pub fn play_or_pause() {
+  if @day == last_day { @day = 0 }
+  @is_playing = not @is_playing
+}
+
+task play {
+  run while @is_playing
+
+  var exact_day = F64(@day)
+  var last_frame = await Window.next_frame()
+  while @day < last_day {
+    now = await Window.next_frame()
+
+    // A hidden tab gets no frames, and shouldn't miss the show.
+    seconds = min(now - last_frame, 250.0) / 1000.0
+    last_frame = now
+    exact_day += seconds * days_a_second(@voyage.acts, @day)
+    @day = exact_day.to_int_clamped(0, last_day)
+  }
+
+  @is_playing = false
+}

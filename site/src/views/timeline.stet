@@ -1,0 +1,88 @@
+// The controls for the date.
+import icons { Icon }
+import ../rules/calendar { Day, date_text, day_of, last_day, launch_year, years }
+import ../rules/docks { dock_days }
+import ../rules/plating { steel_area }
+import ../rules/running_order { next_stop, previous_stop }
+import ../state
+
+pub view Timeline() {
+  <div class="timeline">
+    <input
+      type="range"
+      aria-label="Date"
+      aria-valuetext={date_text(state.day)}
+      min="0"
+      max={last_day}
+      value={state.day}
+      on.input={state.go_to(value)}
+      on.keydown={nudge(event)}
+    />
+    <div class="scale" aria-hidden="true">
+      for year in launch_year..=launch_year + years by 5 {
+        <span class="year" style.left="{percent(day_of(year, 1, 1))}%">{year}</span>
+      }
+      for day in dock_days {
+        <span class="notice" style.left="{percent(day)}%">"Dry dock"</span>
+      }
+    </div>
+  </div>
+}
+
+fn percent(day: Day) -> F64 { 100.0 * F64(day) / F64(last_day) }
+
+// Rust does nothing visible in a day, so an arrow key moves by thirty unless Shift is held.
+fn nudge(event: KeyEvent) {
+  direction = match event.key {
+    "ArrowLeft" | "ArrowDown" => -1
+    "ArrowRight" | "ArrowUp" => 1
+    else => return
+  }
+
+  if event.alt or event.meta { return }
+  event.prevent_default()
+  days = if event.shift { 1 } else { 30 }
+  state.go_to((state.day + direction * days).clamp(0, last_day))
+}
+
+pub view Transport() {
+  <div class="transport">
+    <Step label="Back to the launch" to={if state.day > 0 { 0 } else { none }}>
+      <Icon name={icons.skip_back}/>
+    </Step>
+    <Step label="Previous act" to={previous_stop(state.voyage.acts, state.day)}>
+      <Icon name={icons.chevron_left}/>
+    </Step>
+    <button class="play" on.click={state.play_or_pause()}>
+      if state.is_playing {
+        <Icon name={icons.pause}/>"Pause"
+      } else {
+        <Icon name={icons.play}/>"Play"
+      }
+    </button>
+    <Step label="Next act" to={next_stop(state.voyage.acts, state.day)}>
+      <Icon name={icons.chevron_right}/>
+    </Step>
+  </div>
+}
+
+view Step(label: Str, to: Day?, children: view()) {
+  <button
+    class="icon"
+    aria-label={label}
+    data-tip={label}
+    disabled={to is none}
+    on.click={if to is some(day) { state.go_to(day) }}
+  >
+    children()
+  </button>
+}
+
+pub view Dateline() {
+  live rusted = state.poster.chart.rusted_area()
+
+  <p class="dateline">
+    <strong class="date">{date_text(state.day)}</strong>
+    <span class="tally">"Rust: {@rusted.with_commas()} of {steel_area.with_commas()} sq ft"</span>
+  </p>
+}
