@@ -102,3 +102,17 @@ test "the show plays until it's paused, dragged or over, and then starts again" 
   tab.click("Play")
   expect tab.has_text(css(".date"), "January 1954") and tab.is_visible("Pause")
 }
+
+test "the act is pointed out on the hull, and its place is named" {
+  tab = open_tab("/")
+  expect tab.attribute(css(".ring"), "transform") == "translate(1100 380)"
+
+  tab.type("Date", "650")
+  expect tab.has_text(css(".headline"), "The daring Cape of Mild Hope")
+  expect tab.texts(css(".place-name")) == ["Cape of Mild Hope", "Quaysia", "New Champagne"]
+
+  tab.type("Date", "1430")
+  expect tab.has_text(css(".headline"), "Quaysia is now a continent")
+    and tab.count(css(".ring")) == 0
+  expect tab.attribute(css(".starring"), "d") == tab.attribute(css("[data-land='1']"), "d")
+}

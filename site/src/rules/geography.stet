@@ -22,7 +22,7 @@ const view_to_name_a_cape = 12
 const view_to_stay_a_cape = 9
 const smallest_land_with_capes = 100
 const smallest_new_sea = 12
-const smallest_sea = 3
+const smallest_sea = 5
 
 // At how many points of the compass there's sea, for someone who stands on the shore here.
 fn sea_view(chart: Chart, cell: Cell) -> Int {

@@ -4,7 +4,7 @@ import ./docks { days_in_dock, dock_days, newest_coat }
 import ./feats { Feat, Landmark, Rank, Share }
 import ./hull { Land }
 import ./logbook { entry_of, name_of, visitor_land }
-import ./place_names { cape_name, sea_name }
+import ./place_names { cape_name, sea_name, without_article }
 import ./voyage { Poster }
 
 pub data Headline { news: Text, flourish: Text }
@@ -56,7 +56,8 @@ pub fn headline_for(feat: Feat) -> Headline {
       pick(touch_flourishes, border.land + border.other_land),
     )
     :hemispheres(_) => bill("Two hemispheres will now touch,", "without a net")
-    :cape(_, number) => bill("The daring {bare(cape_name(number))}", pick(cape_flourishes, number))
+    :cape(_, number) =>
+      bill("The daring {without_article(cape_name(number))}", pick(cape_flourishes, number))
     :sea(_, number) => bill("{sea_name(number)} is surrounded", pick(sea_flourishes, number))
     :arrival(land, landmark, _) => bill("{name_of(land)} {stunt(landmark).0}", stunt(landmark).1)
     :share(share) => bill("{portion(share)} of the ship is rust", "and still she floats")
@@ -67,7 +68,6 @@ pub fn headline_for(feat: Feat) -> Headline {
 
 fn bill(news: Str, flourish: Str) -> Headline { Headline { news, flourish } }
 fn pick(choices: [Text], number: Int) -> Text { choices[number % choices.size] }
-fn bare(name: Str) -> Text { name.strip_prefix("The ") else name }
 
 table rank_flourish(rank: Rank) -> Str {
   :speck or :island => "visible from the cheap seats"

@@ -18,6 +18,8 @@ const seas: List<Text> = [
 pub fn cape_name(number: Size) -> Text { numbered(capes, number) }
 pub fn sea_name(number: Size) -> Text { numbered(seas, number) }
 
+pub fn without_article(name: Str) -> Text { name.strip_prefix("The ") else name }
+
 fn numbered(names: [Text], number: Size) -> Text {
   name = names[number % names.size]
   if number < names.size { name } else { name + ", Again".repeat(number / names.size) }

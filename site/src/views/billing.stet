@@ -31,7 +31,7 @@ pub view Billing(headline: Headline, causes: [LogEntry]) {
         sag={50.0}
       />
       <Lettering
-        text={headline.flourish}
+        text="* {headline.flourish} *"
         ink={:navy}
         top={160.0}
         height={54.0}

@@ -73,15 +73,22 @@ view Bunting(from: (F64, F64), to: (F64, F64)) {
   }
 }
 
-// These are stage waves, cranked along by the date. They stay below the keel so as to hide no rust.
-pub view Waves(day: Day) {
-  crests = "M-480 800V0{"c30 0 40-34 84-34c-16 12-4 34 36 34".repeat(28)}V800z"
-  shift = day / 4 % 120
+// The rows in front of the ship stay below her keel, so as to hide no rust.
+pub table WaveRow | level: Int | direction: Int {
+  back            | 640        | 1
+  middle          | 724        | -1
+  front           | 756        | 1
+}
 
-  <g class="inked waves">
-    <path class="far-wave" d={crests} transform="translate({-shift} 724)"/>
-    <path class="near-wave" d={crests} transform="translate({shift} 756)"/>
-  </g>
+const crests = "M-480 800V0{"c30 0 40-34 84-34c-16 12-4 34 36 34".repeat(28)}V800z"
+
+// These are stage waves, cranked along by the date.
+pub view Wave(row: WaveRow, day: Day) {
+  <path
+    class="inked {row.name}-wave"
+    d={crests}
+    transform="translate({row.direction * (day / 4 % 120)} {row.level})"
+  />
 }
 
 pub view DryDock(columns_painted: Int) {

@@ -30,7 +30,7 @@ fn cut(width: Int, take parts: List<Text>, take gems: List<Int> = []) -> Glyph {
 
 fn on_stem(width: Int, parts: List<Text>) -> Glyph { cut(width, parts + [stem(10)], gems: [22]) }
 
-pub const alphabet = "ABCDEFGHIJKLMNOPQRSTUVWXYZ,:'- "
+pub const alphabet = "ABCDEFGHIJKLMNOPQRSTUVWXYZ,:'-* "
 
 pub fn glyph(letter: u8) -> Glyph {
   match letter {
@@ -152,6 +152,7 @@ pub fn glyph(letter: u8) -> Glyph {
     ',' => cut(26, ["M13 74Q27 74 27 92Q27 112 7 120L3 113Q14 107 14 100Q0 100 0 87Q0 74 13 74z"])
     '\'' => cut(26, ["M13-2Q27-2 27 16Q27 36 7 44L3 37Q14 31 14 24Q0 24 0 11Q0-2 13-2z"])
     ':' => cut(28, ["M14 24l14 16l-14 16l-14-16zM14 68l14 16l-14 16l-14-16z"])
+    '*' => cut(84, ["M42 8l10 31h32L58 58l10 31L42 70L16 89l10-31L0 39h32z"])
     '-' => cut(36, ["M0 44h36v18H0z"])
     ' ' => cut(34, [])
     else => panic("the printer has no such letter")

@@ -20,6 +20,7 @@ path { fill-rule: evenodd; stroke-linejoin: round }
 .tint-5 { fill: #973818 }
 .land.visitor { fill: var(--gold) }
 .coast { stroke: #3a1408; stroke-width: 3.5 }
+.starring { fill: #ffe9a01f; stroke: #fff3b0; stroke-width: 4.5 }
 .pit { fill: #4a1a0955 }
 .flake { fill: #ffd08a55 }
 

@@ -3,6 +3,7 @@ import ../rules/chart { Chart }
 import ../rules/coast { coastlines, drowned_coastlines, path_of, territories, units_a_cell }
 import ../rules/docks { columns_painted, newest_coat }
 import ../rules/grain { scatter }
+import ../rules/hull { Land }
 import ../rules/logbook { visitor_land }
 import ../rules/plating { bottom_edge, bow, columns, stern, top_edge }
 
@@ -23,14 +24,15 @@ fn position(column: F64, row: F64) -> Text {
   "{(column * F64(units_a_cell)).to_fixed(0)} {(row * F64(units_a_cell)).to_fixed(1)}"
 }
 
-pub view World(chart: Chart) {
+// The `starring` land is outlined in light.
+pub view World(chart: Chart, starring: Land?) {
   <defs>
     <clipPath id="hull-shape"><path d={hull_outline}/></clipPath>
     <Pitting/>
   </defs>
   <g clip-path="url(#hull-shape)">
     <Paint chart={chart}/>
-    <Lands chart={chart}/>
+    <Lands chart={chart} starring={starring}/>
     <path class="seams" d={seams}/>
     <path class="rivets" d={seams} transform="translate(8 8)"/>
   </g>
@@ -51,7 +53,7 @@ view Paint(chart: Chart) {
   </g>
 }
 
-view Lands(chart: Chart) {
+view Lands(chart: Chart, starring: Land?) {
   live coast = path_of(coastlines(chart))
   live outlines = territories(chart)
 
@@ -67,6 +69,7 @@ view Lands(chart: Chart) {
     />
   }
   <path class="coast" fill="url(#pitting)" d={@coast}/>
+  <path class="starring" d={path_of(@outlines.filter(outline => outline.land == starring))}/>
 }
 
 view Pitting() {

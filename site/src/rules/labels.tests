@@ -1,0 +1,22 @@
+import ./voyage { Voyage }
+
+test "names never overlap, and a place that the headline names is named on the hull" {
+  voyage = Voyage()
+  for act in voyage.acts {
+    poster = voyage.poster_on(act.day)
+    placed = labels(poster)
+    for i, label in placed {
+      expect not placed[..i].any(other => other.box.overlaps(label.box))
+    }
+
+    news = headline_for(poster.headliner).news
+    names = poster.chart.lands().map(name_of) + capes_and_seas(poster).map(place => place.name)
+    for name in names.filter(name => news.contains(without_article(name))) {
+      expect placed.map(label => label.name).has(name)
+    }
+  }
+}
+
+test "a freshly painted hull has no names on it" {
+  expect labels(Voyage().poster_on(8400)).is_empty()
+}
