@@ -116,3 +116,32 @@ test "the act is pointed out on the hull, and its place is named" {
     and tab.count(css(".ring")) == 0
   expect tab.attribute(css(".starring"), "d") == tab.attribute(css("[data-land='1']"), "d")
 }
+
+test "pointing at a shore gives the incident that founded it" {
+  tab = open_tab("/")
+  tab.type("Date", "398")
+  tab.point_at(css(".ship"), 860.0, 380.0)
+  expect tab.texts(css(".plaque p"))
+    == ["Quaysia, a speck of 8 sq ft", "Founded 3 February 1955: Bumped quay. Soup for lunch."]
+  expect tab.attribute(css(".scene"), "transform") == "translate(880 400)"
+
+  tab.point_at(css(".ship"), 1200.0, 300.0)
+  expect tab.count(css(".plaque")) == 0
+
+  tab.type("Date", "4200")
+  tab.point_at(css(".ship"), 860.0, 380.0)
+  expect tab.has_text(css(".plaque"), "Quaysia, drowned under paint")
+  tab.hover("Play")
+  expect tab.count(css(".plaque")) == 0
+}
+
+test "a finger or the arrow keys can point too" {
+  tab = open_tab("/")
+  tab.finger_down(css(".ship"), 540.0, 440.0)
+  tab.finger_up()
+  expect tab.has_text(css(".plaque"), "Founded 8 September 1970: Barge. Corned beef for lunch.")
+
+  for _ in 0..15 { tab.press_in(css(".ship"), "right") }
+  expect tab.attribute(css(".reticle"), "transform") == "translate(840 440)"
+  expect tab.has_text(css(".plaque"), "Bumped quay.")
+}

@@ -125,7 +125,7 @@ pub fn causes(poster: Poster) -> List<LogEntry> {
 }
 
 pub fn founding(poster: Poster, land: Land) -> LogEntry {
-  LogEntry { day: poster.founding_day(land), wording: entry_of(land).wording() }
+  LogEntry { day: poster.damage_behind(land).day, wording: entry_of(land).wording() }
 }
 
 fn leaving_dock(dock: Int) -> LogEntry {

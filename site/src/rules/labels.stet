@@ -99,9 +99,9 @@ fn is_on_hull(berth: Rectangle) -> Bool {
   [-1, 1].all(across => [-1, 1].all(down => berth.steel_under(across, down) is not none))
 }
 
-// A name that lies on someone else's land would seem to be theirs.
+// A name that lies on someone else's land would seem to be theirs. An inland sea's has no choice.
 fn trespass(berth: Rectangle, chart: Chart, home: Cell) -> Int {
-  if berth.centre == centre_of(home) { return 0 }
+  if berth.centre == centre_of(home) or chart.is_sea(home) { return 0 }
   [-1, 0, 1].count(
     across => berth.steel_under(across, 0) is some(cell)
       and chart.land_at(cell) is some(land)

@@ -3,7 +3,7 @@
 import ./calendar { Day }
 import ./chart { Chart, chart_on, depends_only_on_the_past }
 import ./feats { Feat, is_true }
-import ./hull { Hull, Land }
+import ./hull { Damage, Hull, Land }
 import ./logbook { Scrape, logged_damage, visitor_land }
 import ./plating { cell_count }
 import ./programme { Act, acts_until, book_acts, top_of_the_bill }
@@ -62,8 +62,9 @@ pub proof fn scrape_changes_nothing_before_it(voyage: Voyage, scrape: Scrape, da
   }
 }
 
-// The day of the incident that founded this land, or tried to.
-pub fn Poster.founding_day(self, land: Land) -> Day {
-  if land != visitor_land { return logged_damage[land].day }
-  @scrape?.day else panic("the visitor has no land before they scrape")
+// The damage that founded this land, or tried to.
+pub fn Poster.damage_behind(self, land: Land) -> Damage {
+  if land != visitor_land { return logged_damage[land] }
+  scrape = @scrape else panic("the visitor has no land before they scrape")
+  scrape.damage()
 }

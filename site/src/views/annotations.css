@@ -17,3 +17,6 @@
 .rim { stroke: var(--ink); stroke-width: 18 }
 .hoop { stroke: #fff3b0; stroke-width: 12 }
 .bulbs { stroke: var(--red); stroke-width: 8; stroke-dasharray: 0 1; stroke-linecap: round }
+
+.backing { fill: none; stroke: var(--ink); stroke-width: 13; stroke-linecap: round }
+.chalk { fill: none; stroke: white; stroke-width: 6; stroke-linecap: round }

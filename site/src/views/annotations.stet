@@ -31,3 +31,24 @@ pub view RingOfLights(cell: Cell) {
     <circle class="bulbs" r={ring_radius} pathLength="16"/>
   </g>
 }
+
+// X marks the spot. Damage that missed the hull has no spot to mark.
+pub view SceneOfIncident(cells: [Cell]) {
+  at = centre_of(cells.get(cells.size / 2) else return)
+  cross = "M-11-11L11 11M11-11L-11 11"
+
+  <g class="scene" transform="translate({at.x} {at.y})">
+    <path class="backing" d={cross}/>
+    <path class="chalk" d={cross}/>
+  </g>
+}
+
+pub view Reticle(cell: Cell) {
+  at = centre_of(cell)
+  hairs = "M-40 0h24M40 0h-24M0-40v24M0 40v-24"
+
+  <g class="reticle" transform="translate({at.x} {at.y})">
+    <path class="backing" d={hairs}/>
+    <path class="chalk" d={hairs}/>
+  </g>
+}

@@ -10,5 +10,6 @@
 .gold { fill: var(--gold) }
 .crate { fill: #dcae6e }
 
-.far-wave { fill: #5fa6a6 }
-.near-wave { fill: var(--navy); stroke: var(--paper) }
+.back-wave { fill: #9fd3cf }
+.middle-wave { fill: #5fa6a6 }
+.front-wave { fill: var(--navy); stroke: var(--paper) }

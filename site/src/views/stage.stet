@@ -1,29 +1,116 @@
-// The ship in its ring.
+// The ship in its ring, and what the pointer does there.
+import extra/zoomable { Zoomable }
+import ../rules/coast { centre_of, units_a_cell }
 import ../rules/docks { columns_painted }
+import ../rules/enquiries { fortunes, land_pointed_at }
+import ../rules/calendar { date_text }
+import ../rules/headlines { founding }
+import ../rules/hull { Land }
 import ../rules/labels { labels }
+import ../rules/logbook { name_of }
 import ../rules/places { limelight }
+import ../rules/plating { Cell, cell_at, column_of, row_of, steel_at }
 import ../state
-import ./annotations { PlaceNames, RingOfLights }
+import ./annotations { PlaceNames, Reticle, RingOfLights, SceneOfIncident }
 import ./scenery { DryDock, Upperworks, Wave }
 import ./world { World }
 
-pub view Stage() {
-  live light = limelight(state.poster)
+// The part of the drawing that's shown, in the poster's units.
+const left = -90.0
+const top = -222.0
+const width = 2580.0
+const height = 1000.0
 
-  <svg class="ship" viewBox="-90 -222 2580 1000" role="img" aria-label="The hull">
-    if columns_painted(state.day) is none { <Wave row={:back} day={state.day}/> }
-    <Upperworks/>
-    <World
-      chart={state.poster.chart}
-      starring={if @light is :outline(land) { land } else { none }}
-    />
-    if columns_painted(state.day) is some(columns) {
-      <DryDock columns_painted={columns}/>
-    } else {
-      <Wave row={:middle} day={state.day}/>
-      <Wave row={:front} day={state.day}/>
-    }
-    if @light is :ring(cell) { <RingOfLights cell={cell}/> }
-    <PlaceNames labels={labels(state.poster)}/>
-  </svg>
+fn cell_under(event: PointerEvent) -> Cell? {
+  x = (left + event.x * width / event.width) / F64(units_a_cell)
+  y = (top + event.y * height / event.height) / F64(units_a_cell)
+  steel_at(try x.round().to_int(), try y.round().to_int())
+}
+
+table arrow_direction(key: Str) -> (Int, Int)? {
+  "ArrowLeft"  => (-1, 0)
+  "ArrowRight" => (1, 0)
+  "ArrowUp"    => (0, -1)
+  "ArrowDown"  => (0, 1)
+  else         => none
+}
+
+const amidships = cell_at(120, 36)
+
+pub view Stage() {
+  var pointer: Cell? = none
+  live pointed_land = if @pointer is some(cell) {
+    land_pointed_at(state.poster.chart, cell)
+  } else {
+    none
+  }
+
+  fn steer(event: KeyEvent) {
+    (across, down) = arrow_direction(event.key) else return
+    event.prevent_default()
+    event.stop_propagation()
+    from = @pointer else amidships
+    @pointer = steel_at(column_of(from) + 2 * across, row_of(from) + 2 * down) else from
+  }
+
+  <div class="stage">
+    <Zoomable label="The ship" most={4.0}>
+      <svg
+        class="ship"
+        viewBox="{left} {top} {width} {height}"
+        role="application"
+        tabindex="0"
+        aria-label="The hull. Use the arrow keys to point."
+        on.keydown={steer(event)}
+        on.blur={@pointer = none}
+        on.pointermove={@pointer = cell_under(event)}
+        on.click={@pointer = cell_under(event)}
+        on.pointerleave={if not event.touch { @pointer = none }}
+      >
+        <Ship pointed_land={@pointed_land}/>
+        if @pointer is some(cell) { <g class="cursor"><Reticle cell={cell}/></g> }
+      </svg>
+    </Zoomable>
+    <div class="enquiries" role="status">
+      if @pointed_land is some(land) { <Plaque land={land}/> }
+    </div>
+  </div>
+}
+
+view Ship(pointed_land: Land?) {
+  live light = limelight(state.poster)
+  live starring = if pointed_land is none and @light is :outline(land) {
+    land
+  } else {
+    pointed_land
+  }
+
+  live painted = columns_painted(state.day)
+  live names = labels(state.poster)
+
+  if @painted is none { <Wave row={:back} day={state.day}/> }
+  <Upperworks/>
+  <World chart={state.poster.chart} starring={@starring}/>
+  if @painted is some(columns) {
+    <DryDock columns_painted={columns}/>
+  } else {
+    <Wave row={:middle} day={state.day}/>
+    <Wave row={:front} day={state.day}/>
+  }
+  if @light is :ring(cell) { <RingOfLights cell={cell}/> }
+
+  // The land that's pointed at gives up its name to the plaque, which leaves room for the cross.
+  <PlaceNames labels={@names.filter(label => label.name != pointed_land.map(name_of))}/>
+  if pointed_land is some(land) {
+    <SceneOfIncident cells={state.poster.damage_behind(land).cells}/>
+  }
+}
+
+view Plaque(land: Land) {
+  entry = founding(state.poster, land)
+
+  <div class="plaque">
+    <p><strong>{name_of(land)}</strong>", {fortunes(state.poster.chart, land)}"</p>
+    <p class="entry">"Founded {date_text(entry.day)}: " <q>{entry.wording}</q></p>
+  </div>
 }
