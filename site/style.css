@@ -25,7 +25,7 @@ html, body, main { margin: 0; background: var(--night) }
 
 /* The poster is as wide as it can be with its controls still in the window. */
 main {
-  width: min(100%, max(960px, (100dvh - 160px) * 1.8));
+  width: min(100%, max(960px, (100dvh - 190px) * 1.83));
   margin: 0 auto;
   padding: 10px;
 }

@@ -3,11 +3,12 @@ import ./rules/headlines { causes, headline_for }
 import ./state
 import ./views/billing { Banner, Billing }
 import ./views/lettering { TypeCase }
+import ./views/scraping { Patter, ScrapeButton }
 import ./views/stage { Stage }
 import ./views/timeline { Dateline, Timeline, Transport }
 
 view Page() {
-  <main class="light">
+  <main class="light" on.keydown.escape={state.stop_aiming()}>
     <TypeCase/>
     <article class="poster">
       <Banner/>
@@ -17,6 +18,8 @@ view Page() {
         <Timeline/>
         <Transport/>
         <Dateline/>
+        <ScrapeButton/>
+        <Patter/>
       </div>
     </article>
     <tooltips.Tooltips/>

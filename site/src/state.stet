@@ -1,14 +1,22 @@
 // What the page knows, and the only ways to change it.
+import router
 import ./rules/calendar { Day, day_of, last_day }
+import ./rules/links { read_scrape, write_scrape }
+import ./rules/logbook { Scrape }
+import ./rules/plating { Cell }
 import ./rules/running_order { days_a_second }
 import ./rules/voyage { Voyage }
 
-// The page opens on its best act.
+// The page opens on its best act, unless its address has a scrape to show.
 const opening_day = day_of(1984, 4, 10)
 
-pub var voyage = Voyage()
-pub var day: Day = opening_day
+live unscraped = Voyage()
+live scrape = read_scrape(router.query("scrape") else "")
+pub live voyage = if @scrape is some(scrape) { @unscraped.with_scrape(scrape) } else { @unscraped }
+
+pub var day: Day = @scrape?.day else opening_day
 pub var is_playing = false
+pub var is_aiming = false
 
 pub live poster = @voyage.poster_on(@day)
 
@@ -21,6 +29,21 @@ pub fn play_or_pause() {
   if @day == last_day { @day = 0 }
   @is_playing = not @is_playing
 }
+
+pub fn start_aiming() {
+  @is_playing = false
+  @is_aiming = true
+}
+
+pub fn stop_aiming() { @is_aiming = false }
+
+pub fn make_scrape(cell: Cell) {
+  @is_playing = false
+  @is_aiming = false
+  router.replace("?scrape={write_scrape(Scrape { day: @day, cell })}")
+}
+
+pub fn take_back_scrape() { router.replace("/") }
 
 task play {
   run while @is_playing

@@ -23,9 +23,5 @@ pub fn land_pointed_at(chart: Chart, cell: Cell) -> Land? {
 pub fn fortunes(chart: Chart, land: Land) -> Text {
   area = chart.area(land)
   if rank_of(area) is some(rank) { return "{rank.title} of {area.with_commas()} sq ft" }
-  if chart.drowned.has(land) {
-    "drowned under paint"
-  } else {
-    "nowhere, as that spot was rust already"
-  }
+  if chart.drowned.has(land) { "drowned under paint" } else { "nowhere to be seen" }
 }

@@ -1,6 +1,7 @@
 .stage { position: relative }
 .ship { display: block; width: 100%; user-select: none }
 
+.ship.aiming { cursor: crosshair }
 .ship:focus { outline: none }
 .ship:focus-visible { outline: 3px solid var(--navy); outline-offset: -4px }
 .ship:not(:focus-visible, .aiming) .cursor { display: none }

@@ -39,13 +39,26 @@ const amidships = cell_at(120, 36)
 
 pub view Stage() {
   var pointer: Cell? = none
-  live pointed_land = if @pointer is some(cell) {
+  live pointed_land = if not state.is_aiming and @pointer is some(cell) {
     land_pointed_at(state.poster.chart, cell)
   } else {
     none
   }
 
+  fn choose(spot: Cell?) {
+    @pointer = spot
+    if state.is_aiming and spot is some(cell) {
+      state.make_scrape(cell)
+      @pointer = none
+    }
+  }
+
   fn steer(event: KeyEvent) {
+    if event.key is "Enter" | " " and state.is_aiming {
+      event.prevent_default()
+      if @pointer is none { @pointer = amidships } else if not event.repeat { choose(@pointer) }
+    }
+
     (across, down) = arrow_direction(event.key) else return
     event.prevent_default()
     event.stop_propagation()
@@ -56,7 +69,9 @@ pub view Stage() {
   <div class="stage">
     <Zoomable label="The ship" most={4.0}>
       <svg
+        id="ship"
         class="ship"
+        class.aiming={state.is_aiming}
         viewBox="{left} {top} {width} {height}"
         role="application"
         tabindex="0"
@@ -64,7 +79,7 @@ pub view Stage() {
         on.keydown={steer(event)}
         on.blur={@pointer = none}
         on.pointermove={@pointer = cell_under(event)}
-        on.click={@pointer = cell_under(event)}
+        on.click={choose(cell_under(event))}
         on.pointerleave={if not event.touch { @pointer = none }}
       >
         <Ship pointed_land={@pointed_land}/>
@@ -72,7 +87,11 @@ pub view Stage() {
       </svg>
     </Zoomable>
     <div class="enquiries" role="status">
-      if @pointed_land is some(land) { <Plaque land={land}/> }
+      if state.is_aiming {
+        <Invitation/>
+      } else if @pointed_land is some(land) {
+        <Plaque land={land}/>
+      }
     </div>
   </div>
 }
@@ -112,5 +131,12 @@ view Plaque(land: Land) {
   <div class="plaque">
     <p><strong>{name_of(land)}</strong>", {fortunes(state.poster.chart, land)}"</p>
     <p class="entry">"Founded {date_text(entry.day)}: " <q>{entry.wording}</q></p>
+  </div>
+}
+
+view Invitation() {
+  <div class="plaque">
+    <p><strong>"A volunteer!"</strong>" Pick a spot to scrape on {date_text(state.day)}."</p>
+    <p class="entry">"Click or tap the hull, or use the arrow keys and Enter."</p>
   </div>
 }

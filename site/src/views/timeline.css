@@ -50,6 +50,8 @@ input:focus-visible::-moz-range-thumb { outline: 2px solid var(--gold); outline-
 .notice { top: 0; color: #9fd3cf; font-style: italic }
 .notice::after { content: ""; display: block; width: 2px; height: 9px; margin: 1px auto 0; background: currentColor }
 
+.yours { padding: 0 3px; background: linear-gradient(var(--navy) 14px, transparent 0); color: var(--gold); font-weight: bold }
+
 .transport { display: flex; gap: 6px }
 .play { min-width: 7.5em }
 

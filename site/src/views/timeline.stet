@@ -25,6 +25,9 @@ pub view Timeline() {
       for day in dock_days {
         <span class="notice" style.left="{percent(day)}%">"Dry dock"</span>
       }
+      if state.voyage.scrape is some(scrape) {
+        <span class="notice yours" style.left="{percent(scrape.day)}%">"Your scrape"</span>
+      }
     </div>
   </div>
 }

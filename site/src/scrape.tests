@@ -1,0 +1,85 @@
+// Page tests of the visitor's one scrape.
+import test_tabs { BrowserTab, css, open_tab, wait }
+
+with test_tabs
+
+fn click_hull(tab: BrowserTab, x: F64, y: F64) {
+  tab.point_at(css(".ship"), x, y)
+  tab.pointer_down()
+  tab.pointer_up()
+}
+
+fn poster_on(tab: BrowserTab, day: Int) -> (Text?, List<Text>) {
+  tab.type("Date", "{day}")
+  (tab.attribute(css(".coast"), "d"), tab.texts(css(".headline, .causes li, .place-name, .tally")))
+}
+
+test "a scrape founds Yourope where and when it's made, and changes nothing earlier" {
+  set_time_limit(120s)
+  tab = open_tab("/")
+  (eve, end) = (poster_on(tab, 499), poster_on(tab, 14_610))
+  tab.type("Date", "500")
+  tab.click("Make your one scrape")
+  click_hull(tab, 500.0, 420.0)
+
+  expect tab.address() == "/?scrape=500-50-42"
+  expect tab.texts(css(".headline")) == ["Introducing Yourope a volunteer from the audience"]
+  expect tab.has_text(css(".causes"), "16 May 1955: Member of public seen near hull with key.")
+  expect tab.has_text(css(".patter"), "Your scrape, Yourope, is a speck of 4 sq ft.")
+  expect poster_on(tab, 499) == eve and tab.has_text(css(".patter"), "not until 16 May 1955")
+  expect poster_on(tab, 14_610) != end and tab.has_text(css(".patter"), "is an empire of")
+
+  // There's no second scrape, but the first can be taken back.
+  click_hull(tab, 1200.0, 520.0)
+  expect tab.address() == "/?scrape=500-50-42"
+  tab.click("Take back your scrape")
+  expect poster_on(tab, 14_610) == end and tab.address() == "/"
+}
+
+test "a click that misses the hull, or comes after a change of heart, doesn't use the scrape" {
+  tab = open_tab("/")
+  click_hull(tab, 1200.0, 520.0)
+  tab.click("Make your one scrape")
+  click_hull(tab, 700.0, -100.0)
+  expect tab.is_visible("Think better of it")
+  tab.press("escape")
+  click_hull(tab, 1200.0, 520.0)
+  tab.click("Make your one scrape")
+  tab.click("Think better of it")
+  click_hull(tab, 1200.0, 520.0)
+  expect tab.address() == "/" and tab.is_visible("Make your one scrape")
+}
+
+test "dragging the zoomed ship doesn't scrape it, and a click then lands where it's aimed" {
+  tab = open_tab("/")
+  tab.click("Zoom in")
+  wait(1s)
+  tab.click("Make your one scrape")
+  tab.point_at(css(".ship"), 1400.0, 300.0)
+  tab.pointer_down()
+  tab.point_at(css(".ship"), 1200.0, 300.0)
+  tab.pointer_up()
+  wait(2s)
+  expect tab.address() == "/"
+  click_hull(tab, 1500.0, 200.0)
+  expect tab.address() == "/?scrape=11057-150-20"
+}
+
+test "a scrape can be made from the keyboard, and stops the show" {
+  tab = open_tab("/")
+  tab.click("Play")
+  tab.click("Make your one scrape")
+  for key in ["up", "up", "left", "enter"] { tab.press(key) }
+  expect tab.address().ends_with("-118-32") and tab.is_visible("Play")
+}
+
+test "a link opens at its scrape, and a mangled link is ignored" {
+  tab = open_tab("/?scrape=4000-84-40")
+  expect tab.value("Date") == "4000"
+  expect tab.texts(css(".headline"))
+    == ["Quaysia takes a direct hit and, being rust, feels nothing"]
+  expect tab.has_text(css(".patter"), "You scraped rust, which founds nothing.")
+
+  mangled = open_tab("/?scrape=4000-0-0")
+  expect mangled.is_visible("Make your one scrape")
+}
