@@ -23,6 +23,9 @@
 
 html, body, main { margin: 0; background: var(--night) }
 
+/* The page grows with the log, and a scroll bar that came and went would jog the slider. */
+html { overflow-y: scroll }
+
 /* The poster is as wide as it can be with its controls still in the window. */
 main {
   width: min(100%, max(960px, (100dvh - 190px) * 1.83));

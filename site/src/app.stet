@@ -2,6 +2,7 @@ import widgets/tooltips
 import ./rules/headlines { causes, headline_for }
 import ./state
 import ./views/billing { Banner, Billing }
+import ./views/gazetteer { Gazetteer }
 import ./views/lettering { TypeCase }
 import ./views/scraping { Patter, ScrapeButton }
 import ./views/stage { Stage }
@@ -10,7 +11,7 @@ import ./views/timeline { Dateline, Timeline, Transport }
 view Page() {
   <main class="light" on.keydown.escape={state.stop_aiming()}>
     <TypeCase/>
-    <article class="poster">
+    <article id="poster" class="poster">
       <Banner/>
       <Billing headline={headline_for(state.poster.headliner)} causes={causes(state.poster)}/>
       <Stage/>
@@ -22,6 +23,7 @@ view Page() {
         <Patter/>
       </div>
     </article>
+    <Gazetteer/>
     <tooltips.Tooltips/>
   </main>
 }

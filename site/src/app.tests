@@ -145,3 +145,22 @@ test "a finger or the arrow keys can point too" {
   expect tab.attribute(css(".reticle"), "transform") == "translate(840 440)"
   expect tab.has_text(css(".plaque"), "Bumped quay.")
 }
+
+test "the company lists the damage so far, and each date goes back to its debut" {
+  tab = open_tab("/?scrape=300-120-30")
+  tab.type("Date", "0")
+  expect tab.is_visible("Nothing to report.")
+
+  tab.type("Date", "746")
+  expect tab.texts(css(".gazetteer td strong"))
+    == ["New Champagne", "Yourope", "Quaysia", "Antiquaysia"]
+
+  tab.click("12 June 1954")
+  expect tab.has_text(css(".headline"), "Introducing New Champagne")
+  expect tab.texts(css(".gazetteer td")) == [
+    "12 June 1954",
+    "Ship named, belatedly. Bottle broke at third attempt. Sandwiches for lunch.",
+    "New Champagne",
+    "a speck of 2 sq ft",
+  ]
+}

@@ -40,7 +40,7 @@ table entry_for(incident: Incident) -> (Str, Str, Str) {
   :tug        => ("Tugoslavia", "Tug somewhat familiar.", "Mince")
   :ladle      => ("Ladelaide", "Cook lost ladle over side.", "No soup")
   :anchor     => ("Sri Anchor", "Anchor came up sideways.", "Rissoles")
-  :shoal      => ("Mongoolia", "Touched bottom off Goole. Not hard.", "Tripe")
+  :shoal      => ("Portugoole", "Touched bottom off Goole. Not hard.", "Tripe")
   :scupper    => ("Dripoli", "Scupper dripping. Told bosun.", "Cold tongue")
   :buoy       => ("Buoyhemia", "Found buoy.", "Pilchards")
   :barge      => ("Bargentina", "Barge.", "Corned beef")

@@ -1,0 +1,69 @@
+// The damage that has been logged so far, and what became of it.
+import fields
+import extra/data_table
+import ../rules/calendar { date_text }
+import ../rules/enquiries { fortunes }
+import ../rules/headlines { founding }
+import ../rules/logbook { name_of, visitor_land }
+import ../rules/voyage { Poster }
+import ../state
+import ./lettering { Lettering }
+
+pub data Row { land: Int, day: Int, entry: Text, name: Text, area: Int, fortunes: Text }
+pub Row is fields.Fields
+
+fn rows(poster: Poster) -> List<Row> {
+  var found = List<Row>()
+  for land in 0..=visitor_land {
+    if land == visitor_land and poster.scrape is none { continue }
+    entry = founding(poster, land)
+    if entry.day > poster.chart.day { continue }
+    found.push(Row {
+      land,
+      day: entry.day,
+      entry: entry.wording,
+      name: name_of(land),
+      area: poster.chart.area(land),
+      fortunes: fortunes(poster.chart, land),
+    })
+  }
+
+  found
+}
+
+const heading = "The full company"
+
+pub view Gazetteer() {
+  live columns = [
+    data_table.column("day", "Logged"),
+    data_table.column("entry", "The mate's remarks", sortable: false),
+    data_table.column("name", "Appearing as"),
+    data_table.column("area", "Now", numeric: true),
+  ]
+  live table = data_table.table(rows(state.poster), row => row.name, @columns, default_sort: "day")
+
+  <section class="gazetteer">
+    <h2>
+      <span class="sr-only">{heading}</span>
+      <svg viewBox="-500 0 1000 76" aria-hidden="true">
+        <Lettering text="* {heading} *" ink={:red} top={8.0} height={56.0} width={960.0}/>
+      </svg>
+    </h2>
+    <p class="subheading">"Being all the damage in the ship's log, up to {date_text(state.day)}"</p>
+    <data_table.Table table={@table} label="Logged damage" empty="Nothing to report.">
+      view cell(row, field) {
+        match field {
+          "day" => <button class="link" on.click={revisit(row)}>{date_text(row.day)}</button>
+          "entry" => <span class="remarks">{row.entry}</span>
+          "name" => <strong>{row.name}</strong>
+          else => "{row.fortunes}"
+        }
+      }
+    </data_table.Table>
+  </section>
+}
+
+fn revisit(row: Row) {
+  state.go_to(row.day)
+  Window.scroll_to("poster")
+}
