@@ -46,7 +46,7 @@ main {
 .ringside {
   position: relative;
   display: grid;
-  grid-template-columns: 1fr 16em 1fr;
+  grid-template-columns: 1fr minmax(0, 18em) 1fr;
   align-items: center;
   gap: 6px 12px;
   margin-top: -1px;
@@ -68,3 +68,8 @@ main {
 
 .ringside button:enabled:hover { background: var(--red); color: var(--paper) }
 .ringside button:focus-visible { outline: 2px solid var(--gold); outline-offset: 2px }
+
+@media (max-width: 700px) {
+  main { padding: 4px }
+  .ringside { grid-template-columns: 1fr; gap: 8px; padding-inline: 10px }
+}

@@ -164,3 +164,15 @@ test "the company lists the damage so far, and each date goes back to its debut"
     "a speck of 2 sq ft",
   ]
 }
+
+test "on a phone the poster fits, and the camera turns to the act" {
+  tab = open_tab("/")
+  tab.resize(390, 800)
+  for day in ["162", "1244"] {
+    tab.type("Date", day)
+    wait(1s)
+    ring = tab.bounding_box(css(".ring"))
+    expect ring.x > 0.0 and ring.x + ring.width < 390.0 and ring.width > 45.0
+    expect not tab.overflows_horizontally(css("html"))
+  }
+}

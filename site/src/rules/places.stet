@@ -66,3 +66,11 @@ pub fn limelight(poster: Poster) -> Limelight {
       :outline(land)
   }
 }
+
+pub fn centre_of_attention(poster: Poster) -> Cell? {
+  match limelight(poster) {
+    :whole_hull => none
+    :ring(cell) => cell
+    :outline(land) => capitals(poster.chart)[land]
+  }
+}

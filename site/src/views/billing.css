@@ -30,9 +30,16 @@ svg { display: block; width: 100%; overflow: visible }
   margin: 0.2cqw 0 0;
   padding: 0 1em;
   list-style: none;
-  font: 12px/1.35 var(--typewriter);
+  font: clamp(9px, 1.25cqw, 12px)/1.35 var(--typewriter);
   text-align: center;
 }
 
 .causes li { margin: 0 }
 q { font-weight: bold }
+
+@media (max-width: 700px) {
+  .banner { grid-template-columns: 1fr; padding: 1.5cqw 2cqw 0; margin-bottom: 4cqw }
+  .banner p { display: none }
+  .banner::after { height: 2.6cqw; background-size: 6.25% 100% }
+  .causes { height: 5.4em; font-size: 11px }
+}

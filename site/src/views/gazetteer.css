@@ -13,3 +13,6 @@ svg { display: block; width: 100% }
 strong { letter-spacing: 0.05em; text-transform: uppercase }
 button { white-space: nowrap }
 .gazetteer :global(:is(div, table, tr, th, td)) { background: none }
+
+/* On a narrow screen each row is a card, in which the remarks need a line to themselves. */
+.gazetteer :global(td:nth-child(2)) { grid-column: 1 / -1 }

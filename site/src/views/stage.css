@@ -7,7 +7,7 @@
 .ship:not(:focus-visible, .aiming) .cursor { display: none }
 
 /* The plaque hangs in the rigging, where it covers none of the hull. */
-.enquiries { position: absolute; inset: 1.5cqw 8px auto; display: grid; justify-items: center; pointer-events: none }
+.enquiries { position: absolute; inset: auto 8px 80%; display: grid; justify-items: center; pointer-events: none }
 
 .plaque {
   padding: 9px 20px;
@@ -23,3 +23,11 @@
 .plaque strong { color: var(--gold); font-size: 19px; letter-spacing: 0.08em; text-transform: uppercase }
 .entry { font: 13px/1.4 var(--typewriter) }
 .entry q { font-weight: bold }
+
+.stage :global(button) { border: 1px solid var(--paper); background: var(--navy); color: var(--paper); opacity: 1 }
+.stage :global(button:is(:disabled, [aria-disabled="true"])) { color: #f7e9c655 }
+
+@media (max-width: 700px) {
+  .stage { height: 89cqw }
+  .plaque { padding: 6px 10px; font-size: 15px }
+}

@@ -1,5 +1,4 @@
 // The ship in its ring, and what the pointer does there.
-import extra/zoomable { Zoomable }
 import ../rules/coast { centre_of, units_a_cell }
 import ../rules/docks { columns_painted }
 import ../rules/enquiries { fortunes, land_pointed_at }
@@ -8,10 +7,11 @@ import ../rules/headlines { founding }
 import ../rules/hull { Land }
 import ../rules/labels { labels }
 import ../rules/logbook { name_of }
-import ../rules/places { limelight }
+import ../rules/places { centre_of_attention, limelight }
 import ../rules/plating { Cell, cell_at, column_of, row_of, steel_at }
 import ../state
 import ./annotations { PlaceNames, Reticle, RingOfLights, SceneOfIncident }
+import ./camera { Camera }
 import ./scenery { DryDock, Upperworks, Wave }
 import ./world { World }
 
@@ -39,6 +39,7 @@ const amidships = cell_at(120, 36)
 
 pub view Stage() {
   var pointer: Cell? = none
+  live subject = centre_of(centre_of_attention(state.poster) else amidships)
   live pointed_land = if not state.is_aiming and @pointer is some(cell) {
     land_pointed_at(state.poster.chart, cell)
   } else {
@@ -67,7 +68,7 @@ pub view Stage() {
   }
 
   <div class="stage">
-    <Zoomable label="The ship" most={4.0}>
+    <Camera act_number={state.poster.acts.size} subject={(F64(@subject.x) - left) / width}>
       <svg
         id="ship"
         class="ship"
@@ -85,7 +86,7 @@ pub view Stage() {
         <Ship pointed_land={@pointed_land}/>
         if @pointer is some(cell) { <g class="cursor"><Reticle cell={cell}/></g> }
       </svg>
-    </Zoomable>
+    </Camera>
     <div class="enquiries" role="status">
       if state.is_aiming {
         <Invitation/>

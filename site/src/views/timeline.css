@@ -56,5 +56,11 @@ input:focus-visible::-moz-range-thumb { outline: 2px solid var(--gold); outline-
 .play { min-width: 7.5em }
 
 .dateline { margin: 0; text-align: center; line-height: 1.15 }
-.date { display: block; color: var(--gold); font-size: 23px }
+.date { display: block; color: var(--gold); font-size: clamp(17px, 2.2cqw, 23px); white-space: nowrap }
 .tally { font-size: 13px }
+
+@media (max-width: 700px) {
+  .year:nth-child(even) { display: none }
+  .dateline { grid-row: 2 }
+  .play { flex: 1 }
+}
