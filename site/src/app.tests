@@ -51,7 +51,7 @@ test "the acts can be stepped through from the launch to the finale" {
   tab.click("Back to the launch")
   expect tab.texts(css(".date")) == ["1 January 1954"] and tab.is_disabled("Previous act")
   tab.click("Next act")
-  expect tab.texts(css(".headline")) == ["Introducing New Champagne the smallest nation afloat"]
+  expect tab.texts(css(".headline")) == ["Introducing New Champagne a nation in miniature"]
   tab.click("Previous act")
   expect tab.texts(css(".headline")) == ["Not one speck of rust for a strictly limited season"]
 

@@ -11,7 +11,7 @@ pub data Headline { news: Text, flourish: Text }
 pub data LogEntry { day: Day, wording: Text }
 
 const debut_flourishes: List<Text> = [
-  "the smallest nation afloat", "first time on any hull", "direct from the scene of the accident",
+  "a nation in miniature", "first time on any hull", "direct from the scene of the accident",
   "alive, and faintly orange", "engaged at no expense whatever", "patrons are asked to squint",
   "never before exhibited",
 ]

@@ -9,6 +9,7 @@ import ./plating { Cell, steel_at }
 import ./voyage { Poster }
 
 pub const ring_radius = 54
+const ring_clearance = 80
 
 pub data Label { key name: Text, kind: PlaceKind, size: Int, pin: Point, box: Rectangle }
 pub data Rectangle { centre: Point, width: Int, height: Int }
@@ -26,8 +27,8 @@ pub fn labels(poster: Poster) -> List<Label> {
   if limelight(poster) is :ring(cell) {
     taken.push(Rectangle {
       centre: centre_of(cell),
-      width: 2 * ring_radius,
-      height: 2 * ring_radius,
+      width: 2 * ring_clearance,
+      height: 2 * ring_clearance,
     })
   }
 
@@ -79,7 +80,7 @@ fn Request.berths(self) -> List<Rectangle> {
   height = @size + 6
   var berths = List<Rectangle>()
   if @clearance == 0 { berths.push(Rectangle { centre: at, width, height }) }
-  for gap in [@clearance, max(@clearance, ring_radius) + 10] {
+  for gap in [@clearance, max(@clearance, ring_clearance) + 6] {
     for (across, down) in [(0, 1), (0, -1), (1, 0), (-1, 0), (-1, 1), (1, 1), (-1, -1), (1, -1)] {
       centre = Point { x: at.x + across * (gap + width / 2), y: at.y + down * (gap + height / 2) }
       berths.push(Rectangle { centre, width, height })

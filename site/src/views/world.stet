@@ -59,7 +59,7 @@ view Lands(chart: Chart, starring: Land?) {
 
   <path class="shallows" d={@coast} stroke-width="46"/>
   <path class="shallows" d={@coast} stroke-width="20"/>
-  <path class="rust" d={@coast}/>
+  <path class="coast" d={@coast}/>
   for land in chart.lands().sorted() {
     <path
       class="land tint-{land % 6}"
@@ -68,7 +68,7 @@ view Lands(chart: Chart, starring: Land?) {
       d={path_of(@outlines.filter(outline => outline.land == land))}
     />
   }
-  <path class="coast" fill="url(#pitting)" d={@coast}/>
+  <path fill="url(#pitting)" d={@coast}/>
   <path class="starring" d={path_of(@outlines.filter(outline => outline.land == starring))}/>
 }
 
