@@ -85,7 +85,7 @@ table stunt(landmark: Landmark) -> (Str, Str) {
 }
 
 table portion(share: Share) -> Str {
-  :quarter        => "Over a quarter"
+  :quarter        => "One quarter"
   :half           => "Fully half"
   :three_quarters => "Three quarters"
 }

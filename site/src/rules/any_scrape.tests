@@ -1,0 +1,60 @@
+// Runs the whole show with scrapes at scattered places and dates, and reads every poster.
+import ../views/wood_type { alphabet }
+import ./calendar { last_day }
+import ./docks { dock_days }
+import ./grain { scatter }
+import ./headlines { causes, headline_for }
+import ./labels { labels }
+import ./logbook { Scrape, entry_of, name_of, visitor_land }
+import ./places { centre_of_attention }
+import ./plating { cell_at }
+import ./voyage { Poster, Voyage }
+
+// This goes by the words of the headline, as a reader would, and not by the feat behind them.
+fn expect_honest(poster: Poster) {
+  headline = headline_for(poster.headliner)
+  news = headline.news
+  expect (news + headline.flourish).upper_ascii().bytes.all(letter => alphabet.has(letter))
+
+  entries = causes(poster)
+  expect not entries.is_empty() and entries.all(entry => entry.day <= poster.chart.day)
+  for land in 0..=visitor_land {
+    if not news.contains(name_of(land)) { continue }
+    area = poster.chart.rust.count(rust => rust?.land == land)
+    expect area >= least_area_claimed(news)
+    expect entries.any(entry => entry.wording == entry_of(land).wording())
+  }
+
+  rusted = poster.chart.rust.count(rust => rust is not none)
+  if news.starts_with("Not one speck") { expect rusted == 0 }
+  if news.starts_with("One quarter") { expect rusted >= 3369 }
+  if news.starts_with("Fully half") { expect rusted >= 6738 }
+  if news.starts_with("Three quarters") { expect rusted >= 10_107 }
+
+  if centre_of_attention(poster) is some(cell) {
+    expect poster.chart.is_sea(cell) == news.ends_with("is surrounded")
+  }
+
+  names = labels(poster).map(label => label.name)
+  expect Set.of(names).size == names.size
+}
+
+fn least_area_claimed(news: Str) -> Int {
+  ranks = [("an island", 20), ("a kingdom", 150), ("a continent", 400), ("an empire", 1000)]
+  ranks.first_where(((title, _)) => news.ends_with(title))?.1 else 1
+}
+
+test "wherever the scrape is, each headline's words are true of the hull" {
+  set_time_limit(120s)
+  logged = Voyage()
+  days = [0, 162, dock_days[0] + 5, dock_days[0] + 79, dock_days[1] + 100, dock_days[2] + 229]
+  for trial in 0..24 {
+    day = days.get(trial) else (scatter(trial, 1) * last_day / 1000)
+    cell = cell_at(30 + scatter(trial, 2) % 175, 9 + scatter(trial, 3) % 60)
+    voyage = logged.with_scrape(Scrape { day, cell })
+    for act in voyage.acts.filter(act => act.day >= day) {
+      expect_honest(voyage.poster_on(act.day))
+      expect_honest(voyage.poster_on(max(0, act.day - 1)))
+    }
+  }
+}
