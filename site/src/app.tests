@@ -176,3 +176,11 @@ test "on a phone the poster fits, and the camera turns to the act" {
     expect not tab.overflows_horizontally(css("html"))
   }
 }
+
+test "on a wide screen the whole ship is in the frame" {
+  tab = open_tab("/")
+  tab.resize(1440, 900)
+  wait(1s)
+  (ship, frame) = (tab.bounding_box(css(".ship")), tab.bounding_box(css(".stage")))
+  expect (ship.x - frame.x).abs() < 1.0 and (ship.width - frame.width).abs() < 1.0
+}
