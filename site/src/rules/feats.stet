@@ -29,7 +29,7 @@ pub fn Landmark.includes(self, cell: Cell) -> Bool {
     :keel => row == 68
     :rail => row < 10 and is_steel(cell) and not is_steel(cell - columns)
     :load_line => 118 <= column <= 122 and 51 <= row <= 53
-    :ship_name => 209 <= column <= 229 and 13 <= row <= 14
+    :ship_name => 203 <= column <= 223 and 13 <= row <= 14
     :stem => column > 220 and row > 10 and is_steel(cell) and not is_steel(cell + 1)
   }
 }

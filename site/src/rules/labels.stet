@@ -60,7 +60,10 @@ fn requests(poster: Poster) -> List<Request> {
     })
   }
 
-  for place in capes_and_seas(poster) { wanted.push(Request { place, size: 23, clearance: 16 }) }
+  for place in capes_and_seas(poster) {
+    wanted.push(Request { place, size: 23, clearance: if place.kind is :sea { 26 } else { 16 } })
+  }
+
   news = headline_for(poster.headliner).news
   wanted.sorted_by(
     request => (

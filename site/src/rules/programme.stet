@@ -157,7 +157,7 @@ fn arrivals(chart: Chart, acts: [Act]) -> List<Feat> {
     acts.filter_map(act => if act.feat is :arrival(_, landmark, _) { landmark } else { none })
   var feats = List<Feat>()
   for (landmark, cell) in landmark_cells {
-    if not reached.has(landmark) and chart.rust[cell] is some(rust) and rust.steps >= 8 {
+    if not reached.has(landmark) and chart.rust[cell] is some(rust) and rust.steps >= 5 {
       feats.push(:arrival(rust.land, landmark, cell))
     }
   }

@@ -15,6 +15,7 @@ test "the forty years have every kind of act, each of which is visible when it o
   expect acts.count(act => act.feat is :debut(_)) == logged_damage.size
   expect acts.filter(act => act.feat is :deluge).map(act => act.day) == dock_days
   expect acts.count(act => act.feat is :hemispheres(_)) == 1
+  expect acts.any(act => act.feat is :arrival(_, :ship_name, _))
   expect acts.count(act => act.feat is :encore(_)) >= 9
   expect acts.count(act => act.feat is :cape(_, _)) >= 8
   expect acts.count(act => act.feat is :sea(_, _)) >= 5
