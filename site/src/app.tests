@@ -184,3 +184,19 @@ test "on a wide screen the whole ship is in the frame" {
   (ship, frame) = (tab.bounding_box(css(".ship")), tab.bounding_box(css(".stage")))
   expect (ship.x - frame.x).abs() < 1.0 and (ship.width - frame.width).abs() < 1.0
 }
+
+test "the quay's graze is drawn where the log has it, eight feet long" {
+  tab = open_tab("/")
+  tab.type("Date", "398")
+  path = tab.attribute(css("[data-land='1']"), "d") else panic("Quaysia isn't drawn")
+  numbers = path
+    .replace("M", "")
+    .replace("Z", "")
+    .replace("Q", " ")
+    .split(' ')
+    .list()
+    .map(word => word.to_int() else panic("not a number"))
+  (xs, ys) = (numbers.filter(number => number > 600), numbers.filter(number => number <= 600))
+  expect xs.min() == 836 and xs.max() == 914 and ys.min() == 396 and ys.max() == 404
+  expect (tab.attribute(css(".coast"), "d") else "").contains(path)
+}

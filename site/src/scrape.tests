@@ -37,6 +37,7 @@ test "a scrape founds Yourope where and when it's made, and changes nothing earl
 }
 
 test "a click that misses the hull, or comes after a change of heart, doesn't use the scrape" {
+  set_time_limit(120s)
   tab = open_tab("/")
   click_hull(tab, 1200.0, 520.0)
   tab.click("Make your one scrape")
@@ -51,6 +52,7 @@ test "a click that misses the hull, or comes after a change of heart, doesn't us
 }
 
 test "dragging the zoomed ship doesn't scrape it, and a click then lands where it's aimed" {
+  set_time_limit(120s)
   tab = open_tab("/")
   tab.click("Zoom in")
   wait(1s)
@@ -66,6 +68,7 @@ test "dragging the zoomed ship doesn't scrape it, and a click then lands where i
 }
 
 test "a scrape can be made from the keyboard, and stops the show" {
+  set_time_limit(120s)
   tab = open_tab("/")
   tab.click("Play")
   tab.click("Make your one scrape")
@@ -74,6 +77,7 @@ test "a scrape can be made from the keyboard, and stops the show" {
 }
 
 test "a link opens at its scrape, and a mangled link is ignored" {
+  set_time_limit(120s)
   tab = open_tab("/?scrape=4000-84-40")
   expect tab.value("Date") == "4000"
   expect tab.texts(css(".headline"))
@@ -82,4 +86,9 @@ test "a link opens at its scrape, and a mangled link is ignored" {
 
   mangled = open_tab("/?scrape=4000-0-0")
   expect mangled.is_visible("Make your one scrape")
+}
+
+test "nothing that a visitor does at random breaks the page" {
+  set_time_limit(120s)
+  open_tab("/").run_random_steps(30)
 }

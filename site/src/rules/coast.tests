@@ -6,7 +6,7 @@ import ./plating { cell_at }
 import ./spread { weather }
 
 // Counts the outlines' crossings to the right of a cell's centre, as a browser would to fill them.
-pub fn encloses(outlines: [Outline], cell: Cell) -> Bool {
+fn encloses(outlines: [Outline], cell: Cell) -> Bool {
   at = centre_of(cell)
   var crossings = 0
   for outline in outlines {
@@ -39,4 +39,29 @@ test "the outlines enclose the rust, and nothing else" {
     expect encloses(quaysia, cell) == (chart.land_at(cell) == 1)
     expect encloses(drowned, cell) == (chart.drowned[cell] is not none)
   }
+}
+
+// By the shoelace formula. An inland sea is walked the other way round, and so counts against it.
+fn twice_the_area(outlines: [Outline]) -> Int {
+  var total = 0
+  for outline in outlines {
+    for i, a in outline.points {
+      b = outline.points[(i + 1) % outline.points.size]
+      total += a.x * b.y - b.x * a.y
+    }
+  }
+
+  total
+}
+
+test "the drawn land never shrinks while the ship is at sea" {
+  hull = weather(logged_damage)
+  var before = 0
+  for day in 0..=14_610 by 20 {
+    now = twice_the_area(coastlines(chart_on(hull, day)))
+    expect now >= before or dock_days.any(first => first <= day < first + 100)
+    before = now
+  }
+
+  expect before > 0
 }
