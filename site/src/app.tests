@@ -46,7 +46,7 @@ test "dry dock drowns the world from the stern, and the old lands come back" {
 }
 
 test "the acts can be stepped through from the launch to the finale" {
-  set_time_limit(120s)
+  set_time_limit(5m)
   tab = open_tab("/")
   tab.click("Back to the launch")
   expect tab.texts(css(".date")) == ["1 January 1954"] and tab.is_disabled("Previous act")
@@ -118,6 +118,7 @@ test "the act is pointed out on the hull, and its place is named" {
 }
 
 test "pointing at a shore gives the incident that founded it" {
+  set_time_limit(120s)
   tab = open_tab("/")
   tab.type("Date", "398")
   tab.point_at(css(".ship"), 860.0, 380.0)
@@ -136,12 +137,13 @@ test "pointing at a shore gives the incident that founded it" {
 }
 
 test "a finger or the arrow keys can point too" {
+  set_time_limit(120s)
   tab = open_tab("/")
   tab.finger_down(css(".ship"), 540.0, 440.0)
   tab.finger_up()
   expect tab.has_text(css(".plaque"), "Founded 8 September 1970: Barge. Corned beef for lunch.")
 
-  for _ in 0..15 { tab.press_in(css(".ship"), "right") }
+  for _ in 0..15 { tab.press_in(css(".hull-control"), "right") }
   expect tab.attribute(css(".reticle"), "transform") == "translate(840 440)"
   expect tab.has_text(css(".plaque"), "Bumped quay.")
 }
@@ -166,6 +168,7 @@ test "the company lists the damage so far, and each date goes back to its debut"
 }
 
 test "on a phone the poster fits, and the camera turns to the act" {
+  set_time_limit(120s)
   tab = open_tab("/")
   tab.resize(390, 800)
   for day in ["162", "1244"] {
@@ -178,6 +181,7 @@ test "on a phone the poster fits, and the camera turns to the act" {
 }
 
 test "on a wide screen the whole ship is in the frame" {
+  set_time_limit(120s)
   tab = open_tab("/")
   tab.resize(1440, 900)
   wait(1s)

@@ -15,4 +15,4 @@ button { white-space: nowrap }
 .gazetteer :global(:is(div, table, tr, th, td)) { background: none }
 
 /* On a narrow screen each row is a card, in which the remarks need a line to themselves. */
-.gazetteer :global(td:nth-child(2)) { grid-column: 1 / -1 }
+.gazetteer :global(td:has(.remarks)) { flex: 1 0 100% }

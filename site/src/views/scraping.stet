@@ -29,7 +29,7 @@ fn press() {
     state.stop_aiming()
   } else {
     state.start_aiming()
-    Window.focus("ship")
+    Window.focus("hull-control")
   }
 }
 

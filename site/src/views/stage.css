@@ -1,10 +1,11 @@
 .stage { position: relative }
+.hull-control { width: 100cqw }
 .ship { display: block; width: 100%; user-select: none }
 
-.ship.aiming { cursor: crosshair }
-.ship:focus { outline: none }
-.ship:focus-visible { outline: 3px solid var(--navy); outline-offset: -4px }
-.ship:not(:focus-visible, .aiming) .cursor { display: none }
+.aiming { cursor: crosshair }
+.hull-control:focus { outline: none }
+.hull-control:focus-visible { outline: 3px solid var(--navy); outline-offset: -4px }
+.hull-control:not(:focus-visible, .aiming) .cursor { display: none }
 
 /* The plaque hangs in the rigging, where it covers none of the hull. */
 .enquiries { position: absolute; inset: auto 8px 80%; display: grid; justify-items: center; pointer-events: none }

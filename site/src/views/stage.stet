@@ -69,23 +69,28 @@ pub view Stage() {
 
   <div class="stage">
     <Camera act_number={state.poster.acts.size} subject={(F64(@subject.x) - left) / width}>
-      <svg
-        id="ship"
-        class="ship"
+      <div
+        id="hull-control"
+        class="hull-control"
         class.aiming={state.is_aiming}
-        viewBox="{left} {top} {width} {height}"
         role="application"
         tabindex="0"
         aria-label="The hull. Use the arrow keys to point."
         on.keydown={steer(event)}
         on.blur={@pointer = none}
-        on.pointermove={@pointer = cell_under(event)}
-        on.click={choose(cell_under(event))}
-        on.pointerleave={if not event.touch { @pointer = none }}
       >
-        <Ship pointed_land={@pointed_land}/>
-        if @pointer is some(cell) { <g class="cursor"><Reticle cell={cell}/></g> }
-      </svg>
+        <svg
+          class="ship"
+          viewBox="{left} {top} {width} {height}"
+          role="presentation"
+          on.pointermove={@pointer = cell_under(event)}
+          on.click={choose(cell_under(event))}
+          on.pointerleave={if not event.touch { @pointer = none }}
+        >
+          <Ship pointed_land={@pointed_land}/>
+          if @pointer is some(cell) { <g class="cursor"><Reticle cell={cell}/></g> }
+        </svg>
+      </div>
     </Camera>
     <div class="enquiries" role="status">
       if state.is_aiming {
