@@ -33,6 +33,7 @@ test "dry dock drowns the world from the stern, and the old lands come back" {
   tab.type("Date", "4123")
   expect tab.texts(css(".headline")) == ["The known world will now drown two men, one brush"]
   expect tab.attribute(css(".newest"), "width") == "1200"
+  expect tab.count(css(".coat-0")) == 1 and tab.count(css(".newest.coat-1")) == 1
   expect tab.count(css(".land")) == 5 and tab.count(css(".dry-dock")) == 1
 
   tab.type("Date", "4164")

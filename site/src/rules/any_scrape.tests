@@ -6,7 +6,8 @@ import ./grain { scatter }
 import ./headlines { causes, headline_for }
 import ./labels { labels }
 import ./logbook { Scrape, entry_of, name_of, visitor_land }
-import ./places { centre_of_attention }
+import ./place_names { without_article }
+import ./places { capes_and_seas, centre_of_attention }
 import ./plating { cell_at }
 import ./voyage { Poster, Voyage }
 
@@ -33,6 +34,14 @@ fn expect_honest(poster: Poster) {
 
   if centre_of_attention(poster) is some(cell) {
     expect poster.chart.is_sea(cell) == news.ends_with("is surrounded")
+    if poster.chart.land_at(cell) is some(land) {
+      expect entries.any(entry => entry.wording == entry_of(land).wording())
+    }
+
+    if news.ends_with("is surrounded") or news.starts_with("The daring") {
+      places = capes_and_seas(poster).filter(place => news.contains(without_article(place.name)))
+      expect places.any(place => place.cell == cell)
+    }
   }
 
   names = labels(poster).map(label => label.name)
