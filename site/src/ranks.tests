@@ -1,0 +1,76 @@
+// Page tests of the headlines that give a land's rank.
+import test_tabs { BrowserTab, css, open_tab }
+import ./rules/calendar { Day, day_of }
+
+with test_tabs
+
+fn headline_on(tab: BrowserTab, day: Day) -> Text {
+  tab.type("Date", "{day}")
+  tab.texts(css(".headline"))[0]
+}
+
+// What The Full Company says of a land, as in "an island of 31 sq ft".
+fn row_of(tab: BrowserTab, name: Str) -> Text {
+  cells = tab.texts(css(".gazetteer td"))
+  at = cells.find_where(cell => cell == name) else panic("{name} isn't listed")
+  cells[at + 1]
+}
+
+test "Yourope is billed as a kingdom from the day that it becomes one" {
+  tab = open_tab("/?scrape=1821-148-60")
+  expect headline_on(tab, day_of(1959, 5, 12))
+    == "Yourope is now an island visible from the cheap seats"
+  expect row_of(tab, "Yourope") == "an island of 149 sq ft"
+
+  for (day, area) in [(day_of(1959, 5, 13), 151), (day_of(1959, 7, 4), 186)] {
+    expect headline_on(tab, day)
+      == "Yourope is now a kingdom as ignored by the crowned heads of Europe"
+    expect row_of(tab, "Yourope") == "a kingdom of {area} sq ft"
+  }
+}
+
+test "Yourope is billed as a continent at exactly 400 square feet, and no sooner" {
+  set_time_limit(120s)
+  tab = open_tab("/?scrape=1970-146-62")
+  expect headline_on(tab, day_of(1960, 12, 16)).starts_with("Yourope is now a kingdom")
+  expect row_of(tab, "Yourope") == "a kingdom of 399 sq ft"
+  tab.press_in("Date", "shift+right")
+  expect row_of(tab, "Yourope") == "a continent of 400 sq ft"
+
+  for day in day_of(1960, 12, 17)..=day_of(1961, 2, 12) {
+    expect headline_on(tab, day) == "Yourope is now a continent raised on salt water alone"
+  }
+}
+
+test "a logged land's headline keeps up with its rank too" {
+  tab = open_tab("/")
+  expect headline_on(tab, day_of(1955, 10, 7)).starts_with("Quaysia is now an island")
+  expect row_of(tab, "Quaysia") == "an island of 149 sq ft"
+  expect headline_on(tab, day_of(1955, 10, 8)).starts_with("Quaysia is now a kingdom")
+  expect row_of(tab, "Quaysia") == "a kingdom of 151 sq ft"
+
+  tab.type("Date", "14610")
+  expect tab.texts(css(".tally")) == ["Rust: 9,295 of 13,476 sq ft"]
+}
+
+test "each stop of Next act gives the rank in the land's row, and never the same twice running" {
+  set_time_limit(5m)
+  tab = open_tab("/?scrape=1821-148-60")
+  var last = "", ranks_of_yourope = List<Text>()
+  while not tab.is_disabled("Next act") {
+    tab.click("Next act")
+    headline = tab.texts(css(".headline"))[0]
+    if headline.cut_text(" is now ") is (name, some(billed)) {
+      row = row_of(tab, name)
+      rank = row.cut_text(" of ").0
+      expect billed.starts_with(rank) and headline != last
+      if name == "Yourope" { ranks_of_yourope.push(rank) }
+    }
+
+    last = headline
+  }
+
+  expect ranks_of_yourope == ["a kingdom", "a continent", "an empire"]
+  expect tab.texts(css(".date, .tally")) == ["1 January 1994", "Rust: 9,521 of 13,476 sq ft"]
+  expect row_of(tab, "Yourope") == "an empire of 1,096 sq ft"
+}
