@@ -2,6 +2,7 @@
 import ../views/wood_type { alphabet }
 import ./calendar { last_day }
 import ./docks { dock_days }
+import ./enquiries { fortunes }
 import ./grain { scatter }
 import ./headlines { causes, headline_for }
 import ./labels { labels }
@@ -21,8 +22,8 @@ fn expect_honest(poster: Poster) {
   expect not entries.is_empty() and entries.all(entry => entry.day <= poster.chart.day)
   for land in 0..=visitor_land {
     if not news.contains(name_of(land)) { continue }
-    area = poster.chart.rust.count(rust => rust?.land == land)
-    expect area >= least_area_claimed(news)
+    expect poster.chart.rust.any(rust => rust?.land == land)
+    if rank_given(news) is some(rank) { expect fortunes(poster.chart, land).starts_with(rank) }
     expect entries.any(entry => entry.wording == entry_of(land).wording())
   }
 
@@ -48,9 +49,9 @@ fn expect_honest(poster: Poster) {
   expect Set.of(names).size == names.size
 }
 
-fn least_area_claimed(news: Str) -> Int {
-  ranks = [("an island", 20), ("a kingdom", 150), ("a continent", 400), ("an empire", 1000)]
-  ranks.first_where(((title, _)) => news.ends_with(title))?.1 else 1
+fn rank_given(news: Str) -> Text? {
+  titles: List<Text> = ["a speck", "an island", "a kingdom", "a continent", "an empire"]
+  titles.first_where(title => news.contains(title))
 }
 
 test "wherever the scrape is, each headline's words are true of the hull" {

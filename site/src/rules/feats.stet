@@ -13,7 +13,11 @@ pub table Rank | least_area: Int | title: Str {
   empire       | 1000            | "an empire"
 }
 
-pub fn rank_of(area: Int) -> Rank? { Rank.all.last_where(rank => rank.least_area <= area) }
+pub fn rank_of(area: Int) -> Rank? {
+  claim every rank: Rank { (result == rank) == has_rank(area, rank) }
+
+  Rank.all.last_where(rank => rank.least_area <= area)
+}
 
 pub table Share  | quarters: Int {
   quarter        | 1
@@ -87,7 +91,7 @@ pub spec fn is_true(feat: Feat, chart: Chart) -> Bool {
     :debut(land) => cells_held(chart, land) > 0
     :in_vain(_, land, cell) => chart.rust[cell]?.land == land
     :encore(land) => cells_held(chart, land) > 0 and chart.drowned.has(land)
-    :promotion(land, rank) => cells_held(chart, land) >= rank.least_area
+    :promotion(land, rank) => has_rank(cells_held(chart, land), rank)
     :touch(border) => do_touch(chart, border)
     :hemispheres(border) => do_touch(chart, border)
       and cells_held(chart, border.land) >= 1000
@@ -102,6 +106,17 @@ pub spec fn is_true(feat: Feat, chart: Chart) -> Bool {
 }
 
 spec fn cells_held(chart: Chart, land: Land) -> Int { chart.rust.count(rust => rust?.land == land) }
+
+// A land has one rank at a time, so a kingdom is no longer an island.
+spec fn has_rank(area: Int, rank: Rank) -> Bool {
+  match rank {
+    :speck => 1 <= area < 20
+    :island => 20 <= area < 150
+    :kingdom => 150 <= area < 400
+    :continent => 400 <= area < 1000
+    :empire => 1000 <= area
+  }
+}
 
 spec fn do_touch(chart: Chart, border: Border) -> Bool {
   chart.rust[border.cell] is some(one)
