@@ -26,6 +26,7 @@ It's written in Stet, whose pages are experimental. It has only been tried in Ch
   after that.
 - No act is scripted. They're found by looking at the hull every few months, so a scrape rewrites
   the rest of the programme, and some developments are billed late or never.
+- A headline that gives a rank follows its land up the ranks, from the very day of each step.
 - A name that has no room on the hull is left off.
 
 ## The rules, and how they're kept
@@ -39,7 +40,7 @@ a poster is drawn from. They cover calls that return: that nothing panics is onl
 | Your scrape changes nothing before it | On every earlier day, the rust, the acts so far and the act on the poster are the same as with no scrape (`voyage.stet`). | The page draws that poster, and a scrape does change what comes after. |
 | Rust grows only from logged damage | Each rusty cell leads back, through older rust beside it or under the paint, to the place and day of the damage that it's blamed on (`hull.stet`). The only damage is the log's and your scrape (`voyage.stet`). | Rust spreads at all, and blisters back. The right log entry is shown for a land. |
 | Rust retreats only under paint | A rusty cell stays rusty, and in the same land, until the painters reach it (`hull.stet`). | The coasts enclose just the rusty cells, and the area inside them doesn't shrink at sea. |
-| Every headline describes something visible | The act on a poster is true of that day's cells: lands that touch are neighbours, an inland sea is shut in by rust, a rank has its area, and so on (`is_true` in `feats.stet`). | What counts as a cape, and that the headline's words match its act. That the ship's name and the load line are painted where the rules have them isn't checked by any test. |
+| Every headline describes something visible | The act on a poster is true of that day's cells: lands that touch are neighbours, an inland sea is shut in by rust, a rank is the one that the land has that day, and so on (`is_true` in `feats.stet`). A land that outgrows its billed rank stays on the poster (`programme.stet`). | What counts as a cape, and that the headline's words match its act. That the ship's name and the load line are painted where the rules have them isn't checked by any test. |
 
 ## The code
 

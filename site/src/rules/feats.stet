@@ -63,7 +63,7 @@ pub fn Feat.is_visible(self, chart: Chart) -> Bool {
     :debut(land) => chart.area(land) > 0
     :in_vain(_, land, cell) => chart.land_at(cell) == land
     :encore(land) => chart.area(land) > 0 and chart.drowned.has(land)
-    :promotion(land, rank) => chart.area(land) >= rank.least_area
+    :promotion(land, rank) => rank_of(chart.area(land)) == rank
     :touch(border) => border.is_on(chart)
     :hemispheres(border) => border.is_on(chart)
       and min(chart.area(border.land), chart.area(border.other_land)) >= Rank.empire.least_area
@@ -73,6 +73,17 @@ pub fn Feat.is_visible(self, chart: Chart) -> Bool {
     :share(share) => 4 * chart.rusted_area() >= share.quarters * steel_area
     :reign(land) | :finale(land) => chart.largest_land() == land
   }
+}
+
+// A promotion keeps up with a land that has outgrown the rank that it was booked with.
+pub fn Feat.updated(self, chart: Chart) -> Feat {
+  if self is :promotion(land, booked)
+      and rank_of(chart.area(land)) is some(rank)
+      and rank.least_area > booked.least_area {
+    return :promotion(land, rank)
+  }
+
+  self
 }
 
 // Something that can be announced whatever the chart shows.

@@ -59,7 +59,17 @@ pub fn top_of_the_bill(acts_so_far: [Act], chart: Chart) -> Feat {
     identical(result, act.feat)
   }
 
-  if acts_so_far.last() is some(act) and act.feat.is_visible(chart) { return act.feat }
+  // A land that outgrows its rank stays on the poster, under the new one.
+  claim if acts_so_far.last()?.feat is some(:promotion(land, booked))
+      and chart.area(land) >= booked.least_area {
+    result is :promotion(billed, _) and billed == land
+  }
+
+  if acts_so_far.last() is some(act) {
+    feat = act.feat.updated(chart)
+    if feat.is_visible(chart) { return feat }
+  }
+
   standing_attraction(chart)
 }
 
