@@ -27,6 +27,7 @@ It's written in Stet, whose pages are experimental. It has only been tried in Ch
 - No act is scripted. They're found by looking at the hull every few months, so a scrape rewrites
   the rest of the programme, and some developments are billed late or never.
 - A headline that gives a rank follows its land up the ranks, from the very day of each step.
+  Stepping passes over an act that would only repeat the rank that's on the poster.
 - A name that has no room on the hull is left off.
 
 ## The rules, and how they're kept

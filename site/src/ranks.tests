@@ -74,3 +74,13 @@ test "each stop of Next act gives the rank in the land's row, and never the same
   expect tab.texts(css(".date, .tally")) == ["1 January 1994", "Rust: 9,521 of 13,476 sq ft"]
   expect row_of(tab, "Yourope") == "an empire of 1,096 sq ft"
 }
+
+test "Previous act goes back through the stops that Next act made" {
+  tab = open_tab("/?scrape=1821-148-60")
+  tab.click("Next act")
+  expect tab.texts(css(".date")) == ["4 July 1959"]
+  tab.click("Next act")
+  expect tab.has_text(css(".headline"), "Introducing Sri Anchor")
+  tab.click("Previous act")
+  expect tab.texts(css(".date")) == ["4 July 1959"]
+}

@@ -1,6 +1,7 @@
 // Getting about the programme: stepping from act to act, and playing it through.
 import ./calendar { Day, last_day }
 import ./programme { Act }
+import ./voyage { Voyage }
 
 const seconds_an_act = 2.8
 
@@ -21,6 +22,35 @@ pub fn next_stop(acts: [Act], day: Day) -> Day? {
 
 pub fn previous_stop(acts: [Act], day: Day) -> Day? {
   best_days(acts).get(acts.count(act => act.day <= day) - 2)
+}
+
+// A land that outgrows its rank can steal the next act's headline, and stepping skips the repeat.
+pub fn step_forward(voyage: Voyage, day: Day) -> Day? {
+  claim if result is some(reached) { not bills_same_rank(voyage, day, reached) }
+
+  var stop = try next_stop(voyage.acts, day)
+  while bills_same_rank(voyage, day, stop) { stop = try next_stop(voyage.acts, stop) }
+  stop
+}
+
+pub fn step_back(voyage: Voyage, day: Day) -> Day? {
+  stop = try previous_stop(voyage.acts, first_billed(voyage, day))
+  first_billed(voyage, stop)
+}
+
+// Goes back over any stops that bill the same land at the same rank as this day does.
+fn first_billed(voyage: Voyage, day: Day) -> Day {
+  var first = day
+  while previous_stop(voyage.acts, first) is some(stop) and bills_same_rank(voyage, day, stop) {
+    first = stop
+  }
+
+  first
+}
+
+fn bills_same_rank(voyage: Voyage, day: Day, other_day: Day) -> Bool {
+  headliner = voyage.poster_on(day).headliner
+  headliner is :promotion(_, _) and voyage.poster_on(other_day).headliner == headliner
 }
 
 // Time runs at whatever speed leaves each headline up for long enough to read.

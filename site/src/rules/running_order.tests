@@ -1,3 +1,9 @@
+import ./calendar { day_of }
+import ./grain { scatter }
+import ./headlines { headline_for }
+import ./logbook { Scrape }
+import ./plating { cell_at }
+
 fn acts_on(days: [Day]) -> List<Act> { days.map(day => Act { day, feat: :spotless }) }
 
 test "stepping visits each act once, even one that lasts a day" {
@@ -11,4 +17,40 @@ test "stepping visits each act once, even one that lasts a day" {
 test "a long act plays faster than a short one" {
   acts = acts_on([0, 28, 308])
   expect days_a_second(acts, 27).round() == 10.0 and days_a_second(acts, 28).round() == 100.0
+}
+
+fn news_on(voyage: Voyage, day: Day) -> Text { headline_for(voyage.poster_on(day).headliner).news }
+
+test "stepping either way skips just the stops that repeat a land's rank" {
+  set_time_limit(120s)
+  logged = Voyage()
+  var skipped = 0
+  for trial in 0..20 {
+    cell = cell_at(30 + scatter(trial, 5) % 175, 9 + scatter(trial, 6) % 60)
+    voyage = logged.with_scrape(Scrape { day: trial * 180, cell })
+    stops = best_days(voyage.acts)
+    var last = stops[0]
+    for stop in stops[1..] {
+      news = news_on(voyage, stop)
+      if news.contains(" is now ") and news == news_on(voyage, last) {
+        skipped += 1
+        continue
+      }
+
+      expect step_forward(voyage, last) == stop and step_back(voyage, stop) == last
+      last = stop
+    }
+
+    expect step_back(voyage, stops[0]) is none and step_forward(voyage, last) is none
+  }
+
+  expect skipped > 0
+}
+
+test "whether the next act is a repeat goes by the headline on the day that's shown" {
+  voyage = Voyage().with_scrape(Scrape { day: 1970, cell: cell_at(146, 62) })
+  expect step_forward(voyage, day_of(1960, 12, 16)).map(day => news_on(voyage, day))
+    == "Yourope is now a continent"
+  expect step_forward(voyage, day_of(1960, 12, 17)).map(day => news_on(voyage, day))
+    == "Yourope dives to the keel"
 }

@@ -3,7 +3,7 @@ import icons { Icon }
 import ../rules/calendar { Day, date_text, day_of, last_day, launch_year, years }
 import ../rules/docks { dock_days }
 import ../rules/plating { steel_area }
-import ../rules/running_order { next_stop, previous_stop }
+import ../rules/running_order { next_stop, previous_stop, step_back, step_forward }
 import ../state
 
 pub view Timeline() {
@@ -50,10 +50,10 @@ fn nudge(event: KeyEvent) {
 
 pub view Transport() {
   <div class="transport">
-    <Step label="Back to the launch" to={if state.day > 0 { 0 } else { none }}>
+    <Step label="Back to the launch" disabled={state.day == 0} on.click={state.go_to(0)}>
       <Icon name={icons.skip_back}/>
     </Step>
-    <Step label="Previous act" to={previous_stop(state.voyage.acts, state.day)}>
+    <Step label="Previous act" disabled={previous_stop(state.voyage.acts, state.day) is none} on.click={if step_back(state.voyage, state.day) is some(day) { state.go_to(day) }}>
       <Icon name={icons.chevron_left}/>
     </Step>
     <button class="play" on.click={state.play_or_pause()}>
@@ -63,22 +63,14 @@ pub view Transport() {
         <Icon name={icons.play}/>"Play"
       }
     </button>
-    <Step label="Next act" to={next_stop(state.voyage.acts, state.day)}>
+    <Step label="Next act" disabled={next_stop(state.voyage.acts, state.day) is none} on.click={if step_forward(state.voyage, state.day) is some(day) { state.go_to(day) }}>
       <Icon name={icons.chevron_right}/>
     </Step>
   </div>
 }
 
-view Step(label: Str, to: Day?, children: view()) {
-  <button
-    class="icon"
-    aria-label={label}
-    data-tip={label}
-    disabled={to is none}
-    on.click={if to is some(day) { state.go_to(day) }}
-  >
-    children()
-  </button>
+view Step(label: Str, children: view(), ...button) {
+  <button class="icon" aria-label={label} data-tip={label} ...>children()</button>
 }
 
 pub view Dateline() {
