@@ -105,13 +105,13 @@ pub view DryDock(columns_painted: Int) {
       <Painter x={-160}/>
       <Painter x={-74}/>
       <path class="white" d="M-64-86l40-24l6 11l-40 26zM-146-78h22v22h-22z"/>
-      <path class="gold" d="M-26-108l14-8l-4-10l18-10l16 30l-18 10l-7-10l-14 8z"/>
+      <path class="gold brush" d="M-26-108l14-8l-4-10l18-10l16 30l-18 10l-7-10l-14 8z"/>
     </g>
   </g>
 }
 
 view Painter(x: Int) {
-  <g transform="translate({x} 0)">
+  <g class="painter" transform="translate({x} 0)">
     <path class="white" d="M-20 0v-76q0-18 20-18t20 18V0H4v-36h-8V0z"/>
     <circle class="crate" cy="-108" r="15"/>
     <path class="red" d="M-16-113q2-18 18-16t14 10l12 6z"/>
