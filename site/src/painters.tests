@@ -1,6 +1,7 @@
 // Page tests of what the camera shows in dry dock.
 import test_tabs { BrowserTab, css, open_tab, wait }
 import ./rules/calendar { Day, day_of }
+import ./rules/docks { days_in_dock, dock_days }
 
 with test_tabs
 
@@ -35,4 +36,55 @@ test "a phone shows two men and one brush early, midway and late in the first dr
     settle_on(tab, day)
     expect tab.has_text(css(".headline"), "two men, one brush") and shows_painters(tab)
   }
+}
+
+test "the painters are in a phone's frame on every day of a drag, with no time to settle" {
+  set_time_limit(5m)
+  tab = open_phone("/")
+  for day in dock_days[0]..dock_days[0] + days_in_dock {
+    tab.type("Date", "{day}")
+    expect shows_painters(tab)
+  }
+}
+
+test "stepping into any dry dock, from either side, finds the painters" {
+  set_time_limit(120s)
+  tab = open_phone("/")
+  for first in dock_days {
+    for (from, button) in [(first - 1, "Next act"), (first + days_in_dock, "Previous act")] {
+      settle_on(tab, from)
+      tab.click(button)
+      expect shows_painters(tab)
+    }
+  }
+}
+
+test "a phone keeps up with the painters while the show plays" {
+  set_time_limit(5m)
+  tab = open_phone("/")
+  tab.set_frame_rate(10)
+  settle_on(tab, dock_days[1] - 5)
+  tab.click("Play")
+  var sightings = 0
+  for _ in 0..32 {
+    wait(100ms)
+    if tab.has_text(css(".headline"), "two men, one brush") {
+      expect shows_painters(tab)
+      sightings += 1
+    }
+  }
+
+  expect sightings >= 25
+}
+
+test "a scrape in dry dock has the camera until the painters cover it and take the headline back" {
+  set_time_limit(120s)
+  tab = open_phone("/?scrape={dock_days[0] + 5}-200-40")
+  settle_on(tab, dock_days[0] + 79)
+  expect tab.has_text(css(".headline"), "two men, one brush") and shows_painters(tab)
+
+  settle_on(tab, dock_days[0] + 6)
+  ring = tab.bounding_box(css(".ring"))
+  expect tab.has_text(css(".headline"), "Introducing Yourope")
+  expect ring.x > 0.0 and ring.x + ring.width < 390.0
 }
