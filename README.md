@@ -28,6 +28,8 @@ It's written in Stet, whose pages are experimental. It has only been tried in Ch
   the rest of the programme, and some developments are billed late or never.
 - A headline that gives a rank follows its land up the ranks, from the very day of each step.
   Stepping passes over an act that would only repeat the rank that's on the poster.
+- On a phone the picture turns to each act, and follows the painters for as long as they have the
+  headline. It follows them at your zoom, and stays where you move it until the date changes.
 - A name that has no room on the hull is left off.
 
 ## The rules, and how they're kept

@@ -88,3 +88,50 @@ test "a scrape in dry dock has the camera until the painters cover it and take t
   expect tab.has_text(css(".headline"), "Introducing Yourope")
   expect ring.x > 0.0 and ring.x + ring.width < 390.0
 }
+
+test "the visitor can move the picture off the painters, until the date changes" {
+  set_time_limit(120s)
+  tab = open_phone("/")
+  settle_on(tab, day_of(1965, 4, 16))
+  tab.point_at(css(".stage"), 340.0, 200.0)
+  tab.pointer_down()
+  tab.point_at(css(".stage"), 40.0, 200.0)
+  tab.pointer_up()
+  wait(2s)
+  expect not shows_painters(tab)
+  tab.press_in("Date", "shift+right")
+  expect shows_painters(tab)
+}
+
+test "the camera follows the painters at whatever scale the visitor chose" {
+  set_time_limit(120s)
+  tab = open_phone("/")
+  settle_on(tab, dock_days[2] + 40)
+  for (button, scale) in [("Zoom in", 4.6), ("Zoom in", 5.0), ("Show all", 1.0)] {
+    tab.click(button)
+    wait(1s)
+    for days_in in [0, 20, 79] {
+      settle_on(tab, dock_days[2] + days_in)
+      (ship, frame) = (tab.bounding_box(css(".ship")), tab.bounding_box(css(".stage")))
+      expect (ship.width - scale * frame.width).abs() < 1.0 and shows_painters(tab)
+    }
+  }
+}
+
+test "a wide screen shows the whole ship in dry dock, and doesn't follow when it's zoomed" {
+  set_time_limit(120s)
+  tab = open_tab("/")
+  tab.resize(1440, 900)
+  for days_in in [0, 79] {
+    settle_on(tab, dock_days[0] + days_in)
+    (ship, frame) = (tab.bounding_box(css(".ship")), tab.bounding_box(css(".stage")))
+    expect (ship.x - frame.x).abs() < 1.0 and (ship.width - frame.width).abs() < 1.0
+    expect shows_painters(tab)
+  }
+
+  tab.click("Zoom in")
+  wait(1s)
+  zoomed = tab.bounding_box(css(".ship"))
+  settle_on(tab, dock_days[0] + 10)
+  expect tab.bounding_box(css(".ship")) == zoomed
+}

@@ -1,17 +1,19 @@
 // A frame in which the ship can be zoomed. On a phone it starts close up, and turns to each act.
 import extra/zoomable { Zoom, Zoomable }
+import ../rules/calendar { Day }
 import ../screen
 
+// At this scale the picture is just as tall as a phone's frame.
 const close_up = 2.3
 
 // The frame draws whatever it's given, so this has to stop at the picture's edge.
-fn aimed_at(subject: F64, scale: F64) -> Zoom {
-  margin = 0.5 / scale
-  Zoom(scale: scale, x: subject.clamp(margin, 1.0 - margin))
+fn aimed_at(subject: (F64, F64), scale: F64) -> Zoom {
+  (side, top) = (0.5 / scale, min(0.5, 0.5 * close_up / scale))
+  Zoom(scale: scale, x: subject.0.clamp(side, 1.0 - side), y: subject.1.clamp(top, 1.0 - top))
 }
 
-// `subject` is how far across the picture the act is, from 0 to 1.
-pub view Camera(act_number: Int, subject: F64, children: view()) {
+// `subject` is how far across and down the picture the act is, each from 0 to 1.
+pub view Camera(act_number: Int, day: Day, subject: (F64, F64), is_moving: Bool, children: view()) {
   var zoom = Zoom()
 
   task fit_screen {
@@ -22,11 +24,20 @@ pub view Camera(act_number: Int, subject: F64, children: view()) {
 
   task follow_the_act {
     run while screen.is_narrow
-    restart on act_number
+    restart on act_number, is_moving
 
     // Waiting keeps the picture still while someone drags through many acts.
     await sleep(300ms)
     @zoom = aimed_at(subject, min(@zoom.scale, close_up))
+  }
+
+  // This can't wait, since the date never rests during play. It keeps the scale that the visitor
+  // chose, and the picture is theirs to move until the date changes.
+  task keep_up_with_the_act {
+    run while screen.is_narrow and is_moving
+    restart on day
+
+    @zoom = aimed_at(subject, @zoom.scale)
   }
 
   <Zoomable label="The ship" most={5.0} fills={screen.is_narrow} zoom={edit @zoom}>

@@ -91,10 +91,22 @@ pub view Wave(row: WaveRow, day: Day) {
   />
 }
 
+// The forward end of the painters' plank. It follows the edge of the new paint, except at the ends of
+// the ship, where it would hang out of the picture.
+fn plank_end(columns_painted: Int) -> (Int, F64) {
+  x = (columns_painted * units_a_cell).clamp(130, 2340)
+  (x, max(deck_at(x) + 190.0, 0.65 * bottom_at(x)))
+}
+
+// The middle of the two men and their brush.
+pub fn painters_at(columns_painted: Int) -> (F64, F64) {
+  (x, plank) = plank_end(columns_painted)
+  (F64(x) - 90.0, plank - 65.0)
+}
+
 pub view DryDock(columns_painted: Int) {
-  x = (columns_painted * units_a_cell).clamp(60, 2340)
+  (x, plank) = plank_end(columns_painted)
   deck = deck_at(x)
-  plank = max(deck + 190.0, 0.65 * bottom_at(x))
 
   <g class="inked dry-dock">
     for i in 0..12 { <path class="crate" d="M{290 + i * 156} 690h70l12 56h-94z"/> }

@@ -9,10 +9,11 @@ import ../rules/labels { labels }
 import ../rules/logbook { name_of }
 import ../rules/places { centre_of_attention, limelight }
 import ../rules/plating { Cell, cell_at, column_of, row_of, steel_at }
+import ../rules/voyage { Poster }
 import ../state
 import ./annotations { PlaceNames, Reticle, RingOfLights, SceneOfIncident }
 import ./camera { Camera }
-import ./scenery { DryDock, Upperworks, Wave }
+import ./scenery { DryDock, Upperworks, Wave, painters_at }
 import ./world { World }
 
 // The part of the drawing that's shown, in the poster's units.
@@ -37,9 +38,19 @@ table arrow_direction(key: Str) -> (Int, Int)? {
 
 const amidships = cell_at(120, 36)
 
+// Where to look for what the headline announces, in the poster's units.
+fn subject_of(poster: Poster) -> (F64, F64) {
+  if poster.headliner is :deluge and columns_painted(poster.chart.day) is some(columns) {
+    return painters_at(columns)
+  }
+
+  centre = centre_of(centre_of_attention(poster) else amidships)
+  (F64(centre.x), F64(centre.y))
+}
+
 pub view Stage() {
   var pointer: Cell? = none
-  live subject = centre_of(centre_of_attention(state.poster) else amidships)
+  live subject = subject_of(state.poster)
   live pointed_land = if not state.is_aiming and @pointer is some(cell) {
     land_pointed_at(state.poster.chart, cell)
   } else {
@@ -68,7 +79,7 @@ pub view Stage() {
   }
 
   <div class="stage">
-    <Camera act_number={state.poster.acts.size} subject={(F64(@subject.x) - left) / width}>
+    <Camera act_number={state.poster.acts.size} day={state.day} subject={((@subject.0 - left) / width, (@subject.1 - top) / height)} is_moving={state.poster.headliner is :deluge}>
       <div
         id="hull-control"
         class="hull-control"
