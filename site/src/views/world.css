@@ -14,12 +14,6 @@ path { fill-rule: evenodd; stroke-linejoin: round }
 /* The coast is inked under the lands, or a new speck would be all ink. */
 .coast { fill: #8e3a17; stroke: #3a1408; stroke-width: 6 }
 .land { stroke: #4a1a09aa; stroke-width: 1.5 }
-.tint-0 { fill: #d9843a }
-.tint-1 { fill: #c4561f }
-.tint-2 { fill: #dc7428 }
-.tint-3 { fill: #a84420 }
-.tint-4 { fill: #b9692f }
-.tint-5 { fill: #973818 }
 .land.visitor { fill: var(--gold) }
 .starring { fill: #ffe9a01f; stroke: #fff3b0; stroke-width: 4.5 }
 .pit { fill: #4a1a0955 }

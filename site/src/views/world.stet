@@ -7,6 +7,7 @@ import ../rules/hull { Land }
 import ../rules/logbook { visitor_land }
 import ../rules/plating { bottom_edge, bow, columns, stern, top_edge }
 
+const tints: List<Literal> = ["#d9843a", "#c4561f", "#dc7428", "#a84420", "#b9692f", "#973818"]
 const hull_outline = outline_of_hull()
 
 // The seams between the plates serve as meridians and parallels.
@@ -62,8 +63,9 @@ view Lands(chart: Chart, starring: Land?) {
   <path class="coast" d={@coast}/>
   for land in chart.lands().sorted() {
     <path
-      class="land tint-{land % 6}"
+      class="land"
       class.visitor={land == visitor_land}
+      fill={tints[land % 6]}
       data-land={land}
       d={path_of(@outlines.filter(outline => outline.land == land))}
     />
