@@ -30,6 +30,8 @@ It's written in Stet, whose pages are experimental. It has only been tried in Ch
   Stepping passes over an act that would only repeat the rank that's on the poster.
 - On a phone the picture turns to each act, and follows the painters for as long as they have the
   headline. It follows them at your zoom, and stays where you move it until the date changes.
+- Each logged land has one of three shades of rust, for good, and Yourope is gold. With no scrape,
+  lands that ever touch have different shades. A scrape moves borders, but recolours nothing.
 - A name that has no room on the hull is left off.
 
 ## The rules, and how they're kept

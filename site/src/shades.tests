@@ -5,7 +5,7 @@ import ./rules/calendar { day_of, last_day }
 import ./rules/docks { coat_count }
 import ./rules/geography { steel_around }
 import ./rules/hull { Land }
-import ./rules/logbook { logged_damage, name_of }
+import ./rules/logbook { logged_damage, name_of, visitor_land }
 import ./rules/plating { cell_count }
 import ./rules/spread { weather }
 
@@ -67,4 +67,22 @@ test "any two logged lands that ever touch are drawn in plainly different colour
   alike =
     pairs.filter(((a, b)) => difference(colour_of(tab, a), colour_of(tab, b)) < plain_difference)
   expect alike.map(((a, b)) => "{name_of(a)} and {name_of(b)}") == []
+}
+
+test "each land keeps one colour, scrape or no scrape, and only Yourope is gold" {
+  set_time_limit(120s)
+  gold = "#f4b62c"
+  tab = open_tab("/")
+  tab.type("Date", "{last_day}")
+  colours = List.filled_by(visitor_land, land => colour_of(tab, land))
+  expect colours.all(colour => difference(colour, gold) >= plain_difference)
+
+  tab.visit("/?scrape=1821-148-60")
+  for year in 1959..=1994 by 5 {
+    tab.type("Date", "{day_of(year, 1, 1)}")
+    expect colour_of(tab, visitor_land) == gold
+    for land, colour in colours {
+      if tab.count(css("[data-land='{land}']")) > 0 { expect colour_of(tab, land) == colour }
+    }
+  }
 }

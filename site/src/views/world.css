@@ -14,8 +14,7 @@ path { fill-rule: evenodd; stroke-linejoin: round }
 /* The coast is inked under the lands, or a new speck would be all ink. */
 .coast { fill: #8e3a17; stroke: #3a1408; stroke-width: 6 }
 .land { stroke: #4a1a09aa; stroke-width: 1.5 }
-.land.visitor { fill: var(--gold) }
-.starring { fill: #ffe9a01f; stroke: #fff3b0; stroke-width: 4.5 }
+.starring { fill: none; stroke: #fff3b0; stroke-width: 4.5 }
 .pit { fill: #4a1a0955 }
 .flake { fill: #ffd08a55 }
 

@@ -4,10 +4,9 @@ import ../rules/coast { coastlines, drowned_coastlines, path_of, territories, un
 import ../rules/docks { columns_painted, newest_coat }
 import ../rules/grain { scatter }
 import ../rules/hull { Land }
-import ../rules/logbook { visitor_land }
+import ../rules/logbook { shade_of }
 import ../rules/plating { bottom_edge, bow, columns, stern, top_edge }
 
-const tints: List<Literal> = ["#d9843a", "#c4561f", "#dc7428", "#a84420", "#b9692f", "#973818"]
 const hull_outline = outline_of_hull()
 
 // The seams between the plates serve as meridians and parallels.
@@ -64,8 +63,7 @@ view Lands(chart: Chart, starring: Land?) {
   for land in chart.lands().sorted() {
     <path
       class="land"
-      class.visitor={land == visitor_land}
-      fill={tints[land % 6]}
+      fill={shade_of(land).colour}
       data-land={land}
       d={path_of(@outlines.filter(outline => outline.land == land))}
     />
