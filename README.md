@@ -46,6 +46,9 @@ a poster is drawn from. They cover calls that return: that nothing panics is onl
 | Rust grows only from logged damage | Each rusty cell leads back, through older rust beside it or under the paint, to the place and day of the damage that it's blamed on (`hull.stet`). The only damage is the log's and your scrape (`voyage.stet`). | Rust spreads at all, and blisters back. The right log entry is shown for a land. |
 | Rust retreats only under paint | A rusty cell stays rusty, and in the same land, until the painters reach it (`hull.stet`). | The coasts enclose just the rusty cells, and the area inside them doesn't shrink at sea. |
 | Every headline describes something visible | The act on a poster is true of that day's cells: lands that touch are neighbours, an inland sea is shut in by rust, a rank is the one that the land has that day, and so on (`is_true` in `feats.stet`). A land that outgrows its billed rank stays on the poster (`programme.stet`). | What counts as a cape, and that the headline's words match its act. That the ship's name and the load line are painted where the rules have them isn't checked by any test. |
+| Next act doesn't repeat a rank | A step forward never lands on the same land at the same rank as the poster that it left (`running_order.stet`). | It skips nothing else and reaches the finale, and Previous act retraces its stops. |
+| A phone keeps the painters in view | Nothing. | Both men and the brush are in the frame at 390 by 800, when dragging, stepping, playing and zoomed in. |
+| Lands that touch look different | Nothing. | With no scrape, every pair that ever touches is at least 0.12 apart in the Oklab colour space. |
 
 ## The code
 
