@@ -13,31 +13,32 @@ table Mark | length: Int | across: Int | down: Int {
 
 // There are few shades of rust, so that they can be far apart. Gold is the visitor's alone.
 pub table Shade | colour: Literal {
-  ginger | "#e28436"
-  brick | "#bc4f1d"
-  umber | "#853016"
-  gold | "#f4b62c"
+  ginger        | "#e28436"
+  brick         | "#bc4f1d"
+  umber         | "#853016"
+  gold          | "#f4b62c"
 }
 
 // Lands that ever touch need different shades. shades.tests finds any that lack them.
-table Incident | date: (Int, Int, Int) | place: (Int, Int) | mark: Mark | fatigue: u8 | shade: Shade {
-  bottle       | (1954, 6, 12)         | (216, 30)         | :chip      | 35 | :ginger
-  quay         | (1955, 2, 3)          | (84, 40)          | :graze     | 30 | :brick
-  other_quay   | (1956, 1, 17)         | (138, 40)         | :graze     | 28 | :ginger
-  tug          | (1957, 5, 29)         | (14, 24)          | :gouge     | 190 | :brick
-  ladle        | (1958, 11, 4)         | (46, 14)          | :chip      | 250 | :ginger
-  anchor       | (1960, 3, 21)         | (200, 17)         | :gouge     | 80 | :umber
-  shoal        | (1961, 10, 9)         | (186, 64)         | :graze     | 110 | :ginger
-  scupper      | (1963, 7, 2)          | (166, 9)          | :drip      | 200 | :brick
-  buoy         | (1968, 4, 19)         | (34, 56)          | :chip      | 110 | :ginger
-  barge        | (1970, 9, 8)          | (54, 44)          | :graze     | 60 | :umber
-  piano        | (1972, 12, 14)        | (122, 10)         | :gouge     | 60 | :brick
-  ice          | (1975, 1, 27)         | (208, 48)         | :graze     | 110 | :umber
-  spanner      | (1979, 8, 6)          | (28, 9)           | :chip      | 120 | :umber
-  lock         | (1982, 3, 15)         | (190, 38)         | :graze     | 90 | :brick
-  trolley      | (1988, 10, 22)        | (58, 66)          | :gouge     | 30 | :ginger
-  gull         | (1990, 6, 1)          | (228, 6)          | :chip      | 60 | :brick
-  surveyor     | (1992, 4, 7)          | (128, 66)         | :chip      | 10 | :brick
+table Incident | date: (Int, Int, Int) | place: (Int, Int) | mark: Mark | fatigue: u8
+    | shade: Shade {
+  bottle     | (1954, 6, 12)  | (216, 30) | :chip  | 35  | :ginger
+  quay       | (1955, 2, 3)   | (84, 40)  | :graze | 30  | :brick
+  other_quay | (1956, 1, 17)  | (138, 40) | :graze | 28  | :ginger
+  tug        | (1957, 5, 29)  | (14, 24)  | :gouge | 190 | :brick
+  ladle      | (1958, 11, 4)  | (46, 14)  | :chip  | 250 | :ginger
+  anchor     | (1960, 3, 21)  | (200, 17) | :gouge | 80  | :umber
+  shoal      | (1961, 10, 9)  | (186, 64) | :graze | 110 | :ginger
+  scupper    | (1963, 7, 2)   | (166, 9)  | :drip  | 200 | :brick
+  buoy       | (1968, 4, 19)  | (34, 56)  | :chip  | 110 | :ginger
+  barge      | (1970, 9, 8)   | (54, 44)  | :graze | 60  | :umber
+  piano      | (1972, 12, 14) | (122, 10) | :gouge | 60  | :brick
+  ice        | (1975, 1, 27)  | (208, 48) | :graze | 110 | :umber
+  spanner    | (1979, 8, 6)   | (28, 9)   | :chip  | 120 | :umber
+  lock       | (1982, 3, 15)  | (190, 38) | :graze | 90  | :brick
+  trolley    | (1988, 10, 22) | (58, 66)  | :gouge | 30  | :ginger
+  gull       | (1990, 6, 1)   | (228, 6)  | :chip  | 60  | :brick
+  surveyor   | (1992, 4, 7)   | (128, 66) | :chip  | 10  | :brick
 }
 
 pub data Entry { land_name: Text, remark: Text, lunch: Text }

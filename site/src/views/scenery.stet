@@ -91,8 +91,8 @@ pub view Wave(row: WaveRow, day: Day) {
   />
 }
 
-// The forward end of the painters' plank. It follows the edge of the new paint, except at the ends of
-// the ship, where it would hang out of the picture.
+// The forward end of the painters' plank. It follows the edge of the new paint, except at the ends
+// of the ship, where it would hang out of the picture.
 fn plank_end(columns_painted: Int) -> (Int, F64) {
   x = (columns_painted * units_a_cell).clamp(130, 2340)
   (x, max(deck_at(x) + 190.0, 0.65 * bottom_at(x)))

@@ -79,7 +79,12 @@ pub view Stage() {
   }
 
   <div class="stage">
-    <Camera act_number={state.poster.acts.size} day={state.day} subject={((@subject.0 - left) / width, (@subject.1 - top) / height)} is_moving={state.poster.headliner is :deluge}>
+    <Camera
+      act_number={state.poster.acts.size}
+      day={state.day}
+      subject={((@subject.0 - left) / width, (@subject.1 - top) / height)}
+      is_moving={state.poster.headliner is :deluge}
+    >
       <div
         id="hull-control"
         class="hull-control"

@@ -53,7 +53,11 @@ pub view Transport() {
     <Step label="Back to the launch" disabled={state.day == 0} on.click={state.go_to(0)}>
       <Icon name={icons.skip_back}/>
     </Step>
-    <Step label="Previous act" disabled={previous_stop(state.voyage.acts, state.day) is none} on.click={if step_back(state.voyage, state.day) is some(day) { state.go_to(day) }}>
+    <Step
+      label="Previous act"
+      disabled={previous_stop(state.voyage.acts, state.day) is none}
+      on.click={if step_back(state.voyage, state.day) is some(day) { state.go_to(day) }}
+    >
       <Icon name={icons.chevron_left}/>
     </Step>
     <button class="play" on.click={state.play_or_pause()}>
@@ -63,7 +67,11 @@ pub view Transport() {
         <Icon name={icons.play}/>"Play"
       }
     </button>
-    <Step label="Next act" disabled={next_stop(state.voyage.acts, state.day) is none} on.click={if step_forward(state.voyage, state.day) is some(day) { state.go_to(day) }}>
+    <Step
+      label="Next act"
+      disabled={next_stop(state.voyage.acts, state.day) is none}
+      on.click={if step_forward(state.voyage, state.day) is some(day) { state.go_to(day) }}
+    >
       <Icon name={icons.chevron_right}/>
     </Step>
   </div>
