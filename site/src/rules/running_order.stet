@@ -26,7 +26,9 @@ pub fn previous_stop(acts: [Act], day: Day) -> Day? {
 
 // A land that outgrows its rank can steal the next act's headline, and stepping skips the repeat.
 pub fn step_forward(voyage: Voyage, day: Day) -> Day? {
-  claim if result is some(reached) { not bills_same_rank(voyage, day, reached) }
+  claim if result is some(reached) and voyage.poster_on(day).headliner is :promotion(land, rank) {
+    voyage.poster_on(reached).headliner != :promotion(land, rank)
+  }
 
   var stop = try next_stop(voyage.acts, day)
   while bills_same_rank(voyage, day, stop) { stop = try next_stop(voyage.acts, stop) }
