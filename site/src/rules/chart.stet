@@ -29,6 +29,7 @@ fn Chart.new(day: Day, take rust: List<Rust?>, take drowned: List<Land?>) -> Cha
 pub fn chart_on(hull: Hull, day: Day) -> Chart {
   claim result.day == day
   claim every cell in 0..cell_count { result.rust[cell] == hull.rust_on(cell, day) }
+  claim every cell in 0..cell_count { result.drowned[cell] == hull.drowned_on(cell, day) }
 
   Chart(
     day,
@@ -44,6 +45,15 @@ pub proof fn depends_only_on_the_past(a: Hull, b: Hull, parting: Day, day: Day) 
 
 pub fn Chart.land_at(self, cell: Cell) -> Land? { @rust[cell]?.land }
 pub fn Chart.is_sea(self, cell: Cell) -> Bool { @rust[cell] is none and is_steel(cell) }
+
+// Whether the land has rust on any cell where it was itself painted over.
+pub fn Chart.has_retaken_ground(self, land: Land) -> Bool {
+  for cell in 0..cell_count {
+    if @drowned[cell] == land and @land_at(cell) == land { return true }
+  }
+
+  false
+}
 
 // Areas are in square feet.
 pub fn Chart.area(self, land: Land) -> Int {

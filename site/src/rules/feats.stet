@@ -3,7 +3,9 @@ import ./chart { Chart }
 import ./docks { columns_painted, days_in_dock, dock_days }
 import ./geography { Border, Cape, Sea, is_landlocked }
 import ./hull { Land }
-import ./plating { Cell, are_neighbours, column_of, columns, is_steel, row_of, steel_area }
+import ./plating {
+  Cell, are_neighbours, cell_count, column_of, columns, is_steel, row_of, steel_area,
+}
 
 pub table Rank | least_area: Int | title: Str {
   speck        | 1               | "a speck"
@@ -62,7 +64,7 @@ pub fn Feat.is_visible(self, chart: Chart) -> Bool {
     :deluge => columns_painted(chart.day) is not none
     :debut(land) => chart.area(land) > 0
     :in_vain(_, land, cell) => chart.land_at(cell) == land
-    :encore(land) => chart.area(land) > 0 and chart.drowned.has(land)
+    :encore(land) => columns_painted(chart.day) is none and chart.has_retaken_ground(land)
     :promotion(land, rank) => rank_of(chart.area(land)) == rank
     :touch(border) => border.is_on(chart)
     :hemispheres(border) => border.is_on(chart)
@@ -98,10 +100,12 @@ pub fn standing_attraction(chart: Chart) -> Feat {
 pub spec fn is_true(feat: Feat, chart: Chart) -> Bool {
   match feat {
     :spotless => every rust in chart.rust { rust is none }
-    :deluge => any first in dock_days { first <= chart.day < first + days_in_dock }
+    :deluge => is_in_dock(chart)
     :debut(land) => cells_held(chart, land) > 0
     :in_vain(_, land, cell) => chart.rust[cell]?.land == land
-    :encore(land) => cells_held(chart, land) > 0 and chart.drowned.has(land)
+    :encore(land) => not is_in_dock(chart) and any cell in 0..cell_count {
+      chart.rust[cell]?.land == land and chart.drowned[cell] == land
+    }
     :promotion(land, rank) => has_rank(cells_held(chart, land), rank)
     :touch(border) => do_touch(chart, border)
     :hemispheres(border) => do_touch(chart, border)
@@ -114,6 +118,10 @@ pub spec fn is_true(feat: Feat, chart: Chart) -> Bool {
     :reign(land) | :finale(land) => cells_held(chart, land) > 0
       and every other: Land { cells_held(chart, other) <= cells_held(chart, land) }
   }
+}
+
+spec fn is_in_dock(chart: Chart) -> Bool {
+  any first in dock_days { first <= chart.day < first + days_in_dock }
 }
 
 spec fn cells_held(chart: Chart, land: Land) -> Int { chart.rust.count(rust => rust?.land == land) }

@@ -1,5 +1,8 @@
+import ./chart { chart_on }
+import ./logbook { logged_damage }
 import ./plating { cell_at }
 import ./sketches { block, sketch }
+import ./spread { paint_guarantee, weather }
 
 test "ranks begin at their least areas" {
   expect rank_of(0) is none
@@ -23,4 +26,15 @@ test "nothing is announced of a land that isn't there, or that is too small" {
   expect not Feat.encore(1).is_visible(chart) and not Feat.spotless.is_visible(chart)
   expect standing_attraction(chart) == :reign(1)
   expect standing_attraction(sketch([])) == :spotless
+}
+
+test "a land rises again when it blisters back, and not while the painters are half way over it" {
+  (hull, first) = (weather(logged_damage), dock_days[each(0..3)])
+  half_drowned = chart_on(hull, first + 28)
+  expect half_drowned.area(1) > 0 and half_drowned.drowned.has(1)
+  expect not Feat.encore(1).is_visible(half_drowned)
+
+  return_day = first + days_in_dock + paint_guarantee
+  expect not Feat.encore(1).is_visible(chart_on(hull, return_day - 1))
+  expect Feat.encore(1).is_visible(chart_on(hull, return_day))
 }

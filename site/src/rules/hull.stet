@@ -1,6 +1,6 @@
 // The whole history of the hull: when each cell rusted under each coat of paint, and why.
 import ./calendar { Day }
-import ./docks { Coat, coat_count, coat_on, dock_days, painted_on }
+import ./docks { Coat, coat_count, coat_on, days_in_dock, dock_days, painted_on }
 import ./plating { Cell, are_neighbours, cell_count, is_steel }
 
 // A land is all the rust that came of one piece of damage, and has that damage's position in the
@@ -104,6 +104,23 @@ pub proof fn retreats_only_under_paint(hull: Hull, cell: Cell, day: Day, later: 
   require day <= later and hull.rust_on(cell, day) is not none
   claim hull.rust_on(cell, later) == hull.rust_on(cell, day)
     or any dock_day in dock_days { day < painted_on(dock_day, cell) <= later }
+}
+
+// The land was to be seen at this cell on the eve of its painting in the latest dry dock, and is
+// there today as rust that has broken out since.
+pub spec fn has_come_back(hull: Hull, land: Land, cell: Cell, day: Day) -> Bool {
+  dock_days.last_where(first => first <= day) is some(first)
+    and painted_on(first, cell) <= day
+    and hull.rust_on(cell, painted_on(first, cell) - 1)?.land == land
+    and hull.rust_on(cell, day) is some(rust)
+    and rust.land == land
+    and rust.since >= painted_on(first, cell)
+}
+
+pub proof fn retaken_ground_has_come_back(hull: Hull, land: Land, cell: Cell, day: Day) {
+  require every first in dock_days { not first <= day < first + days_in_dock }
+  require hull.rust_on(cell, day)?.land == land and hull.drowned_on(cell, day) == land
+  claim has_come_back(hull, land, cell, day)
 }
 
 // Follows the causes back, and returns the cell and the day at which they end.

@@ -100,7 +100,7 @@ fn fixture(hull: Hull, chart: Chart) -> Feat {
 
   match standing_attraction(chart) {
     :reign(land) if chart.day == last_day => :finale(land)
-    :reign(land) if chart.drowned.has(land) => :encore(land)
+    :reign(land) if Feat.encore(land).is_visible(chart) => :encore(land)
     other => other
   }
 }

@@ -3,7 +3,7 @@
 import ./calendar { Day }
 import ./chart { Chart, chart_on, depends_only_on_the_past }
 import ./feats { Feat, is_true }
-import ./hull { Damage, Hull, Land }
+import ./hull { Damage, Hull, Land, has_come_back, retaken_ground_has_come_back }
 import ./logbook { Scrape, logged_damage, visitor_land }
 import ./plating { cell_count }
 import ./programme { Act, acts_until, book_acts, top_of_the_bill }
@@ -41,6 +41,7 @@ pub fn Voyage.with_scrape(self, scrape: Scrape) -> Voyage {
 pub fn Voyage.poster_on(self, day: Day) -> Poster {
   claim result.chart.day == day
   claim every cell in 0..cell_count { result.chart.rust[cell] == @hull.rust_on(cell, day) }
+  claim every cell in 0..cell_count { result.chart.drowned[cell] == @hull.drowned_on(cell, day) }
 
   chart = chart_on(@hull, day)
   acts = acts_until(@acts, day)
@@ -59,6 +60,23 @@ pub proof fn scrape_changes_nothing_before_it(voyage: Voyage, scrape: Scrape, da
 
   if voyage.with_scrape(scrape) returns scraped {
     depends_only_on_the_past(scraped.hull, voyage.hull, scrape.day, day)
+  }
+}
+
+// Rust that the painters haven't reached, or that they never covered, doesn't "rise again".
+pub proof fn an_encore_has_come_through_the_paint(voyage: Voyage, day: Day) {
+  claim if voyage.poster_on(day) returns poster and poster.headliner is :encore(land) {
+    any cell in 0..cell_count { has_come_back(voyage.hull, land, cell, day) }
+  }
+
+  if voyage.poster_on(day) returns poster and poster.headliner is :encore(land) {
+    prove every cell in 0..cell_count {
+      if poster.chart.rust[cell]?.land == land and poster.chart.drowned[cell] == land {
+        has_come_back(voyage.hull, land, cell, day)
+      }
+    } by {
+      retaken_ground_has_come_back(voyage.hull, land, cell, day)
+    }
   }
 }
 

@@ -1,5 +1,5 @@
 import ./calendar { last_day }
-import ./docks { dock_days }
+import ./docks { days_in_dock, dock_days }
 import ./plating { cell_at }
 
 test "a scrape changes its own day, but not the day before" {
@@ -31,4 +31,14 @@ test "a scrape can get to the scene of a later incident first" {
   scraped = Voyage().with_scrape(Scrape { day: 0, cell: cell_at(56, 44) })
   expect scraped.poster_on(logged_damage[9].day).headliner
     == :in_vain(9, visitor_land, cell_at(54, 44))
+}
+
+test "a scrape across the edge of the new paint hasn't risen again as she leaves dock" {
+  first = dock_days[each(0..3)]
+
+  // The painters have done 120 columns, so two feet of this are on new paint and two will drown.
+  scraped = Voyage().with_scrape(Scrape { day: first + 39, cell: cell_at(118, 20) })
+  leaving = scraped.poster_on(first + days_in_dock)
+  expect leaving.chart.area(visitor_land) > 0 and leaving.chart.drowned.has(visitor_land)
+  expect leaving.headliner == :reign(visitor_land)
 }
