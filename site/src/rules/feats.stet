@@ -1,8 +1,9 @@
 // The things that a headline can announce, and what has to be on the hull for each to be true.
+import ./calendar { Day, last_day }
 import ./chart { Chart }
 import ./docks { columns_painted, days_in_dock, dock_days }
 import ./geography { Border, Cape, Sea, is_landlocked }
-import ./hull { Land }
+import ./hull { Hull, Land }
 import ./plating {
   Cell, are_neighbours, cell_count, column_of, columns, is_steel, row_of, steel_area,
 }
@@ -117,6 +118,19 @@ pub spec fn is_true(feat: Feat, chart: Chart) -> Bool {
     :share(share) => 4 * chart.rust.count(rust => rust is not none) >= share.quarters * steel_area
     :reign(land) | :finale(land) => cells_held(chart, land) > 0
       and every other: Land { cells_held(chart, other) <= cells_held(chart, land) }
+  }
+}
+
+// What an announcement promises about the damage and the date, which one day's cells can't show.
+pub spec fn fits_the_log(feat: Feat, hull: Hull, day: Day) -> Bool {
+  match feat {
+    :in_vain(incident, land, cell) => incident != land
+      and hull.damage.get(incident) is some(blow)
+      and blow.day <= day
+      and blow.cells.has(cell)
+      and hull.rust_on(cell, blow.day)?.land == land
+    :finale(_) => day == last_day
+    else => true
   }
 }
 

@@ -1,7 +1,7 @@
 // Everything that ever happened to the M.V. Adequate.
 import ./calendar { Day, day_of }
 import ./hull { Damage, Land }
-import ./plating { Cell, cell_at, column_of, row_of, steel_at }
+import ./plating { Cell, cell_at, column_of, is_steel, row_of, steel_at }
 
 // A mark is `length` cells long, and moves by `across` and `down` from each cell to the next.
 table Mark | length: Int | across: Int | down: Int {
@@ -81,6 +81,13 @@ pub const visitor_land: Land = logged_damage.size
 pub data Scrape { day: Day, cell: Cell }
 
 pub fn Scrape.damage(self) -> Damage {
+  // The damage is done when and where the visitor chose, and runs on for three feet at most.
+  claim result.day == @day
+  claim if is_steel(@cell) { result.cells.has(@cell) }
+  claim every cell in result.cells {
+    (column_of(cell) - column_of(@cell)).abs() <= 3 and (row_of(cell) - row_of(@cell)).abs() <= 3
+  }
+
   Damage { day: @day, cells: cells_marked(@cell, :gouge), fatigue: 16 }
 }
 

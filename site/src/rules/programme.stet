@@ -3,7 +3,7 @@
 import ./calendar { Day, last_day }
 import ./chart { Chart, chart_on }
 import ./docks { days_in_dock, dock_days, newest_coat }
-import ./feats { Feat, Landmark, Rank, Share, is_true, rank_of, standing_attraction }
+import ./feats { Feat, Landmark, Rank, Share, fits_the_log, is_true, rank_of, standing_attraction }
 import ./geography { Border, capes, inland_seas, is_resurfacing, short_borders }
 import ./hull { Hull, Land }
 import ./logbook { visitor_land }
@@ -27,6 +27,11 @@ proof fn cut_twice(acts: [Act], late: Int, early: Int) {
 
 // Keeps the acts that were booked before `first_day`, and books the rest afresh.
 pub fn book_acts(hull: Hull, booked: [Act], first_day: Day) -> List<Act> {
+  proved require every act in booked {
+    if act.day < first_day { fits_the_log(act.feat, hull, act.day) }
+  }
+
+  claim every act in result { fits_the_log(act.feat, hull, act.day) }
   claim every day in 0..first_day { identical(acts_until(result, day), acts_until(booked, day)) }
 
   var acts = acts_until(booked, first_day - 1)
@@ -38,12 +43,13 @@ pub fn book_acts(hull: Hull, booked: [Act], first_day: Day) -> List<Act> {
 
   fixed = fixed_days(hull)
   for day in first_day..=last_day {
+    invariant every act in acts { fits_the_log(act.feat, hull, act.day) }
     invariant every past in 0..first_day {
       identical(acts_until(acts, past), acts_until(booked, past))
     }
 
     if fixed.has(day) {
-      acts.push(Act { day, feat: fixture(hull, chart_on(hull, day)) })
+      acts.push(Act { day, feat: fixture(hull, day) })
     } else if is_visiting_day(day, fixed) and novelty(chart_on(hull, day), acts) is some(feat) {
       acts.push(Act { day, feat })
     }
@@ -87,8 +93,11 @@ fn is_visiting_day(day: Day, fixed: [Int]) -> Bool {
   day % days_between_visits == 0 and fixed.all(other => (other - day).abs() >= shortest_run)
 }
 
-fn fixture(hull: Hull, chart: Chart) -> Feat {
-  if hull.damage.find_last_where(damage => damage.day == chart.day) is some(incident) {
+fn fixture(hull: Hull, day: Day) -> Feat {
+  claim fits_the_log(result, hull, day)
+
+  chart = chart_on(hull, day)
+  if hull.damage.find_last_where(damage => damage.day == day) is some(incident) {
     for cell in hull.damage[incident].cells {
       if chart.area(incident) == 0 and chart.land_at(cell) is some(land) {
         return :in_vain(incident, land, cell)
@@ -99,13 +108,18 @@ fn fixture(hull: Hull, chart: Chart) -> Feat {
   }
 
   match standing_attraction(chart) {
-    :reign(land) if chart.day == last_day => :finale(land)
+    :reign(land) if day == last_day => :finale(land)
     :reign(land) if Feat.encore(land).is_visible(chart) => :encore(land)
     other => other
   }
 }
 
+// Only a fixture can be a direct hit or the finale. The rest are found by looking at the hull.
+spec fn is_found_by_looking(feat: Feat) -> Bool { feat is not :in_vain(_, _, _) | :finale(_) }
+
 fn novelty(chart: Chart, acts: [Act]) -> Feat? {
+  claim if result is some(feat) { is_found_by_looking(feat) }
+
   if is_resurfacing(chart) {
     this_coat = acts.filter(act => newest_coat(act.day) == newest_coat(chart.day))
     encores = billing_order(chart).map(land => Feat.encore(land))
@@ -132,6 +146,8 @@ fn billing_order(chart: Chart) -> List<Land> {
 }
 
 fn meetings(chart: Chart, acts: [Act]) -> List<Feat> {
+  claim every feat in result { is_found_by_looking(feat) }
+
   borders = short_borders(chart).filter(border => not has_met(border, acts))
   borders.map(border => Feat.hemispheres(border)) + borders.map(border => Feat.touch(border))
 }
@@ -145,6 +161,8 @@ fn has_met(border: Border, acts: [Act]) -> Bool {
 
 // Every step up is news for the visitor's land, and the rest have to reach `least`.
 fn promotions(chart: Chart, least: Rank) -> List<Feat> {
+  claim every feat in result { is_found_by_looking(feat) }
+
   var feats = List<Feat>()
   for land in billing_order(chart) {
     rank = rank_of(chart.area(land)) else continue
@@ -163,6 +181,8 @@ const landmark_cells: List<(Landmark, Cell)> = Landmark.all.flat_map(
 
 // Only the first land to reach a landmark is billed, and being born there doesn't count.
 fn arrivals(chart: Chart, acts: [Act]) -> List<Feat> {
+  claim every feat in result { is_found_by_looking(feat) }
+
   reached =
     acts.filter_map(act => if act.feat is :arrival(_, landmark, _) { landmark } else { none })
   var feats = List<Feat>()

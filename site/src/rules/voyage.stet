@@ -2,10 +2,13 @@
 // day.
 import ./calendar { Day }
 import ./chart { Chart, chart_on, depends_only_on_the_past }
-import ./feats { Feat, is_true }
-import ./hull { Damage, Hull, Land, has_come_back, retaken_ground_has_come_back }
+import ./docks { coat_on }
+import ./feats { Feat, fits_the_log, is_true }
+import ./hull {
+  Damage, Hull, Land, has_come_back, retaken_ground_has_come_back, traces_back_to_its_damage,
+}
 import ./logbook { Scrape, logged_damage, visitor_land }
-import ./plating { cell_count }
+import ./plating { Cell, cell_count }
 import ./programme { Act, acts_until, book_acts, top_of_the_bill }
 import ./spread { weather, weather_again }
 
@@ -13,6 +16,7 @@ pub type Voyage { hull: Hull, pub readonly acts: List<Act>, pub readonly scrape:
   // There is no damage but what's in the log, and one scrape at most.
   claim @hull.damage
     == if @scrape is some(scrape) { logged_damage + [scrape.damage()] } else { logged_damage }
+  claim every act in @acts { fits_the_log(act.feat, @hull, act.day) }
 
 // Everything that the poster is drawn from. It has only the acts and the scrape that have happened.
 pub type Poster {
@@ -40,6 +44,7 @@ pub fn Voyage.with_scrape(self, scrape: Scrape) -> Voyage {
 
 pub fn Voyage.poster_on(self, day: Day) -> Poster {
   claim result.chart.day == day
+  claim fits_the_log(result.headliner, @hull, day)
   claim every cell in 0..cell_count { result.chart.rust[cell] == @hull.rust_on(cell, day) }
   claim every cell in 0..cell_count { result.chart.drowned[cell] == @hull.drowned_on(cell, day) }
 
@@ -85,4 +90,19 @@ pub fn Poster.damage_behind(self, land: Land) -> Damage {
   if land != visitor_land { return logged_damage[land] }
   scrape = @scrape else panic("the visitor has no land before they scrape")
   scrape.damage()
+}
+
+// The date and the cross that go with a land, or with a direct hit, are those of the real damage.
+pub proof fn a_poster_blames_the_right_damage(voyage: Voyage, day: Day, cell: Cell) {
+  claim if voyage.poster_on(day) returns poster and poster.chart.rust[cell] is some(rust) {
+    poster.damage_behind(rust.land) == voyage.hull.damage[rust.land]
+  }
+
+  claim if voyage.poster_on(day) returns poster and poster.headliner is :in_vain(incident, _, hit) {
+    poster.damage_behind(incident).cells.has(hit)
+  }
+
+  if voyage.hull.rust_on(cell, day) is some(rust) {
+    traces_back_to_its_damage(voyage.hull, coat_on(cell, day), cell, rust, rust.since)
+  }
 }
