@@ -2,7 +2,7 @@
 import ./calendar { Day, last_day }
 import ./chart { Chart }
 import ./docks { columns_painted, days_in_dock, dock_days }
-import ./geography { Border, Cape, Sea, is_landlocked }
+import ./geography { Border, Cape, Sea, is_landlocked, juts_out, smallest_land_with_capes }
 import ./hull { Hull, Land }
 import ./plating {
   Cell, are_neighbours, cell_count, column_of, columns, is_steel, row_of, steel_area,
@@ -70,7 +70,8 @@ pub fn Feat.is_visible(self, chart: Chart) -> Bool {
     :touch(border) => border.is_on(chart)
     :hemispheres(border) => border.is_on(chart)
       and min(chart.area(border.land), chart.area(border.other_land)) >= Rank.empire.least_area
-    :cape(cape, _) => cape.tip_on(chart) is not none
+    :cape(cape, _) =>
+      cape.tip_on(chart) is not none and chart.area(cape.land) >= smallest_land_with_capes
     :sea(sea, _) => sea.water_on(chart) is not none
     :arrival(land, landmark, cell) => chart.land_at(cell) == land and landmark.includes(cell)
     :share(share) => 4 * chart.rusted_area() >= share.quarters * steel_area
@@ -112,7 +113,10 @@ pub spec fn is_true(feat: Feat, chart: Chart) -> Bool {
     :hemispheres(border) => do_touch(chart, border)
       and cells_held(chart, border.land) >= 1000
       and cells_held(chart, border.other_land) >= 1000
-    :cape(cape, _) => cape.tip_on(chart) is some(tip) and chart.rust[tip]?.land == cape.land
+    :cape(cape, _) => cape.tip_on(chart) is some(tip)
+      and chart.rust[tip]?.land == cape.land
+      and juts_out(chart, tip)
+      and cells_held(chart, cape.land) >= 100
     :sea(sea, _) => sea.water_on(chart) is some(water) and is_landlocked(water, chart)
     :arrival(land, landmark, cell) => chart.rust[cell]?.land == land and landmark.includes(cell)
     :share(share) => 4 * chart.rust.count(rust => rust is not none) >= share.quarters * steel_area

@@ -1,7 +1,9 @@
 // Finds the capes, inland seas and borders on a chart.
 import ./chart { Chart }
 import ./hull { Land }
-import ./plating { Cell, are_neighbours, cell_count, column_of, is_steel, row_of, sides, steel_at }
+import ./plating {
+  Cell, are_neighbours, cell_count, column_of, columns, is_steel, row_of, rows, sides, steel_at,
+}
 
 // `tip` is where the cape ended when it was named. It has usually grown a little since.
 pub data Cape { land: Land, tip: Cell }
@@ -20,12 +22,15 @@ const horizon = [
 // A cape keeps its name on easier terms than it won it, so that the name doesn't flicker.
 const view_to_name_a_cape = 12
 const view_to_stay_a_cape = 9
-const smallest_land_with_capes = 100
+pub const smallest_land_with_capes = 100
 const smallest_new_sea = 12
 const smallest_sea = 5
 
 // At how many points of the compass there's sea, for someone who stands on the shore here.
 fn sea_view(chart: Chart, cell: Cell) -> Int {
+  claim if result > 8 { juts_out(chart, cell) }
+
+  proof nine_points_cover_three_sides(chart, cell)
   if not sides.any(step => chart.is_sea(cell + step)) { return 0 }
   horizon.count(
     ((across, down)) => steel_at(column_of(cell) + across, row_of(cell) + down) is some(far)
@@ -53,9 +58,76 @@ pub fn Cape.tip_on(self, chart: Chart) -> Cell? {
     chart.land_at(tip) == @land and 2 * sea_view(chart, tip) > horizon.size
   }
 
+  claim if result is some(tip) { juts_out(chart, tip) }
+
   steel_around(@tip, 6)
     .filter(cell => chart.land_at(cell) == @land and sea_view(chart, cell) >= view_to_stay_a_cape)
     .max_by(cell => sea_view(chart, cell))
+}
+
+// What the poster promises of a cape: it's on the shore, and "unsupported on three sides". Facing
+// some way from it, there's paint five or six feet ahead, to the left and to the right.
+pub spec fn juts_out(chart: Chart, tip: Cell) -> Bool {
+  is_on_shore = has_paint(chart, tip, 1, 0)
+    or has_paint(chart, tip, -1, 0)
+    or has_paint(chart, tip, 0, 1)
+    or has_paint(chart, tip, 0, -1)
+  is_on_shore and is_open_on_three_sides(chart, tip)
+}
+
+spec fn is_open_on_three_sides(chart: Chart, tip: Cell) -> Bool {
+  any across in -6..=6 {
+    any down in -6..=6 { is_open_facing(chart, tip, across, down) }
+  }
+}
+
+spec fn is_open_facing(chart: Chart, tip: Cell, across: Int, down: Int) -> Bool {
+  5 * 5 <= across * across + down * down <= 6 * 6
+    and has_paint(chart, tip, across, down)
+    and has_paint(chart, tip, down, -across)
+    and has_paint(chart, tip, -down, across)
+}
+
+spec fn has_paint(chart: Chart, from: Cell, across: Int, down: Int) -> Bool {
+  (column, row) = (column_of(from) + across, row_of(from) + down)
+  0 <= column < columns
+    and 0 <= row < rows
+    and is_steel(row * columns + column)
+    and chart.rust[row * columns + column] is none
+}
+
+// The sixteen points make four crosses, so with nine in view, some cross has three.
+proof fn nine_points_cover_three_sides(chart: Chart, tip: Cell) {
+  claim if horizon.count(((across, down)) => has_paint(chart, tip, across, down)) >= 9 {
+    is_open_on_three_sides(chart, tip)
+  }
+
+  prove horizon.count(((across, down)) => has_paint(chart, tip, across, down))
+    == arms_at_sea(chart, tip, 5, 0)
+      + arms_at_sea(chart, tip, 5, 2)
+      + arms_at_sea(chart, tip, 4, 4)
+      + arms_at_sea(chart, tip, 2, 5)
+
+  three_arms_are_enough(chart, tip, 5, 0)
+  three_arms_are_enough(chart, tip, 5, 2)
+  three_arms_are_enough(chart, tip, 4, 4)
+  three_arms_are_enough(chart, tip, 2, 5)
+}
+
+spec fn arms_at_sea(chart: Chart, tip: Cell, x: Int, y: Int) -> Int {
+  [(x, y), (-y, x), (-x, -y), (y, -x)].count(arm => has_paint(chart, tip, arm.0, arm.1))
+}
+
+proof fn three_arms_are_enough(chart: Chart, tip: Cell, x: Int, y: Int) {
+  require -6 <= x <= 6 and -6 <= y <= 6 and 5 * 5 <= x * x + y * y <= 6 * 6
+  claim if arms_at_sea(chart, tip, x, y) >= 3 { is_open_on_three_sides(chart, tip) }
+
+  prove if arms_at_sea(chart, tip, x, y) >= 3 {
+    is_open_facing(chart, tip, x, y)
+      or is_open_facing(chart, tip, -y, x)
+      or is_open_facing(chart, tip, -x, -y)
+      or is_open_facing(chart, tip, y, -x)
+  }
 }
 
 pub fn steel_around(centre: Cell, radius: Int) -> List<Cell> {

@@ -64,6 +64,9 @@ const spans = List.filled_by(columns, column => {
 })
 
 pub fn is_steel(cell: Cell) -> Bool {
+  // So a step sideways to or from steel never wraps round to another row.
+  claim if result { 0 < column_of(cell) < columns - 1 }
+
   (first, last) = spans[column_of(cell)]
   first <= row_of(cell) <= last
 }
