@@ -6,10 +6,12 @@ import ./enquiries { fortunes }
 import ./grain { scatter }
 import ./headlines { causes, headline_for }
 import ./labels { labels }
+import ./links { write_scrape }
 import ./logbook { Scrape, entry_of, name_of, visitor_land }
 import ./place_names { without_article }
 import ./places { capes_and_seas, centre_of_attention }
-import ./plating { cell_at }
+import ./plating { cell_at, is_steel }
+import ./sceptic { Boast, boast_in, is_borne_out }
 import ./voyage { Poster, Voyage }
 
 // This goes by the words of the headline, as a reader would, and not by the feat behind them.
@@ -54,6 +56,27 @@ fn rank_given(news: Str) -> Text? {
   titles.first_where(title => news.contains(title))
 }
 
+// Reads each act on its first and last days, and returns what was announced.
+fn read_posters_after(logged: Voyage, scrape: Scrape) -> List<Text> {
+  voyage = logged.with_scrape(scrape)
+  var announced = List<Text>(), untrue = List<Text>()
+  for act in voyage.acts.filter(act => act.day >= scrape.day) {
+    for day in [act.day, max(0, act.day - 1)] {
+      poster = voyage.poster_on(day)
+      expect_honest(poster)
+      news = headline_for(poster.headliner).news
+      if not is_borne_out(voyage, poster) {
+        untrue.push("{news}, on day {day} with the scrape {write_scrape(scrape)}")
+      }
+
+      announced.push(news)
+    }
+  }
+
+  expect untrue == []
+  announced
+}
+
 test "wherever the scrape is, each headline's words are true of the hull" {
   set_time_limit(120s)
   logged = Voyage()
@@ -61,10 +84,56 @@ test "wherever the scrape is, each headline's words are true of the hull" {
   for trial in 0..24 {
     day = days.get(trial) else (scatter(trial, 1) * last_day / 1000)
     cell = cell_at(30 + scatter(trial, 2) % 175, 9 + scatter(trial, 3) % 60)
-    voyage = logged.with_scrape(Scrape { day, cell })
-    for act in voyage.acts.filter(act => act.day >= day) {
-      expect_honest(voyage.poster_on(act.day))
-      expect_honest(voyage.poster_on(max(0, act.day - 1)))
+    _ = read_posters_after(logged, Scrape { day, cell })
+  }
+}
+
+// Scrapes each place at the launch, as the painters pass it, and on some other day.
+fn read_posters_for(places: [(Int, Int)]) -> List<Text> {
+  logged = Voyage()
+  var announced = List<Text>()
+  for i, (column, row) in places {
+    cell = cell_at(column, row)
+    expect is_steel(cell)
+    painted = dock_days[i % 3] + column / 3
+    for day in [0, painted - i % 2, scatter(cell, 1) * last_day / 1000] {
+      announced.append(read_posters_after(logged, Scrape { day, cell }))
     }
   }
+
+  announced
+}
+
+test "each headline's words are true of a scrape at the bow" {
+  set_time_limit(5m)
+
+  // From the very tip, down the stem to the forefoot, and then by the name, the gull and the
+  // bottle.
+  announced = read_posters_for([
+    (238, 1), (238, 3), (235, 16), (229, 38), (219, 60), (207, 68), (213, 21), (227, 5), (216, 30),
+  ])
+  expect announced.has("Yourope balances on the bow")
+  expect announced.has("Yourope eats the ship's name")
+}
+
+test "each headline's words are true of a scrape at the stern" {
+  set_time_limit(5m)
+
+  // From the taffrail, round the counter to the heel, and then by the tug and the spanner.
+  announced = read_posters_for([
+    (1, 4), (1, 16), (6, 30), (15, 36), (16, 47), (28, 68), (6, 12), (14, 24), (27, 8),
+  ])
+  expect announced.has("Yourope climbs to the rail")
+  expect announced.has("Yourope takes a direct hit")
+  expect announced.has("Yourope rises again")
+}
+
+test "every kind of headline gets read" {
+  logged = Voyage()
+  announced = [
+    (0, cell_at(120, 60)),
+    (0, cell_at(213, 21)),
+    (dock_days[0], cell_at(1, 4)),
+  ].flat_map(((day, cell)) => read_posters_after(logged, Scrape { day, cell }))
+  expect Boast.all.filter(boast => not announced.any(news => boast_in(news) == boast)) == []
 }

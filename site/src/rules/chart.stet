@@ -46,10 +46,15 @@ pub proof fn depends_only_on_the_past(a: Hull, b: Hull, parting: Day, day: Day) 
 pub fn Chart.land_at(self, cell: Cell) -> Land? { @rust[cell]?.land }
 pub fn Chart.is_sea(self, cell: Cell) -> Bool { @rust[cell] is none and is_steel(cell) }
 
-// Whether the land has rust on any cell where it was itself painted over.
-pub fn Chart.has_retaken_ground(self, land: Land) -> Bool {
+// It isn't enough to be part drowned and part rust, as a scrape across the new paint's edge is.
+pub fn Chart.has_blistered_back(self, land: Land) -> Bool {
   for cell in 0..cell_count {
-    if @drowned[cell] == land and @land_at(cell) == land { return true }
+    if @drowned[cell] == land
+        and @rust[cell] is some(rust)
+        and rust.land == land
+        and rust.cause is :blistered {
+      return true
+    }
   }
 
   false

@@ -65,7 +65,7 @@ pub fn Feat.is_visible(self, chart: Chart) -> Bool {
     :deluge => columns_painted(chart.day) is not none
     :debut(land) => chart.area(land) > 0
     :in_vain(_, land, cell) => chart.land_at(cell) == land
-    :encore(land) => columns_painted(chart.day) is none and chart.has_retaken_ground(land)
+    :encore(land) => columns_painted(chart.day) is none and chart.has_blistered_back(land)
     :promotion(land, rank) => rank_of(chart.area(land)) == rank
     :touch(border) => border.is_on(chart)
     :hemispheres(border) => border.is_on(chart)
@@ -106,7 +106,9 @@ pub spec fn is_true(feat: Feat, chart: Chart) -> Bool {
     :debut(land) => cells_held(chart, land) > 0
     :in_vain(_, land, cell) => chart.rust[cell]?.land == land
     :encore(land) => not is_in_dock(chart) and any cell in 0..cell_count {
-      chart.rust[cell]?.land == land and chart.drowned[cell] == land
+      chart.rust[cell]?.land == land
+        and chart.rust[cell]?.cause == :blistered
+        and chart.drowned[cell] == land
     }
     :promotion(land, rank) => has_rank(cells_held(chart, land), rank)
     :touch(border) => do_touch(chart, border)

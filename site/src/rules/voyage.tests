@@ -42,3 +42,11 @@ test "a scrape across the edge of the new paint hasn't risen again as she leaves
   expect leaving.chart.area(visitor_land) > 0 and leaving.chart.drowned.has(visitor_land)
   expect leaving.headliner == :reign(visitor_land)
 }
+
+test "nor does such a scrape rise again by creeping over the paint on its drowned half" {
+  scraped = Voyage().with_scrape(Scrape { day: dock_days[0], cell: cell_at(1, 4) })
+  leaving = scraped.poster_on(dock_days[0] + days_in_dock)
+  expect leaving.chart.drowned[cell_at(3, 6)] == visitor_land
+  expect leaving.chart.land_at(cell_at(3, 6)) == visitor_land
+  expect leaving.headliner == :reign(visitor_land)
+}

@@ -46,7 +46,11 @@ view Paint(chart: Chart) {
   if painted < columns { <rect class="coat-{coat - 1}" width="2400" height="700"/> }
   <rect class="newest coat-{coat}" width={painted * units_a_cell} height="700"/>
   <path class="drowned" d={path_of(drowned_coastlines(chart))}/>
-  <text class="ship-name" x="2130" y="150" transform="rotate(-5 2130 150)">"ADEQUATE"</text>
+
+  // Its length is fixed, so that it covers the same cells in whatever font the visitor has.
+  <text class="ship-name" x="2130" y="150" textLength="224" transform="rotate(-5 2130 150)">
+    "ADEQUATE"
+  </text>
   <g class="load-line">
     <circle cx="1200" cy="520" r="24"/>
     <path d="M1160 520h80"/>
