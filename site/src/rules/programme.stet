@@ -25,12 +25,40 @@ proof fn cut_twice(acts: [Act], late: Int, early: Int) {
   if acts.size > 0 { cut_twice(acts[..acts.size - 1], late, early) }
 }
 
+// Each act has at least one day to itself.
+pub spec fn is_in_order(acts: [Act]) -> Bool {
+  every later in 0..acts.size {
+    every earlier in 0..later { acts[earlier].day < acts[later].day }
+  }
+}
+
+// Whether this is the latest act to have opened by `day`.
+pub spec fn is_showing(acts: [Act], number: Int, day: Int) -> Bool {
+  0 <= number < acts.size
+    and acts[number].day <= day
+    and (number == acts.size - 1 or day < acts[number + 1].day)
+}
+
+// There's an act on the last day, and it isn't one that stepping could skip.
+pub spec fn has_closing_act(acts: [Act]) -> Bool {
+  acts.last() is some(act) and act.day == last_day and act.feat is not :promotion(_, _)
+}
+
+pub proof fn cut_at_the_act_showing(acts: [Act], number: Int, day: Int) {
+  require is_in_order(acts) and is_showing(acts, number, day)
+  claim identical(acts_until(acts, day).last(), some(acts[number]))
+
+  if number < acts.size - 1 { cut_at_the_act_showing(acts[..acts.size - 1], number, day) }
+}
+
 // Keeps the acts that were booked before `first_day`, and books the rest afresh.
 pub fn book_acts(hull: Hull, booked: [Act], first_day: Day) -> List<Act> {
+  proved require is_in_order(booked)
   proved require every act in booked {
     if act.day < first_day { fits_the_log(act.feat, hull, act.day) }
   }
 
+  claim is_in_order(result) and has_closing_act(result)
   claim every act in result { fits_the_log(act.feat, hull, act.day) }
   claim every day in 0..first_day { identical(acts_until(result, day), acts_until(booked, day)) }
 
@@ -42,7 +70,9 @@ pub fn book_acts(hull: Hull, booked: [Act], first_day: Day) -> List<Act> {
   }
 
   fixed = fixed_days(hull)
-  for day in first_day..=last_day {
+  for day in first_day..last_day + 1 {
+    invariant is_in_order(acts) and every act in acts { act.day < day }
+    invariant if day > last_day { has_closing_act(acts) }
     invariant every act in acts { fits_the_log(act.feat, hull, act.day) }
     invariant every past in 0..first_day {
       identical(acts_until(acts, past), acts_until(booked, past))
@@ -71,6 +101,11 @@ pub fn top_of_the_bill(acts_so_far: [Act], chart: Chart) -> Feat {
     result is :promotion(billed, _) and billed == land
   }
 
+  // Only a land's own promotion puts its rank on the poster.
+  claim if result is :promotion(land, _) {
+    acts_so_far.last()?.feat is some(:promotion(booked, _)) and booked == land
+  }
+
   if acts_so_far.last() is some(act) {
     feat = act.feat.updated(chart)
     if feat.is_visible(chart) { return feat }
@@ -80,6 +115,8 @@ pub fn top_of_the_bill(acts_so_far: [Act], chart: Chart) -> Feat {
 }
 
 fn fixed_days(hull: Hull) -> List<Int> {
+  claim result.has(last_day)
+
   var days: List<Int> = [0, last_day]
   for damage in hull.damage { days.push(damage.day) }
   for day in dock_days {
@@ -94,7 +131,7 @@ fn is_visiting_day(day: Day, fixed: [Int]) -> Bool {
 }
 
 fn fixture(hull: Hull, day: Day) -> Feat {
-  claim fits_the_log(result, hull, day)
+  claim fits_the_log(result, hull, day) and result is not :promotion(_, _)
 
   chart = chart_on(hull, day)
   if hull.damage.find_last_where(damage => damage.day == day) is some(incident) {

@@ -1,6 +1,6 @@
 // Getting about the programme: stepping from act to act, and playing it through.
 import ./calendar { Day, last_day }
-import ./programme { Act }
+import ./programme { Act, is_in_order, is_showing }
 import ./voyage { Voyage }
 
 const seconds_an_act = 2.8
@@ -17,7 +17,33 @@ fn closing_day(acts: [Act], day: Day) -> Day {
 }
 
 pub fn next_stop(acts: [Act], day: Day) -> Day? {
+  claim if is_in_order(acts) {
+    if result is some(stop) {
+      any number in 0..acts.size {
+        is_next(acts, number, day) and is_showing(acts, number, stop)
+      }
+    } else {
+      every act in acts { act.day <= day }
+    }
+  }
+
+  proof opened_acts_come_first(acts, day)
   best_days(acts).get(acts.count(act => act.day <= day))
+}
+
+// Whether this is the first act to open after `day`.
+spec fn is_next(acts: [Act], number: Int, day: Day) -> Bool {
+  day < acts[number].day and (number == 0 or acts[number - 1].day <= day)
+}
+
+proof fn opened_acts_come_first(acts: [Act], day: Day) {
+  claim if is_in_order(acts) {
+    every number in 0..acts.size {
+      (acts[number].day <= day) == (number < acts.count(act => act.day <= day))
+    }
+  }
+
+  if acts.size > 0 { opened_acts_come_first(acts[..acts.size - 1], day) }
 }
 
 pub fn previous_stop(acts: [Act], day: Day) -> Day? {
@@ -30,9 +56,39 @@ pub fn step_forward(voyage: Voyage, day: Day) -> Day? {
     voyage.poster_on(reached).headliner != :promotion(land, rank)
   }
 
+  // Until the last day, it always gets to an act that hadn't yet opened.
+  claim (result is none) == (day == last_day)
+  claim if result is some(reached) {
+    any act in voyage.acts { day < act.day <= reached }
+  }
+
+  claim if result is some(reached) { skips_only_repeats(voyage, day, reached) }
+
   var stop = try next_stop(voyage.acts, day)
-  while bills_same_rank(voyage, day, stop) { stop = try next_stop(voyage.acts, stop) }
+  while bills_same_rank(voyage, day, stop) {
+    invariant any act in voyage.acts { day < act.day <= stop }
+    invariant skips_only_repeats(voyage, day, stop)
+    decreases last_day - stop
+
+    stop = try next_stop(voyage.acts, stop)
+  }
+
   stop
+}
+
+// Each act that both opens and closes between the two days repeats the first day's headline.
+spec fn skips_only_repeats(voyage: Voyage, from: Day, to: Day) -> Bool {
+  every number in 0..voyage.acts.size - 1 {
+    if from < voyage.acts[number].day and voyage.acts[number + 1].day <= to {
+      voyage.poster_on(from).headliner is :promotion(land, rank)
+        and voyage.acts[number].feat is :promotion(booked, _)
+        and booked == land
+        and any day: Day {
+          is_showing(voyage.acts, number, day)
+            and voyage.poster_on(day).headliner == :promotion(land, rank)
+        }
+    }
+  }
 }
 
 pub fn step_back(voyage: Voyage, day: Day) -> Day? {

@@ -9,13 +9,17 @@ import ./hull {
 }
 import ./logbook { Scrape, logged_damage, visitor_land }
 import ./plating { Cell, cell_count }
-import ./programme { Act, acts_until, book_acts, top_of_the_bill }
+import ./programme {
+  Act, acts_until, book_acts, cut_at_the_act_showing, has_closing_act, is_in_order, is_showing,
+  top_of_the_bill,
+}
 import ./spread { weather, weather_again }
 
 pub type Voyage { hull: Hull, pub readonly acts: List<Act>, pub readonly scrape: Scrape? }
   // There is no damage but what's in the log, and one scrape at most.
   claim @hull.damage
     == if @scrape is some(scrape) { logged_damage + [scrape.damage()] } else { logged_damage }
+  claim is_in_order(@acts) and has_closing_act(@acts)
   claim every act in @acts { fits_the_log(act.feat, @hull, act.day) }
 
 // Everything that the poster is drawn from. It has only the acts and the scrape that have happened.
@@ -47,9 +51,20 @@ pub fn Voyage.poster_on(self, day: Day) -> Poster {
   claim fits_the_log(result.headliner, @hull, day)
   claim every cell in 0..cell_count { result.chart.rust[cell] == @hull.rust_on(cell, day) }
   claim every cell in 0..cell_count { result.chart.drowned[cell] == @hull.drowned_on(cell, day) }
+  claim every number in 0..@acts.size {
+    if is_showing(@acts, number, day) and result.headliner is :promotion(land, _) {
+      @acts[number].feat is :promotion(booked, _) and booked == land
+    }
+  }
 
   chart = chart_on(@hull, day)
   acts = acts_until(@acts, day)
+  prove every number in 0..@acts.size {
+    if is_showing(@acts, number, day) { identical(acts.last(), some(@acts[number])) }
+  } by {
+    cut_at_the_act_showing(@acts, number, day)
+  }
+
   headliner = top_of_the_bill(acts, chart)
   scrape = if @scrape is some(made) and made.day <= day { made } else { none }
   Poster { chart, acts, headliner, scrape }
