@@ -1,6 +1,8 @@
 // Turns a chart's cells into outlines.
-import ./chart { Chart }
-import ./hull { Land }
+import ./calendar { Day }
+import ./chart { Chart, chart_on }
+import ./docks { coat_on }
+import ./hull { Hull, Land }
 import ./plating { Cell, cell_count, column_of, columns, is_steel, row_of, sides_and_corners }
 import ./spread { days_to_creep }
 
@@ -31,6 +33,11 @@ pub fn drowned_coastlines(chart: Chart) -> List<Outline> {
 // that's there today, and not by when the neighbour really falls, which a later scrape could
 // change.
 fn reach(chart: Chart, from: Cell, to: Cell) -> Int {
+  // A shore is clear of its own cell's centre, and stops short of the paint's.
+  claim if chart.is_sea(to) and chart.rust[from] is some(rust) and rust.since <= chart.day {
+    0 < result < units_a_cell
+  }
+
   if not is_steel(to) { return units_a_cell + 3 }
   if chart.rust[to] is not none { return units_a_cell / 2 }
   rust = chart.rust[from] else panic("a shore has rust on its inner side")
@@ -39,6 +46,9 @@ fn reach(chart: Chart, from: Cell, to: Cell) -> Int {
 }
 
 fn expected_fall(chart: Chart, cell: Cell) -> Int {
+  claim every step in sides_and_corners { result <= fall_from(chart, cell + step, cell) }
+  claim any step in sides_and_corners { result == fall_from(chart, cell + step, cell) }
+
   var day = Int.max_value()
   for step in sides_and_corners {
     if chart.rust[cell + step] is some(rust) {
@@ -47,6 +57,48 @@ fn expected_fall(chart: Chart, cell: Cell) -> Int {
   }
 
   day
+}
+
+spec fn fall_from(chart: Chart, from: Cell, cell: Cell) -> Int {
+  rust = chart.rust[from] else return Int.max_value()
+  rust.since + days_to_creep(rust, from, cell, chart.drowned[cell])
+}
+
+// A shore only advances on the paint that it faces, unless the painters come within a foot of that.
+pub proof fn a_shore_never_draws_back(hull: Hull, from: Cell, to: Cell, day: Day, later: Day) {
+  require day <= later and sides_and_corners.has(from - to)
+  require sides_and_corners.all(step => 0 <= to + step < cell_count)
+  require hull.rust_on(from, day) is not none and hull.rust_on(to, later) is none
+  require coat_on(to, day) == coat_on(to, later)
+  require every step in sides_and_corners { coat_on(to + step, day) == coat_on(to + step, later) }
+  claim if reach(chart_on(hull, day), from, to) returns before
+      and reach(chart_on(hull, later), from, to) returns after {
+    before <= after
+  }
+
+  (then, now) = (chart_on(hull, day), chart_on(hull, later))
+  prove then.drowned[to] == now.drowned[to]
+  prove every step in sides_and_corners {
+    then.rust[to + step] is none or identical(then.rust[to + step], now.rust[to + step])
+  }
+
+  if expected_fall(then, to) returns first_guess
+      and expected_fall(now, to) returns second_guess
+      and hull.rust_on(from, day) is some(rust) {
+    prove second_guess <= first_guess
+    prove identical(now.rust[from], some(rust))
+    progress_grows(
+      day - rust.since,
+      first_guess - rust.since,
+      later - rust.since,
+      second_guess - rust.since,
+    )
+  }
+}
+
+proof fn progress_grows(age: Int, wait: Int, later_age: Int, later_wait: Int) {
+  require 0 <= age <= later_age and later_wait <= wait
+  claim 6 * age / max(wait, age + 1) <= 6 * later_age / max(later_wait, later_age + 1)
 }
 
 // Left, up, right and down, so that the next heading is a turn to the right.

@@ -12,7 +12,12 @@ pub const days_in_dock = columns / columns_a_day
 pub type Coat = Int where 0 <= it < coat_count
 
 // The day on which painters who began on `dock_day` cover this cell.
-pub fn painted_on(dock_day: Day, cell: Cell) -> Int { dock_day + column_of(cell) / columns_a_day }
+pub fn painted_on(dock_day: Day, cell: Cell) -> Int {
+  // Nothing is painted at sea.
+  claim dock_day <= result < dock_day + days_in_dock
+
+  dock_day + column_of(cell) / columns_a_day
+}
 
 pub fn coat_on(cell: Cell, day: Day) -> Coat {
   claim result == dock_days.count(dock_day => painted_on(dock_day, cell) <= day)
@@ -27,6 +32,15 @@ pub fn newest_coat(day: Day) -> Coat { coat_on(0, day) }
 
 // How many columns have had their new coat, or none if the ship is at sea.
 pub fn columns_painted(day: Day) -> Int? {
+  // The new coat is drawn over just the cells whose rust it has drowned.
+  claim every first in dock_days {
+    every cell: Cell {
+      if first <= day < first + days_in_dock {
+        result is some(done) and (column_of(cell) < done) == (painted_on(first, cell) <= day)
+      }
+    }
+  }
+
   dock_day = try dock_days.first_where(first => first <= day < first + days_in_dock)
   (day - dock_day + 1) * columns_a_day
 }
