@@ -1,4 +1,4 @@
-import test_tabs { css, open_tab, wait }
+import test_tabs { BrowserTab, css, open_tab, wait }
 
 with test_tabs
 
@@ -204,4 +204,32 @@ test "the quay's graze is drawn where the log has it, eight feet long" {
   (xs, ys) = (numbers.filter(number => number > 600), numbers.filter(number => number <= 600))
   expect xs.min() == 836 and xs.max() == 914 and ys.min() == 396 and ys.max() == 404
   expect (tab.attribute(css(".coast"), "d") else "").contains(path)
+}
+
+// Reads the wood type letter by letter, where other tests read what a screen reader is given.
+fn printed_lines(tab: BrowserTab) -> List<Text> {
+  var lines = List<Text>()
+  for line in 1..=tab.count(css(".headline .face")) {
+    letters = ".headline svg > g:nth-child({line}) .face use"
+    var text = ""
+    for i in 1..=tab.count(css(letters)) {
+      link = tab.attribute(css("{letters}:nth-child({i})"), "href") else panic("no letter is named")
+      expect tab.count(css(".type-case {link}")) == 1
+      text.push(u8(link.replace("#letter-", "").to_int() else panic("{link} isn't a letter")))
+    }
+
+    lines.push(text)
+  }
+
+  lines
+}
+
+test "the wood type spells out the headline, and changes with it" {
+  set_time_limit(120s)
+  tab = open_tab("/")
+  expect printed_lines(tab) == ["TWO HEMISPHERES WILL NOW TOUCH,", "* WITHOUT A NET *"]
+  tab.type("Date", "4400")
+  expect printed_lines(tab) == ["QUAYSIA RISES AGAIN", "* BY POPULAR DEMAND *"]
+  tab.resize(390, 800)
+  expect printed_lines(tab) == ["QUAYSIA", "RISES AGAIN", "BY POPULAR DEMAND"]
 }

@@ -36,6 +36,23 @@ test "a scrape founds Yourope where and when it's made, and changes nothing earl
   expect poster_on(tab, 14_610) == end and tab.address() == "/"
 }
 
+test "a scraped date looks the same however it's reached, whatever scrapes were tried before" {
+  set_time_limit(120s)
+  days = [500, 4123, 4400, 14_610]
+  friend = open_tab("/?scrape=500-50-42")
+  expected = days.map(day => poster_on(friend, day))
+
+  tab = open_tab("/?scrape=300-120-30")
+  expect days.all(day => not expected.has(poster_on(tab, day)))
+  tab.click("Take back your scrape")
+  tab.type("Date", "500")
+  tab.click("Make your one scrape")
+  click_hull(tab, 500.0, 420.0)
+  expect days.reversed().map(day => poster_on(tab, day)) == expected.reversed()
+  tab.reload()
+  expect days.map(day => poster_on(tab, day)) == expected
+}
+
 test "a click that misses the hull, or comes after a change of heart, doesn't use the scrape" {
   set_time_limit(120s)
   tab = open_tab("/")
