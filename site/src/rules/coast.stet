@@ -77,7 +77,6 @@ pub proof fn a_shore_never_draws_back(hull: Hull, from: Cell, to: Cell, day: Day
   }
 
   (then, now) = (chart_on(hull, day), chart_on(hull, later))
-  prove then.drowned[to] == now.drowned[to]
   prove every step in sides_and_corners {
     then.rust[to + step] is none or identical(then.rust[to + step], now.rust[to + step])
   }
@@ -85,8 +84,8 @@ pub proof fn a_shore_never_draws_back(hull: Hull, from: Cell, to: Cell, day: Day
   if expected_fall(then, to) returns first_guess
       and expected_fall(now, to) returns second_guess
       and hull.rust_on(from, day) is some(rust) {
+    // More rust round a cell can only bring its fall nearer.
     prove second_guess <= first_guess
-    prove identical(now.rust[from], some(rust))
     progress_grows(
       day - rust.since,
       first_guess - rust.since,

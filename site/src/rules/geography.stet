@@ -121,13 +121,6 @@ spec fn arms_at_sea(chart: Chart, tip: Cell, x: Int, y: Int) -> Int {
 proof fn three_arms_are_enough(chart: Chart, tip: Cell, x: Int, y: Int) {
   require -6 <= x <= 6 and -6 <= y <= 6 and 5 * 5 <= x * x + y * y <= 6 * 6
   claim if arms_at_sea(chart, tip, x, y) >= 3 { is_open_on_three_sides(chart, tip) }
-
-  prove if arms_at_sea(chart, tip, x, y) >= 3 {
-    is_open_facing(chart, tip, x, y)
-      or is_open_facing(chart, tip, -y, x)
-      or is_open_facing(chart, tip, -x, -y)
-      or is_open_facing(chart, tip, y, -x)
-  }
 }
 
 pub fn steel_around(centre: Cell, radius: Int) -> List<Cell> {

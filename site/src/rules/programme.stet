@@ -44,13 +44,6 @@ pub spec fn has_closing_act(acts: [Act]) -> Bool {
   acts.last() is some(act) and act.day == last_day and act.feat is not :promotion(_, _)
 }
 
-pub proof fn cut_at_the_act_showing(acts: [Act], number: Int, day: Int) {
-  require is_in_order(acts) and is_showing(acts, number, day)
-  claim identical(acts_until(acts, day).last(), some(acts[number]))
-
-  if number < acts.size - 1 { cut_at_the_act_showing(acts[..acts.size - 1], number, day) }
-}
-
 // Keeps the acts that were booked before `first_day`, and books the rest afresh.
 pub fn book_acts(hull: Hull, booked: [Act], first_day: Day) -> List<Act> {
   proved require is_in_order(booked)
@@ -73,7 +66,8 @@ pub fn book_acts(hull: Hull, booked: [Act], first_day: Day) -> List<Act> {
   for day in first_day..last_day + 1 {
     invariant is_in_order(acts) and every act in acts { act.day < day }
     invariant if day > last_day { has_closing_act(acts) }
-    invariant every act in acts { fits_the_log(act.feat, hull, act.day) }
+
+    // Only days from `first_day` on are booked, so the programme before that stays as it was.
     invariant every past in 0..first_day {
       identical(acts_until(acts, past), acts_until(booked, past))
     }

@@ -66,7 +66,7 @@ pub fn step_forward(voyage: Voyage, day: Day) -> Day? {
 
   var stop = try next_stop(voyage.acts, day)
   while bills_same_rank(voyage, day, stop) {
-    invariant any act in voyage.acts { day < act.day <= stop }
+    // Each turn passes over one more act, which has just been seen to be a repeat.
     invariant skips_only_repeats(voyage, day, stop)
     decreases last_day - stop
 

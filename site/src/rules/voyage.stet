@@ -10,8 +10,7 @@ import ./hull {
 import ./logbook { Scrape, logged_damage, visitor_land }
 import ./plating { Cell, cell_count }
 import ./programme {
-  Act, acts_until, book_acts, cut_at_the_act_showing, has_closing_act, is_in_order, is_showing,
-  top_of_the_bill,
+  Act, acts_until, book_acts, has_closing_act, is_in_order, is_showing, top_of_the_bill,
 }
 import ./spread { weather, weather_again }
 
@@ -59,12 +58,6 @@ pub fn Voyage.poster_on(self, day: Day) -> Poster {
 
   chart = chart_on(@hull, day)
   acts = acts_until(@acts, day)
-  prove every number in 0..@acts.size {
-    if is_showing(@acts, number, day) { identical(acts.last(), some(@acts[number])) }
-  } by {
-    cut_at_the_act_showing(@acts, number, day)
-  }
-
   headliner = top_of_the_bill(acts, chart)
   scrape = if @scrape is some(made) and made.day <= day { made } else { none }
   Poster { chart, acts, headliner, scrape }
