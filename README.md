@@ -23,7 +23,8 @@ It's written in Stet, whose pages are experimental. It has only been tried in Ch
 - Damage to a spot that's already rust founds nothing. So a scrape can forestall a later incident.
 - The page opens in 1984, as the hemispheres touch, or on the day of the scrape in its address.
 - The painters take 80 days to get from stern to bow. The old lands start to come back 150 days
-  after that.
+  after that. A land "rises again" only once it has blistered through, so the half of a scrape that
+  the painters missed doesn't count.
 - No act is scripted. They're found by looking at the hull every few months, so a scrape rewrites
   the rest of the programme, and some developments are billed late or never.
 - A headline that gives a rank follows its land up the ranks, from the very day of each step.
@@ -37,18 +38,45 @@ It's written in Stet, whose pages are experimental. It has only been tried in Ch
 ## The rules, and how they're kept
 
 The hull is a grid of cells, each a foot square. The proofs are about those cells and the data that
-a poster is drawn from. They cover calls that return: that nothing panics is only tested.
+a poster is drawn from, and stop short of the words and the SVG. They cover calls that return: that
+nothing panics is only tested.
 
 | Rule | Proved | Only tested |
 |-|-|-|
-| A date always shows the same coastlines | There's no claim. A poster is a pure function of the date and the scrape. | The page draws the same coast on coming back to a date. |
+| A date always shows the same coastlines | There's no claim. A poster is a pure function of the date and the scrape. | The page draws the same coast on coming back to a date, and after a reload or an earlier scrape. |
 | Your scrape changes nothing before it | On every earlier day, the rust, the acts so far and the act on the poster are the same as with no scrape (`voyage.stet`). | The page draws that poster, and a scrape does change what comes after. |
-| Rust grows only from logged damage | Each rusty cell leads back, through older rust beside it or under the paint, to the place and day of the damage that it's blamed on (`hull.stet`). The only damage is the log's and your scrape (`voyage.stet`). | Rust spreads at all, and blisters back. The right log entry is shown for a land. |
-| Rust retreats only under paint | A rusty cell stays rusty, and in the same land, until the painters reach it (`hull.stet`). | The coasts enclose just the rusty cells, and the area inside them doesn't shrink at sea. |
-| Every headline describes something visible | The act on a poster is true of that day's cells: lands that touch are neighbours, an inland sea is shut in by rust, a rank is the one that the land has that day, and so on (`is_true` in `feats.stet`). A land that outgrows its billed rank stays on the poster (`programme.stet`). | What counts as a cape, and that the headline's words match its act. That the ship's name and the load line are painted where the rules have them isn't checked by any test. |
-| Next act doesn't repeat a rank | A step forward never lands on the same land at the same rank as the poster that it left (`running_order.stet`). | It skips nothing else and reaches the finale, and Previous act retraces its stops. |
+| Rust grows only from logged damage | Each rusty cell leads back, through older rust beside it or under the paint, to the place and day of the damage that the poster blames (`hull.stet`, `voyage.stet`). The only damage is the log's and your scrape, which is when and where you chose (`logbook.stet`). | Rust spreads at all, and blisters back. The right words of the log are shown for a land. |
+| Rust retreats only under paint | A rusty cell stays rusty, and in the same land, until the painters reach it (`hull.stet`), which they do only in dry dock (`docks.stet`). Between a rusty cell and a painted one, the shore never draws back unless the painters come within a foot (`coast.stet`). | The curves drawn along those shores enclose just the rusty cells, and no stretch retreats (see below). |
+| Every headline describes something visible | The act on a poster is true of the hull that day (see below). | The words match the act, and the wood type spells them. |
+| Next act doesn't repeat a rank | A step forward never lands on the same land at the same rank as the poster that it left. On every day but the last, it reaches an act that hadn't yet opened. Any act that it skips bills that land at that rank, on some day of its run (`running_order.stet`). | The button takes that step, and Previous act retraces its stops. |
 | A phone keeps the painters in view | Nothing. | Both men and the brush are in the frame at 390 by 800, when dragging, stepping, playing and zoomed in. |
 | Lands that touch look different | Nothing. | With no scrape, every pair that ever touches is at least 0.12 apart in the Oklab colour space. |
+
+Two of these are proved because they're checked on every call. The hull refuses any rust that has no
+cause. The poster checks its act, and if that can't be seen, bills the painters, the largest land or
+a spotless hull. That every kind of act does get billed is only tested.
+
+### Headlines
+
+`is_true` and `fits_the_log` in `feats.stet` say what each act promises, for any scrape and any day.
+
+| Act | Proved | Only tested |
+|-|-|-|
+| A cape | Its tip is on the shore of a land of 100 square feet or more. Facing some way from it, there's paint five or six feet ahead, to the left and to the right. | The tip is joined to that much rust, and isn't an islet. |
+| A direct hit | The cell is one that the damage fell on, and was the named land's rust on that day, as it still is. | The ring is on that cell. |
+| Rises again | The ship is out of dock. The land has blistered through at a cell that it held until the latest painting covered it. | |
+| Reaches a landmark | The land has a cell that the rules count as that landmark. | The name and the load line are drawn on those cells, to half a foot. The ring for the keel, the rail or the bow is at that edge of the drawn hull. |
+| The rest | Lands that touch are neighbours, an inland sea is shut in by rust, a rank is the one that the land has that day, the largest land takes the bow on the last day, and so on. | Which land an inland sea is blamed on. |
+
+`sceptic.tests` reads the words of each kind of headline, and looks for the thing on the hull. It's
+run on the first and last day of each act, for about 80 scrapes at the bow, at the stern and between.
+
+### The drawn coast
+
+`retreat.tests` compares the coast's SVG path with the one before, curve by curve, to a twentieth of
+a foot. It looks on every day of every dry dock, where a shore may go only under that day's strip of
+paint, or within a foot ahead of it or 1.3 feet behind. At sea it looks every 15 days with no
+scrape. With each of five scrapes, it looks daily for two months and then every 90 days.
 
 ## The code
 
