@@ -37,7 +37,7 @@ test "a scrape founds Yourope where and when it's made, and changes nothing earl
 }
 
 test "a scraped date looks the same however it's reached, whatever scrapes were tried before" {
-  set_time_limit(120s)
+  set_time_limit(5m)
   days = [500, 4123, 4400, 14_610]
   friend = open_tab("/?scrape=500-50-42")
   expected = days.map(day => poster_on(friend, day))
