@@ -1,4 +1,6 @@
 import ./calendar { day_of, last_day }
+import ./logbook { Scrape }
+import ./plating { cell_at, steel_area }
 import ./voyage { Voyage }
 
 test "the hemispheres touch because of two quays" {
@@ -17,4 +19,14 @@ test "every headline has a cause that is already in the log, and a lunch" {
     expect not entries.is_empty()
     expect entries.all(entry => entry.day <= day and entry.wording.ends_with(" for lunch."))
   }
+}
+
+test "a share of the ship that's billed late is still true" {
+  (scrape, day, percent, news) = each(
+    (Scrape { day: 728, cell: cell_at(45, 52) }, 6499, 42, "Over a quarter of the ship is rust"),
+    (Scrape { day: 9494, cell: cell_at(64, 17) }, 14_429, 71, "Over half of the ship is rust"),
+  )
+  poster = Voyage().with_scrape(scrape).poster_on(day)
+  expect 100 * poster.chart.rusted_area() / steel_area == percent
+  expect headline_for(poster.headliner).news == news
 }
