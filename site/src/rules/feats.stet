@@ -121,7 +121,9 @@ pub spec fn is_true(feat: Feat, chart: Chart) -> Bool {
       and cells_held(chart, cape.land) >= 100
     :sea(sea, _) => sea.water_on(chart) is some(water) and is_landlocked(water, chart)
     :arrival(land, landmark, cell) => chart.rust[cell]?.land == land and landmark.includes(cell)
-    :share(share) => 4 * chart.rust.count(rust => rust is not none) >= share.quarters * steel_area
+    :share(share) => share.quarters * steel_area
+      < 4 * chart.rust.count(rust => rust is not none)
+      <= (share.quarters + 1) * steel_area
     :reign(land) | :finale(land) => cells_held(chart, land) > 0
       and every other: Land { cells_held(chart, other) <= cells_held(chart, land) }
   }

@@ -7,7 +7,7 @@ import ./headlines { headline_for }
 import ./hull { Land }
 import ./logbook { logged_damage, name_of, visitor_land }
 import ./places { centre_of_attention }
-import ./plating { Cell, cell_count, column_of, row_of, steel_at }
+import ./plating { Cell, cell_count, column_of, row_of, steel_area, steel_at }
 import ./voyage { Poster, Voyage }
 
 pub table Boast | words: Str {
@@ -46,7 +46,8 @@ pub fn is_borne_out(voyage: Voyage, poster: Poster) -> Bool {
     return match boast {
       :spotless => chart.rust.all(rust => rust is none)
       :drowning => dock_days.any(first => first <= chart.day < first + 80)
-      else => boast is :share
+      :share => gives_the_share(news, chart)
+      else => false
     }
   }
 
@@ -72,6 +73,13 @@ pub fn is_borne_out(voyage: Voyage, poster: Poster) -> Bool {
     :held_over => is_largest(chart, named[0])
     :finale => is_largest(chart, named[0]) and chart.day == last_day
   }
+}
+
+// A bare fraction has to be right to a fiftieth. "Over" one means short of the next quarter.
+fn gives_the_share(news: Str, chart: Chart) -> Bool {
+  said = if news.contains("quarters") { 0.75 } else if news.contains("half") { 0.5 } else { 0.25 }
+  excess = F64(chart.rust.count(rust => rust is not none)) / F64(steel_area) - said
+  if news.starts_with("Over ") { 0.0 < excess <= 0.25 } else { excess.abs() <= 0.02 }
 }
 
 fn beside(cell: Cell) -> List<Cell> { steel_toward(cell, [(-1, 0), (1, 0), (0, -1), (0, 1)]) }
