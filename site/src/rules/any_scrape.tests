@@ -31,9 +31,9 @@ fn expect_honest(poster: Poster) {
 
   rusted = poster.chart.rust.count(rust => rust is not none)
   if news.starts_with("Not one speck") { expect rusted == 0 }
-  if news.starts_with("One quarter") { expect rusted >= 3369 }
-  if news.starts_with("Fully half") { expect rusted >= 6738 }
-  if news.starts_with("Three quarters") { expect rusted >= 10_107 }
+  if news.starts_with("Over a quarter") { expect rusted > 3369 }
+  if news.starts_with("Over half") { expect rusted > 6738 }
+  if news.starts_with("Over three quarters") { expect rusted > 10_107 }
 
   if centre_of_attention(poster) is some(cell) {
     expect poster.chart.is_sea(cell) == news.ends_with("is surrounded")

@@ -74,7 +74,7 @@ pub fn Feat.is_visible(self, chart: Chart) -> Bool {
       cape.tip_on(chart) is not none and chart.area(cape.land) >= smallest_land_with_capes
     :sea(sea, _) => sea.water_on(chart) is not none
     :arrival(land, landmark, cell) => chart.land_at(cell) == land and landmark.includes(cell)
-    :share(share) => 4 * chart.rusted_area() >= share.quarters * steel_area
+    :share(share) => 0 < 4 * chart.rusted_area() - share.quarters * steel_area <= steel_area
     :reign(land) | :finale(land) => chart.largest_land() == land
   }
 }

@@ -60,7 +60,7 @@ pub fn headline_for(feat: Feat) -> Headline {
       bill("The daring {without_article(cape_name(number))}", pick(cape_flourishes, number))
     :sea(_, number) => bill("{sea_name(number)} is surrounded", pick(sea_flourishes, number))
     :arrival(land, landmark, _) => bill("{name_of(land)} {stunt(landmark).0}", stunt(landmark).1)
-    :share(share) => bill("{portion(share)} of the ship is rust", "and still she floats")
+    :share(share) => bill("Over {portion(share)} of the ship is rust", "and still she floats")
     :reign(land) => bill("Held over: {name_of(land)}", "the largest land in the world")
     :finale(land) => bill("{name_of(land)} takes a bow", "the greatest rust on earth")
   }
@@ -85,9 +85,9 @@ table stunt(landmark: Landmark) -> (Str, Str) {
 }
 
 table portion(share: Share) -> Str {
-  :quarter        => "One quarter"
-  :half           => "Fully half"
-  :three_quarters => "Three quarters"
+  :quarter        => "a quarter"
+  :half           => "half"
+  :three_quarters => "three quarters"
 }
 
 const launch_entry = "Launched. Floated. Boiled ham for lunch."
