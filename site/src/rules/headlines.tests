@@ -30,3 +30,9 @@ test "a share of the ship that's billed late is still true" {
   expect 100 * poster.chart.rusted_area() / steel_area == percent
   expect headline_for(poster.headliner).news == news
 }
+
+test "a land that was scraped on the keel doesn't dive to it, and leaves that act for another" {
+  voyage = Voyage().with_scrape(Scrape { day: 469, cell: cell_at(36, 68) })
+  news = voyage.acts.map(act => headline_for(act.feat).news)
+  expect news.filter(line => line.contains("keel")) == ["Portugoole dives to the keel"]
+}
