@@ -137,6 +137,8 @@ pub spec fn fits_the_log(feat: Feat, hull: Hull, day: Day) -> Bool {
       and blow.day <= day
       and blow.cells.has(cell)
       and hull.rust_on(cell, blow.day)?.land == land
+    :arrival(land, landmark, _) => hull.damage.get(land) is some(birth)
+      and every cell in birth.cells { not landmark.includes(cell) }
     :finale(_) => day == last_day
     else => true
   }
