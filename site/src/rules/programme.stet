@@ -74,7 +74,7 @@ pub fn book_acts(hull: Hull, booked: [Act], first_day: Day) -> List<Act> {
 
     if fixed.has(day) {
       acts.push(Act { day, feat: fixture(hull, day) })
-    } else if is_visiting_day(day, fixed) and novelty(chart_on(hull, day), acts) is some(feat) {
+    } else if is_visiting_day(day, fixed) and novelty(hull, day, acts) is some(feat) {
       acts.push(Act { day, feat })
     }
   }
@@ -145,12 +145,15 @@ fn fixture(hull: Hull, day: Day) -> Feat {
   }
 }
 
-// Only a fixture can be a direct hit or the finale. The rest are found by looking at the hull.
-spec fn is_found_by_looking(feat: Feat) -> Bool { feat is not :in_vain(_, _, _) | :finale(_) }
+// These are found by looking at the hull, and promise nothing about the log or the date.
+spec fn is_found_by_looking(feat: Feat) -> Bool {
+  feat is not :in_vain(_, _, _) | :arrival(_, _, _) | :finale(_)
+}
 
-fn novelty(chart: Chart, acts: [Act]) -> Feat? {
-  claim if result is some(feat) { is_found_by_looking(feat) }
+fn novelty(hull: Hull, day: Day, acts: [Act]) -> Feat? {
+  claim if result is some(feat) { fits_the_log(feat, hull, day) }
 
+  chart = chart_on(hull, day)
   if is_resurfacing(chart) {
     this_coat = acts.filter(act => newest_coat(act.day) == newest_coat(chart.day))
     encores = billing_order(chart).map(land => Feat.encore(land))
@@ -162,7 +165,7 @@ fn novelty(chart: Chart, acts: [Act]) -> Feat? {
     + Share.all.map(share => Feat.share(share))
   first_unbooked(headliners, acts, chart)
     else new_sea(chart, acts)
-    else first_unbooked(arrivals(chart, acts), acts, chart)
+    else first_unbooked(arrivals(hull, chart, acts), acts, chart)
     else new_cape(chart, acts)
     else first_unbooked(promotions(chart, Rank.island), acts, chart)
 }
@@ -210,17 +213,18 @@ const landmark_cells: List<(Landmark, Cell)> = Landmark.all.flat_map(
     .filter(((_, cell)) => landmark.includes(cell))
 )
 
-// Only the first land to reach a landmark is billed, and being born there doesn't count.
-fn arrivals(chart: Chart, acts: [Act]) -> List<Feat> {
-  claim every feat in result { is_found_by_looking(feat) }
+// Each landmark is billed once, for a land that wasn't born there and has come five feet or more.
+fn arrivals(hull: Hull, chart: Chart, acts: [Act]) -> List<Feat> {
+  claim every feat in result { fits_the_log(feat, hull, chart.day) }
 
   reached =
     acts.filter_map(act => if act.feat is :arrival(_, landmark, _) { landmark } else { none })
   var feats = List<Feat>()
   for (landmark, cell) in landmark_cells {
-    if not reached.has(landmark) and chart.rust[cell] is some(rust) and rust.steps >= 5 {
-      feats.push(:arrival(rust.land, landmark, cell))
-    }
+    rust = chart.rust[cell] else continue
+    if reached.has(landmark) or rust.steps < 5 { continue }
+    if hull.damage[rust.land].cells.any(struck => landmark.includes(struck)) { continue }
+    feats.push(:arrival(rust.land, landmark, cell))
   }
 
   feats
