@@ -84,3 +84,14 @@ test "Previous act goes back through the stops that Next act made" {
   tab.click("Previous act")
   expect tab.texts(css(".date")) == ["4 July 1959"]
 }
+
+test "Yourope is billed as an empire on the day that it becomes one" {
+  set_time_limit(120s)
+  (link, day) = each(("3051-193-55", day_of(1976, 8, 11)), ("6952-33-43", day_of(1993, 7, 12)))
+  tab = open_tab("/?scrape={link}")
+  expect not headline_on(tab, day - 1).starts_with("Yourope is now an empire")
+  expect row_of(tab, "Yourope").starts_with("a continent")
+  headline = headline_on(tab, day)
+  expect row_of(tab, "Yourope").starts_with("an empire")
+  expect headline == "Yourope is now an empire on which the paint never sets"
+}
