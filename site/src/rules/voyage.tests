@@ -1,5 +1,6 @@
 import ./calendar { last_day }
 import ./docks { days_in_dock, dock_days }
+import ./grain { scatter }
 import ./plating { cell_at }
 
 test "a scrape changes its own day, but not the day before" {
@@ -49,4 +50,23 @@ test "nor does such a scrape rise again by creeping over the paint on its drowne
   expect leaving.chart.drowned[cell_at(3, 6)] == visitor_land
   expect leaving.chart.land_at(cell_at(3, 6)) == visitor_land
   expect leaving.headliner == :reign(visitor_land)
+}
+
+test "wherever the scrape is, no poster shows the visitor an empire that hasn't been announced" {
+  set_time_limit(5m)
+  logged = Voyage()
+  var empires = 0
+  for trial in 0..30 {
+    cell = cell_at(30 + scatter(trial, 7) % 175, 9 + scatter(trial, 8) % 60)
+    voyage = logged.with_scrape(Scrape { day: trial * 300, cell })
+    for act in voyage.acts[1..] {
+      eve = voyage.poster_on(act.day - 1)
+      if eve.chart.area(visitor_land) < 1000 { continue }
+      expect eve.acts.any(billed => billed.feat == :promotion(visitor_land, :empire))
+      empires += 1
+      break
+    }
+  }
+
+  expect empires >= 5
 }
