@@ -16,3 +16,9 @@ test "the lands are listed by size, and add up to all of the rust" {
   expect areas.size == 8 and areas == areas.sorted().reversed()
   expect areas.sum() == chart.rusted_area()
 }
+
+test "a land's areas by day are those of its charts, at sea and under the brush" {
+  hull = weather(logged_damage)
+  areas = hull.areas_by_day(1)
+  for day in 0..=14_610 by 10 { expect areas[day] == chart_on(hull, day).area(1) }
+}

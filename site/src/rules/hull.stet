@@ -1,5 +1,5 @@
 // The whole history of the hull: when each cell rusted under each coat of paint, and why.
-import ./calendar { Day }
+import ./calendar { Day, last_day }
 import ./docks { Coat, coat_count, coat_on, days_in_dock, dock_days, painted_on }
 import ./plating { Cell, are_neighbours, cell_count, is_steel }
 
@@ -63,6 +63,23 @@ pub fn Hull.rust_on(self, cell: Cell, day: Day) -> Rust? {
 pub fn Hull.drowned_on(self, cell: Cell, day: Day) -> Land? {
   coat = coat_on(cell, day)
   if coat == 0 { none } else { @coats[coat - 1][cell]?.land }
+}
+
+// How many square feet of the land can be seen on each day. It's far quicker than charting them all.
+pub fn Hull.areas_by_day(self, land: Land) -> List<Int> {
+  var areas = List.filled(last_day + 1, 0)
+  for coat in 0..coat_count {
+    for cell in 0..cell_count {
+      rust = @coats[coat][cell] else continue
+      if rust.land != land { continue }
+      areas[rust.since] += 1
+      if dock_days.get(coat) is some(dock_day) { areas[painted_on(dock_day, cell)] -= 1 }
+    }
+  }
+
+  // So far, each day has only its own gains and losses.
+  for day in 1..=last_day { areas[day] += areas[day - 1] }
+  areas
 }
 
 // Whether two hulls have the same history until the day before `day`.

@@ -63,6 +63,9 @@ pub fn book_acts(hull: Hull, booked: [Act], first_day: Day) -> List<Act> {
   }
 
   fixed = fixed_days(hull)
+  coronation = coronation_day(hull, fixed)
+  var reserved = copy fixed
+  if coronation is some(day) { reserved.push(day) }
   for day in first_day..last_day + 1 {
     invariant is_in_order(acts) and every act in acts { act.day < day }
     invariant if day > last_day { has_closing_act(acts) }
@@ -74,7 +77,9 @@ pub fn book_acts(hull: Hull, booked: [Act], first_day: Day) -> List<Act> {
 
     if fixed.has(day) {
       acts.push(Act { day, feat: fixture(hull, day) })
-    } else if is_visiting_day(day, fixed) and novelty(hull, day, acts) is some(feat) {
+    } else if day == coronation {
+      acts.push(Act { day, feat: :promotion(visitor_land, :empire) })
+    } else if is_visiting_day(day, reserved) and novelty(hull, day, acts) is some(feat) {
       acts.push(Act { day, feat })
     }
   }
@@ -120,8 +125,17 @@ fn fixed_days(hull: Hull) -> List<Int> {
   days
 }
 
-fn is_visiting_day(day: Day, fixed: [Int]) -> Bool {
-  day % days_between_visits == 0 and fixed.all(other => (other - day).abs() >= shortest_run)
+// An empire is what the visitor is waiting for, so it's billed on its first free day.
+fn coronation_day(hull: Hull, fixed: [Int]) -> Int? {
+  for day, area in hull.areas_by_day(visitor_land) {
+    if area >= Rank.empire.least_area and not fixed.has(day) { return day }
+  }
+
+  none
+}
+
+fn is_visiting_day(day: Day, reserved: [Int]) -> Bool {
+  day % days_between_visits == 0 and reserved.all(other => (other - day).abs() >= shortest_run)
 }
 
 fn fixture(hull: Hull, day: Day) -> Feat {

@@ -1,3 +1,4 @@
+import ./hull { Damage }
 import ./logbook { logged_damage }
 import ./sketches { block, sketch }
 import ./spread { weather }
@@ -33,4 +34,12 @@ test "a land that outgrows its billing gets the rank that it has now, however fa
   expect top_of_the_bill(acts, sketch([block(40, 20, 149, 1)])) == :promotion(0, :island)
   expect top_of_the_bill(acts, sketch([block(40, 20, 150, 1)])) == :promotion(0, :kingdom)
   expect top_of_the_bill(acts, sketch([block(40, 20, 100, 10)])) == :promotion(0, :empire)
+}
+
+test "an empire whose first day is taken is billed on the next, and only once" {
+  instant_empire = Damage { day: 10, cells: block(40, 20, 50, 20), fatigue: 250 }
+  acts = book_acts(weather(logged_damage + [instant_empire]), [], 0)
+  expect acts[1] == Act { day: 10, feat: :debut(visitor_land) }
+  expect acts.filter(act => act.feat == :promotion(visitor_land, :empire)).map(act => act.day)
+    == [11]
 }
