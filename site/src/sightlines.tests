@@ -1,5 +1,8 @@
 // Page tests that what the ring of lights points out isn't hidden behind the rest of the picture.
 import test_tabs { BrowserTab, css, open_tab }
+import ./rules/docks { days_in_dock, dock_days }
+import ./rules/places { limelight }
+import ./rules/voyage { Voyage }
 
 with test_tabs
 
@@ -24,4 +27,32 @@ test "a scrape on the very edge of the stem isn't hidden under the hull's outlin
   tab = open_tab("/?scrape=500-227-44")
   expect tab.has_text(css(".patter"), "a speck of 1 sq ft") and tab.count(css(".hull-edge")) == 1
   expect shapes_in_the_way(tab, ".hull-edge") == 0
+}
+
+const any_shape = "path, circle, ellipse, rect, polygon, text, use, image"
+
+test "nothing at all is drawn over a ringed act" {
+  set_time_limit(5m)
+  (tab, voyage) = (open_tab("/"), Voyage())
+  ringed = voyage.acts.filter(act => limelight(voyage.poster_on(act.day)) is :ring(_))
+  for act in ringed {
+    tab.type("Date", "{act.day}")
+    expect shapes_in_the_way(tab, any_shape) == 0
+  }
+
+  expect ringed.size > 40
+}
+
+test "nothing at all is drawn over a scrape on new paint, as the painters go by" {
+  set_time_limit(5m)
+  for (column, row) in [(1, 4), (6, 14), (57, 44), (118, 20), (150, 68), (226, 14), (237, 8)] {
+    painted = dock_days[1] + column / 3
+    tab = open_tab("/?scrape={painted}-{column}-{row}")
+    for day in painted..min(painted + 9, dock_days[1] + days_in_dock) {
+      tab.type("Date", "{day}")
+      expect shapes_in_the_way(tab, any_shape) == 0
+    }
+
+    tab.close()
+  }
 }
