@@ -7,11 +7,14 @@ import ./rules/voyage { Voyage }
 with test_tabs
 
 // Counts the solid shapes that are drawn after the rust, and whose boxes hold the ring's centre.
+// The pin that marks a cape's tip is meant to be there.
 fn shapes_in_the_way(tab: BrowserTab, selector: Str) -> Int {
   ring = tab.bounding_box(css(".ring"))
   (x, y) = (ring.x + ring.width / 2.0, ring.y + ring.height / 2.0)
   later = "g:has(> .coast) ~ *"
-  tab.bounding_boxes(css(":is({later}, {later} *):is({selector}):not(.ring *, [opacity^='0.'] *)"))
+  shapes = css(":is({later}, {later} *):is({selector}):not(.ring *, .pin, [opacity^='0.'] *)")
+  if tab.count(shapes) == 0 { return 0 }
+  tab.bounding_boxes(shapes)
     .count(box => box.x <= x <= box.x + box.width and box.y <= y <= box.y + box.height)
 }
 

@@ -1,6 +1,8 @@
 // Everything round the hull that doesn't rust.
 import ../rules/calendar { Day }
-import ../rules/coast { units_a_cell }
+import ../rules/coast { centre_of, units_a_cell }
+import ../rules/labels { ring_radius }
+import ../rules/places { Limelight }
 import ../rules/plating { bottom_edge, top_edge }
 
 fn deck_at(x: Int) -> F64 { top_edge(F64(x) / F64(units_a_cell)) * F64(units_a_cell) }
@@ -91,6 +93,8 @@ pub view Wave(row: WaveRow, day: Day) {
   />
 }
 
+const plank_length = 216
+
 // The forward end of the painters' plank. It follows the edge of the new paint, except at the ends
 // of the ship, where it would hang out of the picture.
 fn plank_end(columns_painted: Int) -> (Int, F64) {
@@ -104,16 +108,20 @@ pub fn painters_at(columns_painted: Int) -> (F64, F64) {
   (F64(x) - 90.0, plank - 65.0)
 }
 
-pub view DryDock(columns_painted: Int) {
+pub view DryDock(columns_painted: Int, light: Limelight) {
   (x, plank) = plank_end(columns_painted)
   deck = deck_at(x)
+
+  // The painters fade while they're in front of somebody else's act.
+  is_in_the_way = light is :ring(cell)
+    and x - plank_length - ring_radius < centre_of(cell).x < x + ring_radius
 
   <g class="inked dry-dock">
     for i in 0..12 { <path class="crate" d="M{290 + i * 156} 690h70l12 56h-94z"/> }
     <path class="navy" d="M-200 744H2600v80H-200z"/>
-    <g transform="translate({x} {plank})">
+    <g transform="translate({x} {plank})" opacity={if is_in_the_way { 0.3 } else { 1.0 }}>
       <path class="rope" d="M-200 0V{deck - plank - 24.0}M-16 0V{deck - plank - 24.0}"/>
-      <path class="crate" d="M-216 0H0v14H-216z"/>
+      <path class="crate" d="M-{plank_length} 0H0v14H-{plank_length}z"/>
       <Painter x={-160}/>
       <Painter x={-74}/>
       <path class="white" d="M-64-86l40-24l6 11l-40 26zM-146-78h22v22h-22z"/>

@@ -133,7 +133,7 @@ view Ship(pointed_land: Land?) {
   <Upperworks/>
   <World chart={state.poster.chart} starring={@starring}/>
   if @painted is some(columns) {
-    <DryDock columns_painted={columns}/>
+    <DryDock columns_painted={columns} light={@light}/>
   } else {
     <Wave row={:middle} day={state.day}/>
     <Wave row={:front} day={state.day}/>

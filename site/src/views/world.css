@@ -20,4 +20,4 @@ path { fill-rule: evenodd; stroke-linejoin: round }
 
 .seams { fill: none; stroke: #0000002e; stroke-width: 2 }
 .rivets { fill: none; stroke: #ffffff30; stroke-width: 4; stroke-dasharray: 0 17; stroke-linecap: round }
-.hull-edge { fill: none; stroke: var(--ink); stroke-width: 9 }
+.hull-edge { fill: none; stroke: var(--ink); stroke-width: 15 }

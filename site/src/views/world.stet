@@ -30,13 +30,15 @@ pub view World(chart: Chart, starring: Land?) {
     <clipPath id="hull-shape"><path d={hull_outline}/></clipPath>
     <Pitting/>
   </defs>
+
+  // The outline goes behind the hull, or it would hide a speck at the very edge.
+  <path class="hull-edge" d={hull_outline}/>
   <g clip-path="url(#hull-shape)">
     <Paint chart={chart}/>
     <Lands chart={chart} starring={starring}/>
     <path class="seams" d={seams}/>
     <path class="rivets" d={seams} transform="translate(8 8)"/>
   </g>
-  <path class="hull-edge" d={hull_outline}/>
 }
 
 view Paint(chart: Chart) {
