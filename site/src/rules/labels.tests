@@ -1,3 +1,5 @@
+import ./logbook { Scrape }
+import ./plating { cell_at }
 import ./voyage { Voyage }
 
 test "names never overlap, and a place that the headline names is named on the hull" {
@@ -19,4 +21,10 @@ test "names never overlap, and a place that the headline names is named on the h
 
 test "a freshly painted hull has no names on it" {
   expect labels(Voyage().poster_on(8400)).is_empty()
+}
+
+test "a land that's billed up in the bows is named, though the ring leaves little room" {
+  poster = Voyage().with_scrape(Scrape { day: 825, cell: cell_at(228, 9) }).poster_on(3120)
+  expect headline_for(poster.headliner).news == "Yourope eats the ship's name"
+  expect labels(poster).map(label => label.name).has("Yourope")
 }
