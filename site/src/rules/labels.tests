@@ -2,8 +2,7 @@ import ./logbook { Scrape }
 import ./plating { cell_at }
 import ./voyage { Voyage }
 
-test "names never overlap, and a place that the headline names is named on the hull" {
-  voyage = Voyage()
+fn expect_named(voyage: Voyage) {
   for act in voyage.acts {
     poster = voyage.poster_on(act.day)
     placed = labels(poster)
@@ -15,6 +14,24 @@ test "names never overlap, and a place that the headline names is named on the h
     names = poster.chart.lands().map(name_of) + capes_and_seas(poster).map(place => place.name)
     for name in names.filter(name => news.contains(without_article(name))) {
       expect placed.map(label => label.name).has(name)
+    }
+  }
+}
+
+test "names never overlap, and a place that the headline names is named on the hull" {
+  expect_named(Voyage())
+}
+
+test "that holds for scrapes all round the edge of the hull, where there's least room" {
+  set_time_limit(5m)
+  logged = Voyage()
+  places = [
+    (3, 5), (25, 34), (35, 36), (30, 67), (120, 9), (194, 17), (204, 10), (208, 19), (228, 9),
+    (236, 2), (228, 36), (212, 64),
+  ]
+  for (column, row) in places {
+    for day in [800, 4400] {
+      expect_named(logged.with_scrape(Scrape { day, cell: cell_at(column, row) }))
     }
   }
 }
