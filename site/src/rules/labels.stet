@@ -1,11 +1,12 @@
-// Fits place names on to the hull. A name that has no room is left off.
+// Fits place names on to the hull. A name that has no room is left off, unless it's in the
+// headline, and then it may hang over the edge.
 import ./chart { Chart }
 import ./coast { Point, centre_of, units_a_cell }
 import ./headlines { headline_for }
 import ./place_names { without_article }
 import ./logbook { name_of, visitor_land }
 import ./places { Place, PlaceKind, capes_and_seas, capitals, limelight, small_area }
-import ./plating { Cell, steel_at }
+import ./plating { Cell, columns, rows, steel_at }
 import ./voyage { Poster }
 
 pub const ring_radius = 54
@@ -37,9 +38,12 @@ pub fn labels(poster: Poster) -> List<Label> {
     pin = Rectangle { centre: centre_of(cell), width: 12, height: 12 }
     if kind is not :land and placed.any(label => label.box.overlaps(pin)) { continue }
 
+    may_overhang = is_billed(request.place, poster)
     free = request.berths()
-      .filter(berth => is_on_hull(berth) and not taken.any(other => other.overlaps(berth)))
-    box = free.min_by(berth => trespass(berth, poster.chart, cell)) else continue
+      .filter(berth => is_on_hull(berth) or (may_overhang and is_in_picture(berth)))
+      .filter(berth => not taken.any(other => other.overlaps(berth)))
+    box = free.min_by(berth => (not is_on_hull(berth), trespass(berth, poster.chart, cell)))
+      else continue
     placed.push(Label { name, kind, size: request.size, pin: pin.centre, box })
     taken.extend([box, pin])
   }
@@ -64,13 +68,13 @@ fn requests(poster: Poster) -> List<Request> {
     wanted.push(Request { place, size: 23, clearance: if place.kind is :sea { 26 } else { 16 } })
   }
 
-  news = headline_for(poster.headliner).news
   wanted.sorted_by(
-    request => (
-      not news.contains(without_article(request.place.name)),
-      request.place.name != name_of(visitor_land),
-    )
+    request => (not is_billed(request.place, poster), request.place.name != name_of(visitor_land))
   )
+}
+
+fn is_billed(place: Place, poster: Poster) -> Bool {
+  headline_for(poster.headliner).news.contains(without_article(place.name))
 }
 
 // The places to try, with the nearest first.
@@ -101,6 +105,12 @@ fn Rectangle.steel_under(self, across: Int, down: Int) -> Cell? {
 
 fn is_on_hull(berth: Rectangle) -> Bool {
   [-1, 1].all(across => [-1, 1].all(down => berth.steel_under(across, down) is not none))
+}
+
+// The picture has room in the rigging, but little past the ends of the ship or under her keel.
+fn is_in_picture(berth: Rectangle) -> Bool {
+  berth.width / 2 <= berth.centre.x <= columns * units_a_cell - berth.width / 2
+    and berth.centre.y <= rows * units_a_cell
 }
 
 // A name that lies on someone else's land would seem to be theirs. An inland sea's has no choice.
