@@ -1,5 +1,6 @@
 // Page tests of where the camera looks at sea. painters.tests has those for dry dock.
 import test_tabs { BrowserTab, css, open_tab, wait }
+import ./rules/docks { dock_days }
 
 with test_tabs
 
@@ -23,4 +24,26 @@ test "a phone turns to the act that returns when a scrape is taken back" {
   wait(1s)
   expect tab.has_text(css(".headline"), "Introducing Tugoslavia")
   expect is_in_frame(tab, ".ring")
+}
+
+fn shows_the_act(tab: BrowserTab) -> Bool {
+  wait(1s)
+  is_in_frame(tab, if tab.count(css(".ring")) > 0 { ".ring" } else { ".starring" })
+}
+
+test "a phone shows whatever has the headline, even if no act has opened to put it there" {
+  set_time_limit(5m)
+
+  // A scrape on new paint is held over as the largest land, until an old one overtakes it.
+  (dock, link) = each((0, "4186-232-16"), (1, "8446-180-48"), (2, "11634-61-35"))
+  tab = open_phone("/?scrape={link}")
+  var headlines = Set<Text>()
+  for days in 220..=430 by 30 {
+    tab.type("Date", "{dock_days[dock] + days}")
+    expect shows_the_act(tab)
+    _ = headlines.add(tab.texts(css(".headline"))[0])
+  }
+
+  tab.click("Take back your scrape")
+  expect shows_the_act(tab) and headlines.size >= 3
 }
