@@ -1,6 +1,7 @@
 // A frame in which the ship can be zoomed. On a phone it starts close up, and turns to each act.
 import extra/zoomable { Zoom, Zoomable }
 import ../rules/calendar { Day }
+import ../rules/feats { Feat }
 import ../screen
 
 // At this scale the picture is just as tall as a phone's frame.
@@ -13,7 +14,7 @@ fn aimed_at(subject: (F64, F64), scale: F64) -> Zoom {
 }
 
 // `subject` is how far across and down the picture the act is, each from 0 to 1.
-pub view Camera(act_number: Int, day: Day, subject: (F64, F64), is_moving: Bool, children: view()) {
+pub view Camera(act: Feat, day: Day, subject: (F64, F64), is_moving: Bool, children: view()) {
   var zoom = Zoom()
 
   task fit_screen {
@@ -24,7 +25,7 @@ pub view Camera(act_number: Int, day: Day, subject: (F64, F64), is_moving: Bool,
 
   task follow_the_act {
     run while screen.is_narrow
-    restart on act_number, is_moving
+    restart on act
 
     // Waiting keeps the picture still while someone drags through many acts.
     await sleep(300ms)

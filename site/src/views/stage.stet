@@ -80,7 +80,7 @@ pub view Stage() {
 
   <div class="stage">
     <Camera
-      act_number={state.poster.acts.size}
+      act={state.poster.headliner}
       day={state.day}
       subject={((@subject.0 - left) / width, (@subject.1 - top) / height)}
       is_moving={state.poster.headliner is :deluge}
