@@ -93,6 +93,14 @@ test "a scrape can be made from the keyboard, and stops the show" {
   expect tab.address().ends_with("-118-32") and tab.is_visible("Play")
 }
 
+test "the keyboard can scrape a spot that's one foot from where it starts" {
+  set_time_limit(120s)
+  tab = open_tab("/")
+  tab.click("Make your one scrape")
+  for key in ["shift+right", "shift+down", "enter"] { tab.press(key) }
+  expect tab.address() == "/?scrape=11057-121-37"
+}
+
 test "a link opens at its scrape, and a mangled link is ignored" {
   set_time_limit(120s)
   tab = open_tab("/?scrape=4000-84-40")
