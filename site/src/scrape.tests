@@ -101,6 +101,39 @@ test "the keyboard can scrape a spot that's one foot from where it starts" {
   expect tab.address() == "/?scrape=11057-121-37"
 }
 
+fn crosshairs(tab: BrowserTab) -> (Int, Int) {
+  shift = tab.attribute(css(".reticle"), "transform") else panic("the crosshairs have no place")
+  numbers = shift.replace("translate(", "").replace(")", "").split(' ').list()
+  feet = numbers.map(word => (word.to_int() else panic("not a number")) / 10)
+  (feet[0], feet[1])
+}
+
+test "the keyboard can scrape odd and even spots alike, out to each corner of the hull" {
+  set_time_limit(5m)
+  (column, row) = each((1, 4), (238, 1), (28, 68), (207, 68), (15, 35), (227, 44))
+  tab = open_tab("/")
+  tab.type("Date", "0")
+  tab.click("Make your one scrape")
+  tab.press("enter")
+  while crosshairs(tab) != (column, row) {
+    from = crosshairs(tab)
+    if from.0 != column {
+      tab.press(if from.0 < column { "shift+right" } else { "shift+left" })
+    }
+
+    if from.1 != row {
+      tab.press(if from.1 < row { "shift+down" } else { "shift+up" })
+    }
+
+    to = crosshairs(tab)
+    expect (to.0 - column).abs() + (to.1 - row).abs()
+      < (from.0 - column).abs() + (from.1 - row).abs()
+  }
+
+  tab.press("enter")
+  expect tab.address() == "/?scrape=0-{column}-{row}"
+}
+
 test "a link opens at its scrape, and a mangled link is ignored" {
   set_time_limit(120s)
   tab = open_tab("/?scrape=4000-84-40")
