@@ -75,7 +75,8 @@ pub view Stage() {
     event.prevent_default()
     event.stop_propagation()
     from = @pointer else amidships
-    @pointer = steel_at(column_of(from) + 2 * across, row_of(from) + 2 * down) else from
+    feet = if event.shift { 1 } else { 2 }
+    @pointer = steel_at(column_of(from) + feet * across, row_of(from) + feet * down) else from
   }
 
   <div class="stage">
@@ -159,6 +160,6 @@ view Plaque(land: Land) {
 view Invitation() {
   <div class="plaque">
     <p><strong>"A volunteer!"</strong>" Pick a spot to scrape on {date_text(state.day)}."</p>
-    <p class="entry">"Click or tap the hull, or use the arrow keys and Enter."</p>
+    <p class="entry">"Click or tap the hull, or use the arrow keys (finer with Shift) and Enter."</p>
   </div>
 }
