@@ -47,3 +47,13 @@ test "a phone shows whatever has the headline, even if no act has opened to put 
   tab.click("Take back your scrape")
   expect shows_the_act(tab) and headlines.size >= 3
 }
+
+test "the keyboard's crosshairs can be seen when a narrow screen was showing the stern" {
+  set_time_limit(120s)
+  tab = open_phone("/")
+  tab.type("Date", "1244")
+  wait(1s)
+  tab.click("Make your one scrape")
+  tab.press("left")
+  expect is_in_frame(tab, ".reticle")
+}
