@@ -57,3 +57,26 @@ test "the keyboard's crosshairs can be seen when a narrow screen was showing the
   tab.press("left")
   expect is_in_frame(tab, ".reticle")
 }
+
+test "wherever the keys take the crosshairs, at any zoom, they stay in a frame that's full" {
+  set_time_limit(5m)
+  (width, zooms) = each((390, 0), (390, 1), (1440, 1), (1440, 3))
+  tab = open_tab("/")
+  tab.resize(width, 800)
+  tab.type("Date", "162")
+  wait(1s)
+  for _ in 0..zooms {
+    tab.click("Zoom in")
+    wait(1s)
+  }
+
+  chosen = tab.bounding_box(css(".ship")).width
+  tab.click("Make your one scrape")
+  for (key, presses) in [("enter", 1), ("down", 16), ("up", 30), ("left", 59)] {
+    for _ in 0..presses { tab.press(key) }
+    (ship, frame) = (tab.bounding_box(css(".ship")), tab.bounding_box(css(".stage")))
+    expect is_in_frame(tab, ".reticle") and (ship.width - chosen).abs() < 1.0
+    expect ship.x < frame.x + 1.0 and ship.y < frame.y + 1.0
+    expect ship.y + ship.height > frame.y + frame.height - 1.0
+  }
+}
