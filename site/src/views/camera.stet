@@ -9,12 +9,14 @@ const close_up = 2.3
 
 // The frame draws whatever it's given, so this has to stop at the picture's edge.
 fn aimed_at(subject: (F64, F64), scale: F64) -> Zoom {
-  (side, top) = (0.5 / scale, min(0.5, 0.5 * close_up / scale))
+  frame_height = if screen.is_narrow { close_up } else { 1.0 }
+  (side, top) = (0.5 / scale, min(0.5, 0.5 * frame_height / scale))
   Zoom(scale: scale, x: subject.0.clamp(side, 1.0 - side), y: subject.1.clamp(top, 1.0 - top))
 }
 
-// `subject` is how far across and down the picture the act is, each from 0 to 1.
-pub view Camera(act: Feat, day: Day, subject: (F64, F64), is_moving: Bool, children: view()) {
+// `subject` is how far across and down the picture the act is, each from 0 to 1. `crosshairs` is
+// the same for the spot that the keyboard is pointing at.
+pub view Camera(act: Feat, day: Day, subject: (F64, F64), is_moving: Bool, crosshairs: (F64, F64)?, children: view()) {
   var zoom = Zoom()
 
   task fit_screen {
@@ -39,6 +41,12 @@ pub view Camera(act: Feat, day: Day, subject: (F64, F64), is_moving: Bool, child
     restart on day
 
     @zoom = aimed_at(subject, @zoom.scale)
+  }
+
+  task follow_the_keys {
+    restart on crosshairs
+
+    if crosshairs is some(spot) { @zoom = aimed_at(spot, @zoom.scale) }
   }
 
   <Zoomable label="The ship" most={5.0} fills={screen.is_narrow} zoom={edit @zoom}>

@@ -44,12 +44,23 @@ fn subject_of(poster: Poster) -> (F64, F64) {
     return painters_at(columns)
   }
 
-  centre = centre_of(centre_of_attention(poster) else amidships)
+  position_of(centre_of_attention(poster) else amidships)
+}
+
+fn position_of(cell: Cell) -> (F64, F64) {
+  centre = centre_of(cell)
   (F64(centre.x), F64(centre.y))
+}
+
+fn as_fractions(position: (F64, F64)) -> (F64, F64) {
+  ((position.0 - left) / width, (position.1 - top) / height)
 }
 
 pub view Stage() {
   var pointer: Cell? = none
+
+  // Where the keys last put the pointer. The camera follows them, and never the mouse.
+  var steered_to: Cell? = none
   live subject = subject_of(state.poster)
   live pointed_land = if not state.is_aiming and @pointer is some(cell) {
     land_pointed_at(state.poster.chart, cell)
@@ -69,6 +80,7 @@ pub view Stage() {
     if event.key is "Enter" | " " and state.is_aiming {
       event.prevent_default()
       if @pointer is none { @pointer = amidships } else if not event.repeat { choose(@pointer) }
+      @steered_to = @pointer
     }
 
     (across, down) = arrow_direction(event.key) else return
@@ -77,14 +89,16 @@ pub view Stage() {
     from = @pointer else amidships
     feet = if event.shift { 1 } else { 2 }
     @pointer = steel_at(column_of(from) + feet * across, row_of(from) + feet * down) else from
+    @steered_to = @pointer
   }
 
   <div class="stage">
     <Camera
       act={state.poster.headliner}
       day={state.day}
-      subject={((@subject.0 - left) / width, (@subject.1 - top) / height)}
+      subject={as_fractions(@subject)}
       is_moving={state.poster.headliner is :deluge}
+      crosshairs={@steered_to.map(cell => as_fractions(position_of(cell)))}
     >
       <div
         id="hull-control"
@@ -94,7 +108,10 @@ pub view Stage() {
         tabindex="0"
         aria-label="The hull. Use the arrow keys to point."
         on.keydown={steer(event)}
-        on.blur={@pointer = none}
+        on.blur={
+          @pointer = none
+          @steered_to = none
+        }
       >
         <svg
           class="ship"
