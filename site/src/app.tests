@@ -104,6 +104,16 @@ test "the show plays until it's paused, dragged or over, and then starts again" 
   expect tab.has_text(css(".date"), "January 1954") and tab.is_visible("Pause")
 }
 
+test "the show doesn't play past a scrape that has the poster for only a day" {
+  set_time_limit(120s)
+  tab = open_tab("/?scrape=4083-120-50")
+  tab.set_frame_rate(10)
+  tab.type("Date", "4075")
+  tab.click("Play")
+  wait(1s)
+  expect tab.texts(css(".headline")) == ["Introducing Yourope a volunteer from the audience"]
+}
+
 test "the act is pointed out on the hull, and its place is named" {
   tab = open_tab("/")
   expect tab.attribute(css(".ring"), "transform") == "translate(1100 380)"
