@@ -4,7 +4,7 @@ import ./rules/calendar { Day, day_of, last_day }
 import ./rules/links { read_scrape, write_scrape }
 import ./rules/logbook { Scrape }
 import ./rules/plating { Cell }
-import ./rules/running_order { days_a_second }
+import ./rules/running_order { play_on }
 import ./rules/voyage { Voyage }
 
 // The page opens on its best act, unless its address has a scrape to show.
@@ -56,7 +56,7 @@ task play {
     // A hidden tab gets no frames, and shouldn't miss the show.
     seconds = min(now - last_frame, 250.0) / 1000.0
     last_frame = now
-    exact_day += seconds * days_a_second(@voyage.acts, @day)
+    exact_day = play_on(@voyage.acts, exact_day, seconds)
     @day = exact_day.to_int_clamped(0, last_day)
   }
 

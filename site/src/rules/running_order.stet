@@ -111,7 +111,13 @@ fn bills_same_rank(voyage: Voyage, day: Day, other_day: Day) -> Bool {
   headliner is :promotion(_, _) and voyage.poster_on(other_day).headliner == headliner
 }
 
+// Where the show has got to after one more frame. These days have fractions.
+pub fn play_on(acts: [Act], exact_day: F64, seconds: F64) -> F64 {
+  day = exact_day.to_int_clamped(0, last_day)
+  exact_day + seconds * days_a_second(acts, day)
+}
+
 // Time runs at whatever speed leaves each headline up for long enough to read.
-pub fn days_a_second(acts: [Act], day: Day) -> F64 {
+fn days_a_second(acts: [Act], day: Day) -> F64 {
   F64(max(1, closing_day(acts, day) - opening_day(acts, day))) / seconds_an_act
 }
