@@ -114,7 +114,9 @@ fn bills_same_rank(voyage: Voyage, day: Day, other_day: Day) -> Bool {
 // Where the show has got to after one more frame. These days have fractions.
 pub fn play_on(acts: [Act], exact_day: F64, seconds: F64) -> F64 {
   day = exact_day.to_int_clamped(0, last_day)
-  exact_day + seconds * days_a_second(acts, day)
+
+  // A frame stops where the next act opens, since that has a speed of its own.
+  min(exact_day + seconds * days_a_second(acts, day), F64(closing_day(acts, day)))
 }
 
 // Time runs at whatever speed leaves each headline up for long enough to read.
