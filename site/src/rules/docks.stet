@@ -32,7 +32,7 @@ pub fn newest_coat(day: Day) -> Coat { coat_on(0, day) }
 
 // How many columns have had their new coat, or none if the ship is at sea.
 pub fn columns_painted(day: Day) -> Int? {
-  // The new coat is drawn over just the cells whose rust it has drowned.
+  // Those columns have just the cells whose rust has been drowned.
   claim every first in dock_days {
     every cell: Cell {
       if first <= day < first + days_in_dock {

@@ -8,7 +8,8 @@ import ./plating {
 // `tip` is where the cape ended when it was named. It has usually grown a little since.
 pub data Cape { land: Land, tip: Cell }
 
-// `basin` is the paint that was cut off when the sea was named, and `land` has most of its shore.
+// `basin` is the paint that was cut off when the sea was named, and `land` had the longest
+// stretch of its shore then.
 pub data Sea { land: Land, basin: Set<Cell> }
 
 pub data Border { land: Land, cell: Cell, other_land: Land, other_cell: Cell }

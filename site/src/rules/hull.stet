@@ -65,7 +65,8 @@ pub fn Hull.drowned_on(self, cell: Cell, day: Day) -> Land? {
   if coat == 0 { none } else { @coats[coat - 1][cell]?.land }
 }
 
-// How many square feet of the land can be seen on each day. It's far quicker than charting them all.
+// How many square feet of the land can be seen on each day. It's far quicker than charting them
+// all.
 pub fn Hull.areas_by_day(self, land: Land) -> List<Int> {
   var areas = List.filled(last_day + 1, 0)
   for coat in 0..coat_count {

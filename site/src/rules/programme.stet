@@ -1,5 +1,6 @@
 // The running order. The ringmaster visits the hull every few months, and books the best thing
-// there that he hasn't booked before.
+// there that he hasn't booked before. Damage, dry docks and the visitor's empire have their own
+// days.
 import ./calendar { Day, last_day }
 import ./chart { Chart, chart_on }
 import ./docks { days_in_dock, dock_days, newest_coat }

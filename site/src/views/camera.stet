@@ -16,7 +16,14 @@ fn aimed_at(subject: (F64, F64), scale: F64) -> Zoom {
 
 // `subject` is how far across and down the picture the act is, each from 0 to 1. `crosshairs` is
 // the same for the spot that the keyboard is pointing at.
-pub view Camera(act: Feat, day: Day, subject: (F64, F64), is_moving: Bool, crosshairs: (F64, F64)?, children: view()) {
+pub view Camera(
+  act: Feat,
+  day: Day,
+  subject: (F64, F64),
+  is_moving: Bool,
+  crosshairs: (F64, F64)?,
+  children: view(),
+) {
   var zoom = Zoom()
 
   task fit_screen {

@@ -113,8 +113,8 @@ pub view DryDock(columns_painted: Int, light: Limelight) {
   deck = deck_at(x)
 
   // The painters fade while they're in front of somebody else's act.
-  is_in_the_way = light is :ring(cell)
-    and x - plank_length - ring_radius < centre_of(cell).x < x + ring_radius
+  is_in_the_way =
+    light is :ring(cell) and x - plank_length - ring_radius < centre_of(cell).x < x + ring_radius
 
   <g class="inked dry-dock">
     for i in 0..12 { <path class="crate" d="M{290 + i * 156} 690h70l12 56h-94z"/> }

@@ -177,6 +177,8 @@ view Plaque(land: Land) {
 view Invitation() {
   <div class="plaque">
     <p><strong>"A volunteer!"</strong>" Pick a spot to scrape on {date_text(state.day)}."</p>
-    <p class="entry">"Click or tap the hull, or use the arrow keys (finer with Shift) and Enter."</p>
+    <p class="entry">
+      "Click or tap the hull, or use the arrow keys (finer with Shift) and Enter."
+    </p>
   </div>
 }
