@@ -7,6 +7,7 @@ cause and the lunch.
 - **Drag the ball** through the years, step from act to act, or press Play. On the slider an arrow
   key moves 30 days, or one with Shift.
 - **Point at any shore** to learn which incident founded it. A finger or the arrow keys will do.
+  An arrow key moves two feet, or one with Shift, and a zoomed picture follows it.
 - **Make your one scrape,** anywhere and at any date, and slide forward. It takes 1,000 square feet
   to be an empire. Rust is quick over a freshly drowned continent, if you want to usurp one.
 
@@ -15,6 +16,26 @@ It's written in Stet, whose pages are experimental. It has only been tried in Ch
     stet run --watch    # serves it on port 8080, and needs Node 22.15 or later
     stet prove          # proves the claims
     stet test           # runs the tests, some of which need Chromium
+
+## Questions for the owner
+
+The claims permit each of these, and each can be seen on the page. Please settle them before a
+release.
+
+1. **Should every development be billed, and on time?** There's one act every few months, so the
+   rest queue, some for years. About one scrape in eighty ends at a rank that was never announced.
+   Giving each its own day would make many acts too short to find by dragging.
+2. **Who has a day that's wanted twice?** Your scrape does. Made on an incident's day it displaces
+   that land's debut (`?scrape=162-120-50`), and on the last day the finale. The debut could be
+   billed a day late.
+3. **Is a land that's joined to another "an island"?** Ranks go by area alone, so it's billed as one
+   (`?scrape=1573-66-25`, 12 September 1959). The rank could have another name.
+4. **Is a direct hit visible enough for a headline?** It's ringed, but leaves no mark on the rust
+   (`?scrape=4000-84-40`). It could leave a scratch, or go unbilled.
+5. **May a scrape stop an old land from ever coming back?** It can, by taking all of its drowned
+   ground first (`?scrape=4140-15-21` ends Tugoslavia). The old damage could be kept for its land.
+6. **May the shore round off just ahead of the brush?** Where the paint cuts a coast, a corner that's
+   up to half a foot deep goes a day early. A square cut would change the coastlines in dry dock.
 
 ## Where the brief was silent
 
@@ -27,13 +48,18 @@ It's written in Stet, whose pages are experimental. It has only been tried in Ch
   the painters missed doesn't count.
 - No act is scripted. They're found by looking at the hull every few months, so a scrape rewrites
   the rest of the programme, and some developments are billed late or never.
+- Your empire doesn't wait. It's billed on the day that it's reached, or the next if an incident or
+  a dry dock has that one. The last day is the finale's.
+- A land isn't billed for reaching the keel, or any other landmark, if its damage fell there.
 - A headline that gives a rank follows its land up the ranks, from the very day of each step.
   Stepping passes over an act that would only repeat the rank that's on the poster.
 - On a phone the picture turns to each act, and follows the painters for as long as they have the
   headline. It follows them at your zoom, and stays where you move it until the date changes.
 - Each logged land has one of three shades of rust, for good, and Yourope is gold. With no scrape,
   lands that ever touch have different shades. A scrape moves borders, but recolours nothing.
-- A name that has no room on the hull is left off.
+- A name that has no room on the hull is left off. One that's in the headline may hang over the edge.
+- The painters fade while they're in front of the ring of lights.
+- Play gives each act about three seconds, however few days it has.
 
 ## The rules, and how they're kept
 
@@ -47,12 +73,14 @@ nothing panics is only tested.
 | Your scrape changes nothing before it | On every earlier day, the rust, the acts so far and the act on the poster are the same as with no scrape (`voyage.stet`). | The page draws that poster, and a scrape does change what comes after. |
 | Rust grows only from logged damage | Each rusty cell leads back, through older rust beside it or under the paint, to the place and day of the damage that the poster blames (`hull.stet`, `voyage.stet`). The only damage is the log's and your scrape, which is when and where you chose (`logbook.stet`). | Rust spreads at all, and blisters back. The right words of the log are shown for a land. |
 | Rust retreats only under paint | A rusty cell stays rusty, and in the same land, until the painters reach it (`hull.stet`), which they do only in dry dock (`docks.stet`). Between a rusty cell and a painted one, the shore never draws back unless the painters come within a foot (`coast.stet`). | The curves drawn along those shores enclose just the rusty cells, and no stretch retreats (see below). |
-| Every headline describes something visible | The act on a poster is true of the hull that day (see below). | The words match the act, and the wood type spells them. |
+| Every headline describes something visible | The act on a poster is true of the hull that day (see below). | The words match the act, and the wood type spells them. A place that they name is labelled, and no scenery hides the middle of the ring. |
+| Your empire is announced when it comes | Nothing. | Under thirty scrapes, no poster shows an empire that hasn't been billed. |
 | Next act doesn't repeat a rank | A step forward never lands on the same land at the same rank as the poster that it left. On every day but the last, it reaches an act that hadn't yet opened. Any act that it skips bills that land at that rank, on some day of its run (`running_order.stet`). | The button takes that step, and Previous act retraces its stops. |
 | A phone keeps the painters in view | Nothing. | Both men and the brush are in the frame at 390 by 800, when dragging, stepping, playing and zoomed in. |
+| The camera shows the act, or the keyboard's crosshairs | Nothing. | A phone turns when the headline changes. The keys reach each corner of the hull, and the crosshairs stay in the frame at four zooms. |
 | Lands that touch look different | Nothing. | With no scrape, every pair that ever touches is at least 0.12 apart in the Oklab colour space. |
 
-Two of these are proved because they're checked on every call. The hull refuses any rust that has no
+Two of the rules are proved because they're checked on every call. The hull refuses any rust that has no
 cause. The poster checks its act, and if that can't be seen, bills the painters, the largest land or
 a spotless hull. That every kind of act does get billed is only tested.
 
@@ -65,7 +93,8 @@ a spotless hull. That every kind of act does get billed is only tested.
 | A cape | Its tip is on the shore of a land of 100 square feet or more. Facing some way from it, there's paint five or six feet ahead, to the left and to the right. | The tip is joined to that much rust, and isn't an islet. |
 | A direct hit | The cell is one that the damage fell on, and was the named land's rust on that day, as it still is. | The ring is on that cell. |
 | Rises again | The ship is out of dock. The land has blistered through at a cell that it held until the latest painting covered it. | |
-| Reaches a landmark | The land has a cell that the rules count as that landmark. | The name and the load line are drawn on those cells, to half a foot. The ring for the keel, the rail or the bow is at that edge of the drawn hull. |
+| Reaches a landmark | The land has a cell that the rules count as that landmark, and its damage fell on no such cell. | The name and the load line are drawn on those cells, to half a foot. The ring for the keel, the rail or the bow is at that edge of the drawn hull. |
+| A share of the ship | More than that many quarters of the steel are rust, and no more than the next quarter. | The words give that fraction. |
 | The rest | Lands that touch are neighbours, an inland sea is shut in by rust, a rank is the one that the land has that day, the largest land takes the bow on the last day, and so on. | Which land an inland sea is blamed on. |
 
 `sceptic.tests` reads the words of each kind of headline, and looks for the thing on the hull. It's
