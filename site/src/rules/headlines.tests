@@ -23,7 +23,7 @@ test "every headline has a cause that is already in the log, and a lunch" {
 
 test "a share of the ship that's billed late is still true" {
   (scrape, day, percent, news) = each(
-    (Scrape { day: 728, cell: cell_at(45, 52) }, 6499, 42, "Over a quarter of the ship is rust"),
+    (Scrape { day: 728, cell: cell_at(45, 52) }, 6093, 38, "Over a quarter of the ship is rust"),
     (Scrape { day: 9494, cell: cell_at(64, 17) }, 14_429, 71, "Over half of the ship is rust"),
   )
   poster = Voyage().with_scrape(scrape).poster_on(day)
