@@ -16,6 +16,17 @@ fn row_of(tab: BrowserTab, name: Str) -> Text {
   cells[at + 1]
 }
 
+test "Yourope, which is joined to Quaysia, is a duchy wherever its rank is given" {
+  set_time_limit(120s)
+  tab = open_tab("/?scrape=1573-66-25")
+  expect headline_on(tab, day_of(1959, 9, 12))
+    == "Yourope is now a duchy visible from the cheap seats"
+  expect tab.has_text(css(".patter"), "Your scrape, Yourope, is a duchy of 38 sq ft.")
+  expect row_of(tab, "Tugoslavia") == "a duchy of 92 sq ft"
+  tab.point_at(css(".ship"), 660.0, 250.0)
+  expect tab.texts(css(".plaque p"))[0] == "Yourope, a duchy of 38 sq ft"
+}
+
 test "Yourope is billed as a kingdom from the day that it becomes one" {
   tab = open_tab("/?scrape=1821-148-60")
   expect headline_on(tab, day_of(1959, 5, 12))
