@@ -28,13 +28,11 @@ release.
 2. **Who has a day that's wanted twice?** Your scrape does. Made on an incident's day it displaces
    that land's debut (`?scrape=162-120-50`), and on the last day the finale. The debut could be
    billed a day late.
-3. **Is a land that's joined to another "an island"?** Ranks go by area alone, so it's billed as one
-   (`?scrape=1573-66-25`, 12 September 1959). The rank could have another name.
-4. **Is a direct hit visible enough for a headline?** It's ringed, but leaves no mark on the rust
+3. **Is a direct hit visible enough for a headline?** It's ringed, but leaves no mark on the rust
    (`?scrape=4000-84-40`). It could leave a scratch, or go unbilled.
-5. **May a scrape stop an old land from ever coming back?** It can, by taking all of its drowned
+4. **May a scrape stop an old land from ever coming back?** It can, by taking all of its drowned
    ground first (`?scrape=4140-15-21` ends Tugoslavia). The old damage could be kept for its land.
-6. **May the shore round off just ahead of the brush?** Where the paint cuts a coast, a corner that's
+5. **May the shore round off just ahead of the brush?** Where the paint cuts a coast, a corner that's
    up to half a foot deep goes a day early. A square cut would change the coastlines in dry dock.
 
 ## Where the brief was silent
@@ -51,6 +49,8 @@ release.
 - Your empire doesn't wait. It's billed on the day that it's reached, or the next if an incident or
   a dry dock has that one. The last day is the finale's.
 - A land isn't billed for reaching the keel, or any other landmark, if its damage fell there.
+- Ranks go by area alone, whether or not a land is joined to another. It's a speck, then a duchy from
+  20 square feet, a kingdom from 150, a continent from 400 and an empire from 1,000.
 - A headline that gives a rank follows its land up the ranks, from the very day of each step.
   Stepping passes over an act that would only repeat the rank that's on the poster.
 - On a phone the picture turns to each act, and follows the painters for as long as they have the

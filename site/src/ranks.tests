@@ -9,7 +9,7 @@ fn headline_on(tab: BrowserTab, day: Day) -> Text {
   tab.texts(css(".headline"))[0]
 }
 
-// What The Full Company says of a land, as in "an island of 31 sq ft".
+// What The Full Company says of a land, as in "a duchy of 31 sq ft".
 fn row_of(tab: BrowserTab, name: Str) -> Text {
   cells = tab.texts(css(".gazetteer td"))
   at = cells.find_where(cell => cell == name) else panic("{name} isn't listed")
@@ -30,8 +30,8 @@ test "Yourope, which is joined to Quaysia, is a duchy wherever its rank is given
 test "Yourope is billed as a kingdom from the day that it becomes one" {
   tab = open_tab("/?scrape=1821-148-60")
   expect headline_on(tab, day_of(1959, 5, 12))
-    == "Yourope is now an island visible from the cheap seats"
-  expect row_of(tab, "Yourope") == "an island of 149 sq ft"
+    == "Yourope is now a duchy visible from the cheap seats"
+  expect row_of(tab, "Yourope") == "a duchy of 149 sq ft"
 
   for (day, area) in [(day_of(1959, 5, 13), 151), (day_of(1959, 7, 4), 186)] {
     expect headline_on(tab, day)
@@ -55,8 +55,8 @@ test "Yourope is billed as a continent at exactly 400 square feet, and no sooner
 
 test "a logged land's headline keeps up with its rank too" {
   tab = open_tab("/")
-  expect headline_on(tab, day_of(1955, 10, 7)).starts_with("Quaysia is now an island")
-  expect row_of(tab, "Quaysia") == "an island of 149 sq ft"
+  expect headline_on(tab, day_of(1955, 10, 7)).starts_with("Quaysia is now a duchy")
+  expect row_of(tab, "Quaysia") == "a duchy of 149 sq ft"
   expect headline_on(tab, day_of(1955, 10, 8)).starts_with("Quaysia is now a kingdom")
   expect row_of(tab, "Quaysia") == "a kingdom of 151 sq ft"
 

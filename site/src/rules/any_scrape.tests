@@ -52,7 +52,7 @@ fn expect_honest(poster: Poster) {
 }
 
 fn rank_given(news: Str) -> Text? {
-  titles: List<Text> = ["a speck", "an island", "a kingdom", "a continent", "an empire"]
+  titles: List<Text> = ["a speck", "a duchy", "a kingdom", "a continent", "an empire"]
   titles.first_where(title => news.contains(title))
 }
 

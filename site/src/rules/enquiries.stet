@@ -19,7 +19,7 @@ pub fn land_pointed_at(chart: Chart, cell: Cell) -> Land? {
   if shore is some(nearest) { chart.land_at(nearest) } else { chart.drowned[cell] }
 }
 
-// How a land is getting on, as in "an island of 31 sq ft".
+// How a land is getting on, as in "a duchy of 31 sq ft".
 pub fn fortunes(chart: Chart, land: Land) -> Text {
   area = chart.area(land)
   if rank_of(area) is some(rank) { return "{rank.title} of {area.with_commas()} sq ft" }

@@ -10,7 +10,7 @@ import ./plating {
 
 pub table Rank | least_area: Int | title: Str {
   speck        | 1               | "a speck"
-  island       | 20              | "an island"
+  duchy        | 20              | "a duchy"
   kingdom      | 150             | "a kingdom"
   continent    | 400             | "a continent"
   empire       | 1000            | "an empire"
@@ -150,11 +150,11 @@ spec fn is_in_dock(chart: Chart) -> Bool {
 
 spec fn cells_held(chart: Chart, land: Land) -> Int { chart.rust.count(rust => rust?.land == land) }
 
-// A land has one rank at a time, so a kingdom is no longer an island.
+// A land has one rank at a time, so a kingdom is no longer a duchy.
 spec fn has_rank(area: Int, rank: Rank) -> Bool {
   match rank {
     :speck => 1 <= area < 20
-    :island => 20 <= area < 150
+    :duchy => 20 <= area < 150
     :kingdom => 150 <= area < 400
     :continent => 400 <= area < 1000
     :empire => 1000 <= area

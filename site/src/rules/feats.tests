@@ -6,11 +6,11 @@ import ./spread { paint_guarantee, weather }
 
 test "ranks begin at their least areas" {
   expect rank_of(0) is none
-  expect rank_of(19) == :speck and rank_of(20) == :island
+  expect rank_of(19) == :speck and rank_of(20) == :duchy
   expect rank_of(999) == :continent and rank_of(1000) == :empire
 }
 
-test "two islands may touch, but only two empires are hemispheres" {
+test "two small lands may touch, but only two empires are hemispheres" {
   border = Border { land: 0, cell: cell_at(99, 30), other_land: 1, other_cell: cell_at(100, 30) }
   unequal = sketch([block(75, 20, 25, 40), block(100, 30, 5, 5)])
   expect Feat.touch(border).is_visible(unequal) and not Feat.hemispheres(border).is_visible(unequal)

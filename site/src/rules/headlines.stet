@@ -70,7 +70,7 @@ fn bill(news: Str, flourish: Str) -> Headline { Headline { news, flourish } }
 fn pick(choices: [Text], number: Int) -> Text { choices[number % choices.size] }
 
 table rank_flourish(rank: Rank) -> Str {
-  :speck or :island => "visible from the cheap seats"
+  :speck or :duchy => "visible from the cheap seats"
   :kingdom          => "as ignored by the crowned heads of Europe"
   :continent        => "raised on salt water alone"
   :empire           => "on which the paint never sets"

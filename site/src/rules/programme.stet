@@ -182,7 +182,7 @@ fn novelty(hull: Hull, day: Day, acts: [Act]) -> Feat? {
     else new_sea(chart, acts)
     else first_unbooked(arrivals(hull, chart, acts), acts, chart)
     else new_cape(chart, acts)
-    else first_unbooked(promotions(chart, Rank.island), acts, chart)
+    else first_unbooked(promotions(chart, Rank.duchy), acts, chart)
 }
 
 fn first_unbooked(feats: [Feat], acts: [Act], chart: Chart) -> Feat? {
@@ -215,7 +215,7 @@ fn promotions(chart: Chart, least: Rank) -> List<Feat> {
   var feats = List<Feat>()
   for land in billing_order(chart) {
     rank = rank_of(chart.area(land)) else continue
-    needed = if land == visitor_land { Rank.island } else { least }
+    needed = if land == visitor_land { Rank.duchy } else { least }
     if rank.least_area >= needed.least_area { feats.push(:promotion(land, rank)) }
   }
 

@@ -30,8 +30,8 @@ test "an act that can't be seen any more gives way to the largest land" {
 }
 
 test "a land that outgrows its billing gets the rank that it has now, however far up that is" {
-  acts = [Act { day: 0, feat: :promotion(0, :island) }]
-  expect top_of_the_bill(acts, sketch([block(40, 20, 149, 1)])) == :promotion(0, :island)
+  acts = [Act { day: 0, feat: :promotion(0, :duchy) }]
+  expect top_of_the_bill(acts, sketch([block(40, 20, 149, 1)])) == :promotion(0, :duchy)
   expect top_of_the_bill(acts, sketch([block(40, 20, 150, 1)])) == :promotion(0, :kingdom)
   expect top_of_the_bill(acts, sketch([block(40, 20, 100, 10)])) == :promotion(0, :empire)
 }
