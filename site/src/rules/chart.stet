@@ -1,40 +1,48 @@
 // What can be seen of the hull on one day. Coasts, names and headlines are all read from a chart,
 // which knows nothing of the days after its own.
 import ./calendar { Day }
-import ./hull { Hull, Land, Rust, same_before }
+import ./hull { Hull, Land, Rust, is_scratched, same_before }
 import ./plating { Cell, cell_count, is_steel }
 
 pub type Chart {
   pub readonly day: Day,
   pub readonly rust: List<Rust?>,
   pub readonly drowned: List<Land?>,
+  pub readonly scratched: List<Bool>,
   areas: Map<Land, Int>,
 }
-  claim @rust.size == cell_count and @drowned.size == cell_count
+  claim @rust.size == cell_count and @drowned.size == cell_count and @scratched.size == cell_count
   claim every land: Land {
     (@areas.get(land) else 0) == @rust.count(rust => rust?.land == land)
   }
 
-fn Chart.new(day: Day, take rust: List<Rust?>, take drowned: List<Land?>) -> Chart {
-  require rust.size == cell_count and drowned.size == cell_count
+fn Chart.new(
+  day: Day,
+  take rust: List<Rust?>,
+  take drowned: List<Land?>,
+  take scratched: List<Bool>,
+) -> Chart {
+  require rust.size == cell_count and drowned.size == cell_count and scratched.size == cell_count
 
   var areas = Map<Land, Int>()
   for speck in rust {
     if speck is some(found) { areas.get_or_insert(found.land, 0) += 1 }
   }
 
-  Chart { day, rust, drowned, areas }
+  Chart { day, rust, drowned, scratched, areas }
 }
 
 pub fn chart_on(hull: Hull, day: Day) -> Chart {
   claim result.day == day
   claim every cell in 0..cell_count { result.rust[cell] == hull.rust_on(cell, day) }
   claim every cell in 0..cell_count { result.drowned[cell] == hull.drowned_on(cell, day) }
+  claim every cell in 0..cell_count { result.scratched[cell] == is_scratched(hull, cell, day) }
 
   Chart(
     day,
     List.filled_by(cell_count, cell => hull.rust_on(cell, day)),
     List.filled_by(cell_count, cell => hull.drowned_on(cell, day)),
+    hull.scratched_on(day),
   )
 }
 

@@ -104,7 +104,7 @@ pub spec fn is_true(feat: Feat, chart: Chart) -> Bool {
     :spotless => every rust in chart.rust { rust is none }
     :deluge => is_in_dock(chart)
     :debut(land) => cells_held(chart, land) > 0
-    :in_vain(_, land, cell) => chart.rust[cell]?.land == land
+    :in_vain(_, land, cell) => chart.rust[cell]?.land == land and chart.scratched[cell]
     :encore(land) => not is_in_dock(chart) and any cell in 0..cell_count {
       chart.rust[cell]?.land == land
         and chart.rust[cell]?.cause == :blistered

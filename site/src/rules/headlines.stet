@@ -71,9 +71,9 @@ fn pick(choices: [Text], number: Int) -> Text { choices[number % choices.size] }
 
 table rank_flourish(rank: Rank) -> Str {
   :speck or :duchy => "visible from the cheap seats"
-  :kingdom          => "as ignored by the crowned heads of Europe"
-  :continent        => "raised on salt water alone"
-  :empire           => "on which the paint never sets"
+  :kingdom         => "as ignored by the crowned heads of Europe"
+  :continent       => "raised on salt water alone"
+  :empire          => "on which the paint never sets"
 }
 
 table stunt(landmark: Landmark) -> (Str, Str) {

@@ -65,6 +65,30 @@ pub fn Hull.drowned_on(self, cell: Cell, day: Day) -> Land? {
   if coat == 0 { none } else { @coats[coat - 1][cell]?.land }
 }
 
+// For each cell, whether it shows a scratch on this day.
+pub fn Hull.scratched_on(self, day: Day) -> List<Bool> {
+  claim result.size == cell_count
+  claim every cell in 0..cell_count { result[cell] == is_scratched(self, cell, day) }
+
+  List.filled(cell_count, false)
+}
+
+// Damage that founds nothing marks the feet that it fell on, each until the painters cover it.
+pub spec fn is_scratched(hull: Hull, cell: Cell, day: Day) -> Bool {
+  any land in 0..hull.damage.size {
+    hull.damage[land].day <= day
+      and hull.damage[land].cells.has(cell)
+      and never_rusts(hull, land)
+      and every first in dock_days { not hull.damage[land].day < painted_on(first, cell) <= day }
+  }
+}
+
+spec fn never_rusts(hull: Hull, land: Land) -> Bool {
+  every coat in 0..coat_count {
+    every cell in 0..cell_count { hull.coats[coat][cell]?.land != land }
+  }
+}
+
 // How many square feet of the land can be seen on each day. It's far quicker than charting them
 // all.
 pub fn Hull.areas_by_day(self, land: Land) -> List<Int> {

@@ -57,7 +57,7 @@ pub fn is_borne_out(voyage: Voyage, poster: Poster) -> Bool {
   match boast {
     :spotless | :drowning | :share => false
     :debut | :rank => named.size == 1
-    :direct_hit => was_struck_as_rust(voyage, poster, spot)
+    :direct_hit => chart.scratched[spot] and was_struck_as_rust(voyage, poster, spot)
     :encore => has_come_through_paint(voyage, chart, named[0])
     :meeting => next_door.has(named[1])
     :hemispheres => Set.of(next_door.filter(land => chart.area(land) >= 1000)).size >= 2

@@ -5,7 +5,8 @@ import ./chart { Chart, chart_on, depends_only_on_the_past }
 import ./docks { coat_on }
 import ./feats { Feat, fits_the_log, is_true }
 import ./hull {
-  Damage, Hull, Land, has_come_back, retaken_ground_has_come_back, traces_back_to_its_damage,
+  Damage, Hull, Land, has_come_back, is_scratched, retaken_ground_has_come_back,
+  traces_back_to_its_damage,
 }
 import ./logbook { Scrape, logged_damage, visitor_land }
 import ./plating { Cell, cell_count }
@@ -50,6 +51,10 @@ pub fn Voyage.poster_on(self, day: Day) -> Poster {
   claim fits_the_log(result.headliner, @hull, day)
   claim every cell in 0..cell_count { result.chart.rust[cell] == @hull.rust_on(cell, day) }
   claim every cell in 0..cell_count { result.chart.drowned[cell] == @hull.drowned_on(cell, day) }
+  claim every cell in 0..cell_count {
+    result.chart.scratched[cell] == is_scratched(@hull, cell, day)
+  }
+
   claim every number in 0..@acts.size {
     if is_showing(@acts, number, day) and result.headliner is :promotion(land, _) {
       @acts[number].feat is :promotion(booked, _) and booked == land
