@@ -43,7 +43,7 @@ test "a scratch outlasts its headline, goes foot by foot under the brush, and do
   expect scratched_on(tab, day_of(1967, 9, 10)) == []
   for (column, row) in on_quaysia {
     tab.point_at(css(".ship"), F64(10 * column), F64(10 * row))
-    expect tab.has_text(css(".plaque"), "Quaysia, a ")
+    expect tab.has_text(css(".plaque"), "Quaysia, an empire of")
   }
 }
 

@@ -1,7 +1,9 @@
 // What can be seen of the hull on one day. Coasts, names and headlines are all read from a chart,
 // which knows nothing of the days after its own.
 import ./calendar { Day }
-import ./hull { Hull, Land, Rust, is_scratched, same_before }
+import ./hull {
+  Damage, Hull, Land, Rust, is_scratched, later_damage_leaves_scratches_alone, same_before,
+}
 import ./plating { Cell, cell_count, is_steel }
 
 pub type Chart {
@@ -46,13 +48,24 @@ pub fn chart_on(hull: Hull, day: Day) -> Chart {
   )
 }
 
-pub proof fn depends_only_on_the_past(a: Hull, b: Hull, parting: Day, day: Day) {
-  require same_before(a, b, parting) and day < parting
+pub proof fn depends_only_on_the_past(a: Hull, b: Hull, blow: Damage, day: Day) {
+  require a.damage == b.damage + [blow] and same_before(a, b, blow.day) and day < blow.day
   claim identical(chart_on(a, day), chart_on(b, day))
+
+  later_damage_leaves_scratches_alone(a, b, blow, day)
 }
 
 pub fn Chart.land_at(self, cell: Cell) -> Land? { @rust[cell]?.land }
 pub fn Chart.is_sea(self, cell: Cell) -> Bool { @rust[cell] is none and is_steel(cell) }
+
+pub fn Chart.scratches(self) -> List<Cell> {
+  var cells = List<Cell>()
+  for cell, is_marked in @scratched {
+    if is_marked { cells.push(cell) }
+  }
+
+  cells
+}
 
 // It isn't enough to be part drowned and part rust, as a scrape across the new paint's edge is.
 pub fn Chart.has_blistered_back(self, land: Land) -> Bool {

@@ -64,7 +64,7 @@ pub fn Feat.is_visible(self, chart: Chart) -> Bool {
     :spotless => chart.rusted_area() == 0
     :deluge => columns_painted(chart.day) is not none
     :debut(land) => chart.area(land) > 0
-    :in_vain(_, land, cell) => chart.land_at(cell) == land
+    :in_vain(_, land, cell) => chart.land_at(cell) == land and chart.scratched[cell]
     :encore(land) => columns_painted(chart.day) is none and chart.has_blistered_back(land)
     :promotion(land, rank) => rank_of(chart.area(land)) == rank
     :touch(border) => border.is_on(chart)

@@ -70,17 +70,74 @@ pub fn Hull.scratched_on(self, day: Day) -> List<Bool> {
   claim result.size == cell_count
   claim every cell in 0..cell_count { result[cell] == is_scratched(self, cell, day) }
 
-  List.filled(cell_count, false)
+  var scratched = List.filled(cell_count, false)
+  for land, blow in @damage {
+    invariant scratched.size == cell_count and every cell in 0..cell_count {
+      scratched[cell] == any earlier in 0..land { is_scratched_by(self, earlier, cell, day) }
+    }
+
+    if blow.day > day or @was_founded(land) { continue }
+    spec before = scratched
+    for done, foot in blow.cells {
+      invariant scratched.size == cell_count and every cell in 0..cell_count {
+        scratched[cell]
+          == (before[cell]
+            or (blow.cells[..done].has(cell) and coat_on(cell, day) == coat_on(cell, blow.day)))
+      }
+
+      if coat_on(foot, day) == coat_on(foot, blow.day) { scratched[foot] = true }
+    }
+  }
+
+  scratched
+}
+
+// Whether the land's damage took any of the feet that it fell on.
+fn Hull.was_founded(self, land: Land) -> Bool {
+  require land < @damage.size
+  claim result == not never_rusts(self, land)
+
+  prove every coat in 0..coat_count {
+    every cell in 0..cell_count {
+      if @coats[coat][cell]?.land == land { took_a_foot(self, land) }
+    }
+  } by {
+    if @coats[coat][cell] is some(rust) { all_rust_has_a_founding(self, coat, cell, rust) }
+  }
+
+  blow = @damage[land]
+  blow.cells.any(cell => @rust_on(cell, blow.day)?.land == land)
+}
+
+spec fn took_a_foot(hull: Hull, land: Land) -> Bool {
+  any cell in hull.damage[land].cells { hull.rust_on(cell, hull.damage[land].day)?.land == land }
+}
+
+proof fn all_rust_has_a_founding(hull: Hull, coat: Coat, cell: Cell, rust: Rust) {
+  require hull.rust_in(coat, cell) == rust
+  claim rust.land < hull.damage.size and took_a_foot(hull, rust.land)
+  decreases rust.since
+
+  if rust.cause is :crept(from) and hull.coats[coat][from] is some(parent) {
+    all_rust_has_a_founding(hull, coat, from, parent)
+  }
+
+  if rust.cause is :blistered and hull.coats[coat - 1][cell] is some(parent) {
+    all_rust_has_a_founding(hull, coat - 1, cell, parent)
+  }
+}
+
+pub spec fn is_scratched(hull: Hull, cell: Cell, day: Day) -> Bool {
+  any land in 0..hull.damage.size { is_scratched_by(hull, land, cell, day) }
 }
 
 // Damage that founds nothing marks the feet that it fell on, each until the painters cover it.
-pub spec fn is_scratched(hull: Hull, cell: Cell, day: Day) -> Bool {
-  any land in 0..hull.damage.size {
-    hull.damage[land].day <= day
-      and hull.damage[land].cells.has(cell)
-      and never_rusts(hull, land)
-      and every first in dock_days { not hull.damage[land].day < painted_on(first, cell) <= day }
-  }
+spec fn is_scratched_by(hull: Hull, land: Land, cell: Cell, day: Day) -> Bool {
+  blow = hull.damage[land]
+  blow.day <= day
+    and blow.cells.has(cell)
+    and never_rusts(hull, land)
+    and every first in dock_days { not blow.day < painted_on(first, cell) <= day }
 }
 
 spec fn never_rusts(hull: Hull, land: Land) -> Bool {
@@ -139,6 +196,15 @@ pub fn Hull.rewound_for(self, damage: Damage) -> Hull {
 
   coats = @coats.map(coat => coat.map(rust => if_before(rust, damage.day)))
   Hull { damage: @damage + [damage], coats }
+}
+
+pub proof fn later_damage_leaves_scratches_alone(a: Hull, b: Hull, blow: Damage, day: Day) {
+  require a.damage == b.damage + [blow] and same_before(a, b, blow.day) and day < blow.day
+  claim every cell in 0..cell_count { is_scratched(a, cell, day) == is_scratched(b, cell, day) }
+
+  prove every land in 0..b.damage.size {
+    if b.damage[land].day <= day { a.was_founded(land) == b.was_founded(land) }
+  }
 }
 
 // Rust stays, and stays in the same land, until the painters reach it.

@@ -77,7 +77,7 @@ pub proof fn scrape_changes_nothing_before_it(voyage: Voyage, scrape: Scrape, da
   }
 
   if voyage.with_scrape(scrape) returns scraped {
-    depends_only_on_the_past(scraped.hull, voyage.hull, scrape.day, day)
+    depends_only_on_the_past(scraped.hull, voyage.hull, scrape.damage(), day)
   }
 }
 

@@ -1,5 +1,5 @@
-// What is drawn over the map: place names, and the ring of lights round the current act.
-import ../rules/coast { centre_of }
+// What is drawn over the map: place names, scratches, and the ring of lights round the current act.
+import ../rules/coast { Point, centre_of }
 import ../rules/labels { Label, ring_radius }
 import ../rules/plating { Cell }
 
@@ -30,6 +30,22 @@ pub view RingOfLights(cell: Cell) {
     <circle class="hoop" r={ring_radius}/>
     <circle class="bulbs" r={ring_radius} pathLength="16"/>
   </g>
+}
+
+// Each foot is a jag of bright steel, edged in ink so that it shows on any shade.
+pub view Scratches(cells: [Cell]) {
+  if cells.is_empty() { return }
+
+  jags = cells.map(cell => jag_at(centre_of(cell))).join("")
+
+  <g class="scratch">
+    <path class="burr" d={jags}/>
+    <path class="bare-steel" d={jags}/>
+  </g>
+}
+
+fn jag_at(at: Point) -> Text {
+  "M{at.x - 4} {at.y - 5}L{at.x + 1} {at.y - 3}L{at.x - 1} {at.y + 2}L{at.x + 4} {at.y + 4}"
 }
 
 // X marks the spot. Damage that missed the hull has no spot to mark.

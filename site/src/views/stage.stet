@@ -11,7 +11,7 @@ import ../rules/places { centre_of_attention, limelight }
 import ../rules/plating { Cell, cell_at, column_of, row_of, steel_at }
 import ../rules/voyage { Poster }
 import ../state
-import ./annotations { PlaceNames, Reticle, RingOfLights, SceneOfIncident }
+import ./annotations { PlaceNames, Reticle, RingOfLights, SceneOfIncident, Scratches }
 import ./camera { Camera }
 import ./scenery { DryDock, Upperworks, Wave, painters_at }
 import ./world { World }
@@ -157,6 +157,9 @@ view Ship(pointed_land: Land?) {
     <Wave row={:front} day={state.day}/>
   }
   if @light is :ring(cell) { <RingOfLights cell={cell}/> }
+
+  // A long scratch runs out past the ring's rim, and one at the hull's edge mustn't be clipped.
+  <Scratches cells={state.poster.chart.scratches()}/>
 
   // The land that's pointed at gives up its name to the plaque, which leaves room for the cross.
   <PlaceNames labels={@names.filter(label => label.name != pointed_land.map(name_of))}/>
