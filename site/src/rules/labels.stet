@@ -1,5 +1,5 @@
-// Fits place names on to the hull. A name that has no room is left off, unless it's in the
-// headline, and then it may hang over the edge.
+// Fits place names on to the hull, clear of the ring and of any scratch. A name that has no room is
+// left off, unless it's in the headline, and then it may hang over the edge.
 import ./chart { Chart }
 import ./coast { Point, centre_of, units_a_cell }
 import ./headlines { headline_for }
@@ -11,6 +11,7 @@ import ./voyage { Poster }
 
 pub const ring_radius = 54
 const ring_clearance = 80
+const scratch_size = 24
 
 pub data Label { key name: Text, kind: PlaceKind, size: Int, pin: Point, box: Rectangle }
 pub data Rectangle { centre: Point, width: Int, height: Int }
@@ -24,7 +25,9 @@ pub fn Rectangle.overlaps(self, other: Rectangle) -> Bool {
 }
 
 pub fn labels(poster: Poster) -> List<Label> {
-  var placed = List<Label>(), taken = List<Rectangle>()
+  var placed = List<Label>()
+  var taken = poster.chart.scratches()
+    .map(cell => Rectangle { centre: centre_of(cell), width: scratch_size, height: scratch_size })
   if limelight(poster) is :ring(cell) {
     taken.push(Rectangle {
       centre: centre_of(cell),

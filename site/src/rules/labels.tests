@@ -8,6 +8,9 @@ fn expect_named(voyage: Voyage) {
     placed = labels(poster)
     for i, label in placed {
       expect not placed[..i].any(other => other.box.overlaps(label.box))
+      for cell in poster.chart.scratches() {
+        expect not label.box.overlaps(Rectangle { centre: centre_of(cell), width: 20, height: 20 })
+      }
     }
 
     news = headline_for(poster.headliner).news
@@ -44,4 +47,19 @@ test "a land that's billed up in the bows is named, though the ring leaves littl
   poster = Voyage().with_scrape(Scrape { day: 825, cell: cell_at(228, 9) }).poster_on(3120)
   expect headline_for(poster.headliner).news == "Yourope eats the ship's name"
   expect labels(poster).map(label => label.name).has("Yourope")
+}
+
+test "a name keeps off a scratch, even one at the very middle of its land" {
+  set_time_limit(5m)
+  logged = Voyage()
+  for day in [3000, 12_500] {
+    chart = logged.poster_on(day).chart
+    for _, cell in capitals(chart) {
+      scrape = Scrape { day, cell }
+      voyage = logged.with_scrape(scrape)
+      reaches_paint = scrape.damage().cells.any(foot => chart.is_sea(foot))
+      expect voyage.poster_on(day).chart.scratched[cell] == not reaches_paint
+      expect_named(voyage)
+    }
+  }
 }
