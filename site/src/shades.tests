@@ -5,7 +5,7 @@ import ./rules/calendar { day_of, last_day }
 import ./rules/docks { coat_count }
 import ./rules/geography { steel_around }
 import ./rules/hull { Land }
-import ./rules/logbook { logged_damage, name_of, visitor_land }
+import ./rules/logbook { Shade, logged_damage, name_of, visitor_land }
 import ./rules/plating { cell_count }
 import ./rules/spread { weather }
 
@@ -84,5 +84,13 @@ test "each land keeps one colour, scrape or no scrape, and only Yourope is gold"
     for land, colour in colours {
       if tab.count(css("[data-land='{land}']")) > 0 { expect colour_of(tab, land) == colour }
     }
+  }
+}
+
+test "both colours of a scratch stand out from every shade of rust, and from gold" {
+  tab = open_tab("/?scrape=4000-84-40")
+  for part in [".burr", ".bare-steel"] {
+    colour = tab.attribute(css(".scratch {part}"), "stroke") else panic("{part} has no colour")
+    expect Shade.all.all(shade => difference(colour, shade.colour) >= plain_difference)
   }
 }

@@ -1,5 +1,5 @@
 // Page tests that what the ring of lights points out isn't hidden behind the rest of the picture.
-import test_tabs { BrowserTab, css, open_tab }
+import test_tabs { BrowserTab, css, open_tab, wait }
 import ./rules/docks { days_in_dock, dock_days }
 import ./rules/places { limelight }
 import ./rules/voyage { Voyage }
@@ -58,4 +58,21 @@ test "nothing at all is drawn over a scrape on new paint, as the painters go by"
 
     tab.close()
   }
+}
+
+test "a phone shows a scratch in the ring, with nothing drawn over it, out to the hull's edge" {
+  set_time_limit(5m)
+  (link, day) = each(("4000-84-40", 4000), ("598-46-13", 1768), ("11057-186-68", 11_057))
+  tab = open_tab("/?scrape={link}")
+  tab.resize(390, 800)
+  tab.type("Date", "{day}")
+  wait(1s)
+  (frame, mark) = (tab.bounding_box(css(".stage")), tab.bounding_box(css(".scratch")))
+  expect frame.x < mark.x and mark.x + mark.width < frame.x + frame.width
+  expect frame.y < mark.y and mark.y + mark.height < frame.y + frame.height
+  expect shapes_in_the_way(tab, any_shape) == tab.count(css(".scratch path"))
+
+  // Even a single foot is five pixels wide.
+  units = tab.attribute(css(".burr"), "stroke-width")?.to_float() else panic("it has no width")
+  expect units * tab.bounding_box(css(".ship")).width / 2580.0 >= 5.0
 }

@@ -19,8 +19,6 @@
 .bulbs { stroke: var(--red); stroke-width: 8; stroke-dasharray: 0 1; stroke-linecap: round }
 
 .scratch { fill: none; stroke-linecap: round }
-.burr { stroke: var(--ink); stroke-width: 15 }
-.bare-steel { stroke: white; stroke-width: 4.5 }
 
 .backing { fill: none; stroke: var(--ink); stroke-width: 13; stroke-linecap: round }
 .chalk { fill: none; stroke: white; stroke-width: 6; stroke-linecap: round }

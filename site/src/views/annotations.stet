@@ -39,8 +39,8 @@ pub view Scratches(cells: [Cell]) {
   jags = cells.map(cell => jag_at(centre_of(cell))).join("")
 
   <g class="scratch">
-    <path class="burr" d={jags}/>
-    <path class="bare-steel" d={jags}/>
+    <path class="burr" stroke="#24140e" stroke-width="15" d={jags}/>
+    <path class="bare-steel" stroke="#ffffff" stroke-width="4.5" d={jags}/>
   </g>
 }
 
