@@ -2,6 +2,7 @@ import ./calendar { last_day }
 import ./docks { days_in_dock, dock_days }
 import ./grain { scatter }
 import ./plating { cell_at }
+import ./spread { paint_guarantee }
 
 test "a scrape changes its own day, but not the day before" {
   logged = Voyage()
@@ -69,4 +70,52 @@ test "wherever the scrape is, no poster shows the visitor an empire that hasn't 
   }
 
   expect empires >= 5
+}
+
+fn is_never_cancelled(feat: Feat) -> Bool { feat is :debut(_) | :deluge }
+
+test "whichever debut or drowning a scrape displaces, it's on the next day's poster" {
+  set_time_limit(5m)
+  logged = Voyage()
+  acts = logged.acts.filter(act => is_never_cancelled(act.feat))
+  expect acts.size == logged_damage.size + dock_days.size
+  for act in acts {
+    // At the stern, far from the brush, and on the very spot of the incident.
+    scene = if act.feat is :debut(land) { logged_damage[land].cells[0] } else { cell_at(3, 6) }
+    for cell in [cell_at(1, 4), cell_at(230, 10), scene] {
+      voyage = logged.with_scrape(Scrape { day: act.day, cell })
+      expect voyage.poster_on(act.day).headliner is :debut(own) | :in_vain(own, _, _)
+        and own == visitor_land
+      expect voyage.acts.has(Act { day: act.day + 1, feat: act.feat })
+      expect voyage.poster_on(act.day + 1).headliner == act.feat
+    }
+  }
+}
+
+test "a direct hit on a debut's or a drowning's day moves that act, and no other" {
+  set_time_limit(5m)
+  logged = Voyage()
+
+  // From 1958 this is deep in Quaysia, where a scrape changes nothing on the hull.
+  cell = cell_at(84, 40)
+  for i, act in logged.acts {
+    if not is_never_cancelled(act.feat) or act.day < 1461 { continue }
+    both: List<Act> = [
+      Act { day: act.day, feat: :in_vain(visitor_land, 1, cell) },
+      Act { day: act.day + 1, feat: act.feat },
+    ]
+    expect logged.with_scrape(Scrape { day: act.day, cell }).acts
+      == logged.acts[..i] + both + logged.acts[i + 1..]
+  }
+}
+
+test "any other act gives way to a scrape, and isn't billed on the next day" {
+  logged = Voyage()
+  leaving = dock_days[0] + days_in_dock
+  for day in [0, 520, leaving, leaving + paint_guarantee, last_day] {
+    expect logged.acts.any(act => act.day == day)
+    voyage = logged.with_scrape(Scrape { day, cell: cell_at(120, 52) })
+    expect voyage.acts.filter(act => day <= act.day <= day + 1)
+      == [Act { day, feat: :debut(visitor_land) }]
+  }
 }
