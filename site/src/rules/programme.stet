@@ -1,6 +1,6 @@
 // The running order. The ringmaster visits the hull every few months, and books the best thing
 // there that he hasn't booked before. Damage, dry docks and the visitor's empire have their own
-// days.
+// days, and a debut or a drowning that loses its day to the visitor's scrape has the next.
 import ./calendar { Day, last_day }
 import ./chart { Chart, chart_on }
 import ./docks { days_in_dock, dock_days, newest_coat }
@@ -78,6 +78,8 @@ pub fn book_acts(hull: Hull, booked: [Act], first_day: Day) -> List<Act> {
 
     if fixed.has(day) {
       acts.push(Act { day, feat: fixture(hull, day) })
+    } else if displaced_on(hull, day - 1) is some(feat) {
+      acts.push(Act { day, feat })
     } else if day == coronation {
       acts.push(Act { day, feat: :promotion(visitor_land, :empire) })
     } else if is_visiting_day(day, reserved) and novelty(hull, day, acts) is some(feat) {
@@ -158,6 +160,13 @@ fn fixture(hull: Hull, day: Day) -> Feat {
     :reign(land) if Feat.encore(land).is_visible(chart) => :encore(land)
     other => other
   }
+}
+
+// The debut or the drowning that lost this day to the visitor's scrape. No other act is put back.
+fn displaced_on(hull: Hull, day: Int) -> Feat? {
+  if hull.damage.get(visitor_land)?.day != day { return none }
+  if dock_days.any(first => first == day) { return :deluge }
+  :debut(try hull.damage[..visitor_land].find_where(damage => damage.day == day))
 }
 
 // These are found by looking at the hull, and promise nothing about the log or the date.
