@@ -36,3 +36,11 @@ test "a land that was scraped on the keel doesn't dive to it, and leaves that ac
   news = voyage.acts.map(act => headline_for(act.feat).news)
   expect news.filter(line => line.contains("keel")) == ["Portugoole dives to the keel"]
 }
+
+test "the Sea of Undercoat is blamed on a land on its shore, and not on the largest" {
+  poster = Voyage().poster_on(day_of(1984, 12, 19))
+  expect headline_for(poster.headliner).news == "The Sea of Undercoat is surrounded"
+  expect poster.chart.largest_land().map(name_of) == "Antiquaysia"
+  expect causes(poster).map(entry => entry.wording)
+    == ["Anchor came up sideways. Rissoles for lunch."]
+}

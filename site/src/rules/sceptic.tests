@@ -1,11 +1,12 @@
 // Reads a headline's words and looks for what they announce, for other tests to use. It uses none
-// of the code that finds acts, and takes only the ring of lights as a hint of where to look.
+// of the code that finds acts, and takes only the ring of lights, and a sea's basin, as hints of
+// where to look.
 import ./calendar { last_day }
 import ./chart { Chart }
 import ./docks { dock_days }
-import ./headlines { headline_for }
+import ./headlines { causes, headline_for }
 import ./hull { Land }
-import ./logbook { logged_damage, name_of, visitor_land }
+import ./logbook { entry_of, logged_damage, name_of, visitor_land }
 import ./places { centre_of_attention }
 import ./plating { Cell, cell_count, column_of, row_of, steel_area, steel_at }
 import ./voyage { Poster, Voyage }
@@ -64,7 +65,9 @@ pub fn is_borne_out(voyage: Voyage, poster: Poster) -> Bool {
     :cape => chart.rust[spot] is not none
       and around(spot).any(cell => chart.is_sea(cell))
       and expanse(chart, spot).size >= 100
-    :sea => chart.is_sea(spot) and expanse(chart, spot).all(cell => beside(cell).size == 4)
+    :sea => chart.is_sea(spot)
+      and expanse(chart, spot).all(cell => beside(cell).size == 4)
+      and blames_the_shore(poster)
     :keel => row > 60 and steel_at(column, row + 1) is none
     :rail => row < 12 and steel_at(column, row - 1) is none
     :stem => column > 200 and steel_at(column + 1, row) is none
@@ -105,6 +108,14 @@ fn expanse(chart: Chart, start: Cell) -> List<Cell> {
   }
 
   found.keys()
+}
+
+// A sea may have shrunk into several pools, of which the ring has only one.
+fn blames_the_shore(poster: Poster) -> Bool {
+  :sea(sea, _) = poster.headliner else return false
+  shore = sea.basin.keys().filter(cell => poster.chart.is_sea(cell)).flat_map(beside)
+  lands = shore.filter_map(cell => poster.chart.land_at(cell))
+  causes(poster).all(entry => lands.any(land => entry.wording == entry_of(land).wording()))
 }
 
 fn is_largest(chart: Chart, land: Land) -> Bool {
