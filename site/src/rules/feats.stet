@@ -2,10 +2,12 @@
 import ./calendar { Day, last_day }
 import ./chart { Chart }
 import ./docks { columns_painted, days_in_dock, dock_days }
-import ./geography { Border, Cape, Sea, is_landlocked, juts_out, smallest_land_with_capes }
+import ./geography {
+  Border, Cape, Sea, is_landlocked, is_on_shore_of, juts_out, smallest_land_with_capes,
+}
 import ./hull { Hull, Land }
 import ./plating {
-  Cell, are_neighbours, cell_count, column_of, columns, is_steel, row_of, steel_area,
+  Cell, are_neighbours, cell_count, column_of, columns, is_steel, row_of, sides, steel_area,
 }
 
 pub table Rank | least_area: Int | title: Str {
@@ -72,7 +74,8 @@ pub fn Feat.is_visible(self, chart: Chart) -> Bool {
       and min(chart.area(border.land), chart.area(border.other_land)) >= Rank.empire.least_area
     :cape(cape, _) =>
       cape.tip_on(chart) is not none and chart.area(cape.land) >= smallest_land_with_capes
-    :sea(sea, _) => sea.water_on(chart) is not none
+    :sea(sea, _) => sea.water_on(chart) is some(water)
+      and water.any(cell => sides.any(step => chart.land_at(cell + step) == sea.land))
     :arrival(land, landmark, cell) => chart.land_at(cell) == land and landmark.includes(cell)
     :share(share) => 0 < 4 * chart.rusted_area() - share.quarters * steel_area <= steel_area
     :reign(land) | :finale(land) => chart.largest_land() == land
@@ -119,7 +122,9 @@ pub spec fn is_true(feat: Feat, chart: Chart) -> Bool {
       and chart.rust[tip]?.land == cape.land
       and juts_out(chart, tip)
       and cells_held(chart, cape.land) >= 100
-    :sea(sea, _) => sea.water_on(chart) is some(water) and is_landlocked(water, chart)
+    :sea(sea, _) => sea.water_on(chart) is some(water)
+      and is_landlocked(water, chart)
+      and is_on_shore_of(sea.land, water, chart)
     :arrival(land, landmark, cell) => chart.rust[cell]?.land == land and landmark.includes(cell)
     :share(share) => share.quarters * steel_area
       < 4 * chart.rust.count(rust => rust is not none)

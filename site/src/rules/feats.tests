@@ -1,7 +1,8 @@
 import ./chart { chart_on }
+import ./geography { inland_seas }
 import ./logbook { logged_damage }
 import ./plating { cell_at }
-import ./sketches { block, sketch }
+import ./sketches { atoll, block, sketch }
 import ./spread { paint_guarantee, weather }
 
 test "ranks begin at their least areas" {
@@ -37,4 +38,12 @@ test "a land rises again when it blisters back, and not while the painters are h
   return_day = first + days_in_dock + paint_guarantee
   expect not Feat.encore(1).is_visible(chart_on(hull, return_day - 1))
   expect Feat.encore(1).is_visible(chart_on(hull, return_day))
+}
+
+test "a sea isn't billed once the land that it's blamed on has been cut off from its shore" {
+  [sea] = inland_seas(sketch([atoll()])) else panic("expected one sea")
+  expect Feat.sea(sea, 0).is_visible(sketch([atoll()]))
+
+  elsewhere = sketch([block(20, 20, 9, 9), atoll()])
+  expect sea.water_on(elsewhere) is not none and not Feat.sea(sea, 0).is_visible(elsewhere)
 }

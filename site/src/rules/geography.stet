@@ -194,6 +194,10 @@ pub spec fn is_landlocked(water: [Cell], chart: Chart) -> Bool {
   }
 }
 
+pub spec fn is_on_shore_of(land: Land, water: [Cell], chart: Chart) -> Bool {
+  any cell in water { any step in sides { chart.rust[cell + step]?.land == land } }
+}
+
 // One place for each pair of lands that have only just met, which is to say along a few feet.
 pub fn short_borders(chart: Chart) -> List<Border> {
   var borders = Map<(Land, Land), List<Border>>()

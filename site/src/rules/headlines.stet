@@ -2,6 +2,7 @@
 import ./calendar { Day }
 import ./docks { days_in_dock, dock_days, newest_coat }
 import ./feats { Feat, Landmark, Rank, Share }
+import ./geography { is_on_shore_of }
 import ./hull { Land }
 import ./logbook { entry_of, name_of, visitor_land }
 import ./place_names { cape_name, sea_name, without_article }
@@ -104,6 +105,13 @@ const dock_entries: List<(Text, Text)> = [
 
 // The entries in the log that account for the poster's headline.
 pub fn causes(poster: Poster) -> List<LogEntry> {
+  // An inland sea is blamed on one land, which is on its shore that day.
+  claim if poster.headliner is :sea(sea, _) {
+    sea.water_on(poster.chart) is some(water) and any land: Land {
+      is_on_shore_of(land, water, poster.chart) and result == [founding(poster, land)]
+    }
+  }
+
   dock = newest_coat(poster.chart.day) - 1
   match poster.headliner {
     :spotless if dock < 0 => [LogEntry { day: 0, wording: launch_entry }]
