@@ -72,6 +72,7 @@ pub fn Hull.scratched_on(self, day: Day) -> List<Bool> {
 
   var scratched = List.filled(cell_count, false)
   for land, blow in @damage {
+    // The marks so far are those of the damage that's been gone through.
     invariant scratched.size == cell_count and every cell in 0..cell_count {
       scratched[cell] == any earlier in 0..land { is_scratched_by(self, earlier, cell, day) }
     }
@@ -92,7 +93,7 @@ pub fn Hull.scratched_on(self, day: Day) -> List<Bool> {
   scratched
 }
 
-// Whether the land's damage took any of the feet that it fell on.
+// Damage that takes none of the feet that it fell on can't give rise to rust later.
 fn Hull.was_founded(self, land: Land) -> Bool {
   require land < @damage.size
   claim result == not never_rusts(self, land)
