@@ -17,42 +17,38 @@ It's written in Stet, whose pages are experimental. It has only been tried in Ch
     stet prove          # proves the claims
     stet test           # runs the tests, some of which need Chromium
 
-## Questions for the owner
-
-The claims permit each of these, and each can be seen on the page. Please settle them before a
-release.
-
-1. **Should every development be billed, and on time?** There's one act every few months, so the
-   rest queue, some for years. About one scrape in eighty ends at a rank that was never announced.
-   Giving each its own day would make many acts too short to find by dragging.
-2. **Who has a day that's wanted twice?** Your scrape does. Made on an incident's day it displaces
-   that land's debut (`?scrape=162-120-50`), and on the last day the finale. The debut could be
-   billed a day late.
-3. **Is a direct hit visible enough for a headline?** It's ringed, but leaves no mark on the rust
-   (`?scrape=4000-84-40`). It could leave a scratch, or go unbilled.
-4. **May a scrape stop an old land from ever coming back?** It can, by taking all of its drowned
-   ground first (`?scrape=4140-15-21` ends Tugoslavia). The old damage could be kept for its land.
-5. **May the shore round off just ahead of the brush?** Where the paint cuts a coast, a corner that's
-   up to half a foot deep goes a day early. A square cut would change the coastlines in dry dock.
-
 ## Where the brief was silent
 
 - You have one scrape at a time. You can take it back and try elsewhere. It's kept in the page's
   address, so a link shows a friend your empire.
 - Damage to a spot that's already rust founds nothing. So a scrape can forestall a later incident.
+- Damage that founds nothing leaves a scratch, whether it's your scrape or a forestalled incident.
+  The scratch lies on the feet that the damage fell on, from that day. Each foot goes when the
+  painters cover it, and never comes back. Damage that founds a land leaves none.
+- A scratch is only a mark. It has no name or area, and pointing there tells of the land beneath.
+  It's drawn in front of the ring and the painters, and place names keep off it.
+- A scrape may keep an old land from ever coming back, by taking all of its drowned ground first
+  (`?scrape=4140-15-21` ends Tugoslavia).
 - The page opens in 1984, as the hemispheres touch, or on the day of the scrape in its address.
 - The painters take 80 days to get from stern to bow. The old lands start to come back 150 days
   after that. A land "rises again" only once it has blistered through, so the half of a scrape that
   the painters missed doesn't count.
+- A shore may round off just ahead of the brush. Where the paint cuts a coast, a corner that's up to
+  half a foot deep goes a day early.
 - No act is scripted. They're found by looking at the hull every few months, so a scrape rewrites
-  the rest of the programme, and some developments are billed late or never.
+  the rest of the programme. Developments may queue, and be billed late or never.
+- Your scrape keeps its own day. A debut or a drowning that it displaces opens on the next day, and
+  no other act moves. Any other act that wanted the day gives way, and so does the finale.
 - Your empire doesn't wait. It's billed on the day that it's reached, or the next if an incident or
   a dry dock has that one. The last day is the finale's.
 - A land isn't billed for reaching the keel, or any other landmark, if its damage fell there.
 - Ranks go by area alone, whether or not a land is joined to another. It's a speck, then a duchy from
   20 square feet, a kingdom from 150, a continent from 400 and an empire from 1,000.
 - A headline that gives a rank follows its land up the ranks, from the very day of each step.
-  Stepping passes over an act that would only repeat the rank that's on the poster.
+  Stepping passes over an act that would only repeat the rank that's on the poster. A rank may be
+  billed again after other acts.
+- An inland sea is blamed on the land that had most of its shore when it was named, and is billed
+  only while that land is still on its shore.
 - On a phone the picture turns to each act, and follows the painters for as long as they have the
   headline. It follows them at your zoom, and stays where you move it until the date changes.
 - Each logged land has one of three shades of rust, for good, and Yourope is gold. With no scrape,
@@ -70,11 +66,13 @@ nothing panics is only tested.
 | Rule | Proved | Only tested |
 |-|-|-|
 | A date always shows the same coastlines | There's no claim. A poster is a pure function of the date and the scrape. | The page draws the same coast on coming back to a date, and after a reload or an earlier scrape. |
-| Your scrape changes nothing before it | On every earlier day, the rust, the acts so far and the act on the poster are the same as with no scrape (`voyage.stet`). | The page draws that poster, and a scrape does change what comes after. |
+| Your scrape changes nothing before it | On every earlier day, the rust, the scratches, the acts so far and the act on the poster are the same as with no scrape (`voyage.stet`). | The page draws that poster, and a scrape does change what comes after. |
 | Rust grows only from logged damage | Each rusty cell leads back, through older rust beside it or under the paint, to the place and day of the damage that the poster blames (`hull.stet`, `voyage.stet`). The only damage is the log's and your scrape, which is when and where you chose (`logbook.stet`). | Rust spreads at all, and blisters back. The right words of the log are shown for a land. |
 | Rust retreats only under paint | A rusty cell stays rusty, and in the same land, until the painters reach it (`hull.stet`), which they do only in dry dock (`docks.stet`). Between a rusty cell and a painted one, the shore never draws back unless the painters come within a foot (`coast.stet`). | The curves drawn along those shores enclose just the rusty cells, and no stretch retreats (see below). |
+| A scratch is only where damage fell, and goes only under paint | A cell is scratched on a day exactly when damage has fallen on it, the painters haven't covered it since, and that damage never gives rise to any rust (`hull.stet`, `voyage.stet`). | The page draws those feet and no others. Its colours stand out from each shade and from gold, a phone shows it, and no name lies on it. |
 | Every headline describes something visible | The act on a poster is true of the hull that day (see below). | The words match the act, and the wood type spells them. A place that they name is labelled, and no scenery hides the middle of the ring. |
 | Your empire is announced when it comes | Nothing. | Under thirty scrapes, no poster shows an empire that hasn't been billed. |
+| A scrape cancels no debut or drowning by taking its day | Nothing. | With a scrape on each of those twenty days, at three places, the act is on the next day's poster. Under a direct hit, the rest of the programme is as with no scrape. Stepping and Play show both acts. |
 | Next act doesn't repeat a rank | A step forward never lands on the same land at the same rank as the poster that it left. On every day but the last, it reaches an act that hadn't yet opened. Any act that it skips bills that land at that rank, on some day of its run (`running_order.stet`). | The button takes that step, and Previous act retraces its stops. |
 | A phone keeps the painters in view | Nothing. | Both men and the brush are in the frame at 390 by 800, when dragging, stepping, playing and zoomed in. |
 | The camera shows the act, or the keyboard's crosshairs | Nothing. | A phone turns when the headline changes. The keys reach each corner of the hull, and the crosshairs stay in the frame at four zooms. |
@@ -91,11 +89,12 @@ a spotless hull. That every kind of act does get billed is only tested.
 | Act | Proved | Only tested |
 |-|-|-|
 | A cape | Its tip is on the shore of a land of 100 square feet or more. Facing some way from it, there's paint five or six feet ahead, to the left and to the right. | The tip is joined to that much rust, and isn't an islet. |
-| A direct hit | The cell is one that the damage fell on, and was the named land's rust on that day, as it still is. | The ring is on that cell. |
+| A direct hit | The cell is one that the damage fell on, and was the named land's rust on that day, as it still is. It has a scratch. | The ring is on that cell. |
+| An inland sea | It's shut in by rust. The log beneath has one entry, which is that of a land on its shore that day (`headlines.stet`). | That land had the most shore when the sea was named. |
 | Rises again | The ship is out of dock. The land has blistered through at a cell that it held until the latest painting covered it. | |
 | Reaches a landmark | The land has a cell that the rules count as that landmark, and its damage fell on no such cell. | The name and the load line are drawn on those cells, to half a foot. The ring for the keel, the rail or the bow is at that edge of the drawn hull. |
 | A share of the ship | More than that many quarters of the steel are rust, and no more than the next quarter. | The words give that fraction. |
-| The rest | Lands that touch are neighbours, an inland sea is shut in by rust, a rank is the one that the land has that day, the largest land takes the bow on the last day, and so on. | Which land an inland sea is blamed on. |
+| The rest | Lands that touch are neighbours, a rank is the one that the land has that day, the largest land takes the bow on the last day, and so on. | The word for each rank. Which entries of the log are beneath. |
 
 `sceptic.tests` reads the words of each kind of headline, and looks for the thing on the hull. It's
 run on the first and last day of each act, for about 80 scrapes at the bow, at the stern and between.
