@@ -1,6 +1,6 @@
 import ./calendar { day_of, last_day }
 import ./logbook { Scrape }
-import ./plating { cell_at, steel_area }
+import ./plating { cell_at, sides, steel_area }
 import ./voyage { Voyage }
 
 test "the hemispheres touch because of two quays" {
@@ -40,6 +40,10 @@ test "a land that was scraped on the keel doesn't dive to it, and leaves that ac
 test "the Sea of Undercoat is blamed on a land on its shore, and not on the largest" {
   poster = Voyage().poster_on(day_of(1984, 12, 19))
   expect headline_for(poster.headliner).news == "The Sea of Undercoat is surrounded"
+  :sea(sea, _) = poster.headliner else panic("a sea has the headline")
+  water = sea.water_on(poster.chart) else panic("it hasn't dried up")
+  shore = water.flat_map(cell => sides.filter_map(step => poster.chart.land_at(cell + step)))
+  expect Set.of(shore).keys().map(name_of).sorted() == ["New Champagne", "Sri Anchor"]
   expect poster.chart.largest_land().map(name_of) == "Antiquaysia"
   expect causes(poster).map(entry => entry.wording)
     == ["Anchor came up sideways. Rissoles for lunch."]
