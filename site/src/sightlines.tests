@@ -49,7 +49,8 @@ test "nothing at all is drawn over a ringed act" {
 test "nothing at all is drawn over a scrape on new paint, as the painters go by" {
   set_time_limit(5m)
   for (column, row) in [(1, 4), (6, 14), (57, 44), (118, 20), (150, 68), (226, 14), (237, 8)] {
-    painted = dock_days[1] + column / 3
+    // A scrape on the dock's first day would have the ring for only that day.
+    painted = dock_days[1] + max(1, column / 3)
     tab = open_tab("/?scrape={painted}-{column}-{row}")
     for day in painted..min(painted + 9, dock_days[1] + days_in_dock) {
       tab.type("Date", "{day}")
@@ -58,6 +59,14 @@ test "nothing at all is drawn over a scrape on new paint, as the painters go by"
 
     tab.close()
   }
+}
+
+test "nothing at all is drawn over a scrape at the stern, on the day that the painters begin" {
+  set_time_limit(120s)
+  tab = open_tab("/?scrape={dock_days[1]}-1-4")
+  expect shapes_in_the_way(tab, any_shape) == 0
+  tab.type("Date", "{dock_days[1] + 1}")
+  expect tab.has_text(css(".headline"), "will now drown") and tab.count(css(".ring")) == 0
 }
 
 test "a phone shows a scratch in the ring, with nothing drawn over it, out to the hull's edge" {
