@@ -195,7 +195,9 @@ pub spec fn is_landlocked(water: [Cell], chart: Chart) -> Bool {
 }
 
 pub spec fn is_on_shore_of(land: Land, water: [Cell], chart: Chart) -> Bool {
-  any cell in water { any step in sides { chart.rust[cell + step]?.land == land } }
+  any cell in water {
+    any step in sides { chart.rust[cell + step]?.land == land }
+  }
 }
 
 // One place for each pair of lands that have only just met, which is to say along a few feet.
