@@ -10,6 +10,7 @@ cause and the lunch.
   An arrow key moves two feet, or one with Shift, and a zoomed picture follows it.
 - **Make your one scrape,** anywhere and at any date, and slide forward. It takes 1,000 square feet
   to be an empire. Rust is quick over a freshly drowned continent, if you want to usurp one.
+- **Get the bill** for your scrape, show your conquests on the hull, and send both to a friend.
 
 It's written in Stet, whose pages are experimental. It has only been tried in Chromium.
 
@@ -29,7 +30,9 @@ It's written in Stet, whose pages are experimental. It has only been tried in Ch
   It's drawn in front of the ring and the painters, and place names keep off it.
 - A scrape may keep an old land from ever coming back, by taking all of its drowned ground first
   (`?scrape=4140-15-21` ends Tugoslavia).
-- The page opens in 1984, as the hemispheres touch, or on the day of the scrape in its address.
+- The page opens on the date in its address, as in `?on=1965-04-05`. Anything there but a real date of
+  the forty years, in just that form, is ignored. It then opens on the day of the scrape in its
+  address, or else in 1984, as the hemispheres touch.
 - The painters take 80 days to get from stern to bow. The old lands start to come back 150 days
   after that. A land "rises again" only once it has blistered through, so the half of a scrape that
   the painters missed doesn't count.
@@ -56,6 +59,34 @@ It's written in Stet, whose pages are experimental. It has only been tried in Ch
 - A name that has no room on the hull is left off. One that's in the headline may hang over the edge.
 - The painters fade while they're in front of the ring of lights.
 - Play gives each act about three seconds, however few days it has.
+- The log has room for its longest entries, so the picture never covers it and the slider stays put.
+
+## The bill and the conquests
+
+Both compare the hull, foot by foot, with the hull on the same date had you never scraped. Drowned
+ground counts as paint, and scratches count for nothing. Neither shows before your scrape's day.
+
+| Line of the bill | Feet that are | And would have been |
+|-|-|-|
+| Seized from a land | Yourope's | that land's |
+| Discovered | Yourope's | paint |
+| Yourope | Yourope's | anything |
+| Let loose | another land's | paint |
+| Changed hands | another land's | a different land's |
+| Spared | paint | rust |
+
+- The largest seizure comes first, and a tie goes to the earlier incident. A victim with no rust on
+  the hull that day is "wiped off the map". A line that comes to nothing is left out.
+- Then come the whole hull's tallies, without your scrape and with it. When no foot differs,
+  "Nothing to pay." replaces every line.
+- "Show my conquests" hatches each seized foot. The switch is there while you have a scrape. It starts
+  off, keeps its setting as the date moves, and goes off when you take the scrape back.
+- A victim's ground is labelled where that hides no coast, ring, scratch or name, and moves no name.
+- Turning the switch on brings Yourope, if she has any rust, into a phone's picture, until the next
+  act turns it.
+- Pointing at one of Yourope's own rusty feet tells you what it would have been, switch or no switch.
+- "Show a friend" links to the scrape, the date and the switch. `conquests=1` does nothing without a
+  scrape. Making or taking back a scrape never moves the date.
 
 ## The rules, and how they're kept
 
