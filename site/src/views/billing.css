@@ -25,8 +25,9 @@
 h1, h2, p { margin: 0 }
 svg { display: block; width: 100%; overflow: visible }
 
+/* There's room for the longest pair of entries, so that the slider stays put as the log changes. */
 .causes {
-  height: 2.7em;
+  min-height: 2.7em;
   margin: 0.2cqw 0 0;
   padding: 0 1em;
   list-style: none;
@@ -41,5 +42,9 @@ q { font-weight: bold }
   .banner { grid-template-columns: 1fr; padding: 1.5cqw 2cqw 0; margin-bottom: 4cqw }
   .banner p { display: none }
   .banner::after { height: 2.6cqw; background-size: 6.25% 100% }
-  .causes { height: 5.4em; font-size: 11px }
+  .causes { min-height: 6.75em; font-size: 11px }
+}
+
+@media (max-width: 389px) {
+  .causes { min-height: 8.1em }
 }
