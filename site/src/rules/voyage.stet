@@ -2,6 +2,7 @@
 // day.
 import ./calendar { Day }
 import ./chart { Chart, chart_on, depends_only_on_the_past }
+import ./damages { Bill }
 import ./docks { coat_on }
 import ./feats { Feat, fits_the_log, is_true }
 import ./hull {
@@ -96,6 +97,14 @@ pub proof fn an_encore_has_come_through_the_paint(voyage: Voyage, day: Day) {
       retaken_ground_has_come_back(voyage.hull, land, cell, day)
     }
   }
+}
+
+// What the poster's scrape has cost, against the same day of a voyage that has none.
+pub fn Poster.bill(self, unscraped: Voyage) -> Bill? {
+  require unscraped.scrape is none
+
+  if @scrape is none { return none }
+  Bill(@chart, chart_on(unscraped.hull, @chart.day))
 }
 
 // The damage that founded this land, or tried to.
