@@ -3,6 +3,7 @@ import ./rules/headlines { causes, headline_for }
 import ./state
 import ./views/billing { Banner, Billing }
 import ./views/gazetteer { Gazetteer }
+import ./views/invoice { Invoice }
 import ./views/lettering { TypeCase }
 import ./views/scraping { Patter, ScrapeButton }
 import ./views/stage { Stage }
@@ -23,6 +24,7 @@ view Page() {
         <Patter/>
       </div>
     </article>
+    if state.bill is some(bill) { <Invoice bill={bill}/> }
     <Gazetteer/>
     <tooltips.Tooltips/>
   </main>

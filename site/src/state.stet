@@ -19,6 +19,7 @@ pub var is_playing = false
 pub var is_aiming = false
 
 pub live poster = @voyage.poster_on(@day)
+pub live bill = @poster.bill(@unscraped)
 
 pub fn go_to(chosen: Day) {
   @is_playing = false

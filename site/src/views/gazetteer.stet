@@ -7,7 +7,7 @@ import ../rules/headlines { founding }
 import ../rules/logbook { name_of, visitor_land }
 import ../rules/voyage { Poster }
 import ../state
-import ./lettering { Lettering }
+import ./panel { Panel }
 
 pub data Row { land: Int, day: Int, entry: Text, name: Text, area: Int, fortunes: Text }
 pub Row is fields.Fields
@@ -31,8 +31,6 @@ fn rows(poster: Poster) -> List<Row> {
   found
 }
 
-const heading = "The full company"
-
 pub view Gazetteer() {
   live columns = [
     data_table.column("day", "Logged"),
@@ -42,25 +40,20 @@ pub view Gazetteer() {
   ]
   live table = data_table.table(rows(state.poster), row => row.name, @columns, default_sort: "day")
 
-  <section class="gazetteer">
-    <h2>
-      <span class="sr-only">{heading}</span>
-      <svg viewBox="-500 0 1000 76" aria-hidden="true">
-        <Lettering text="* {heading} *" ink={:red} top={8.0} height={56.0} width={960.0}/>
-      </svg>
-    </h2>
-    <p class="subheading">"Being all the damage in the ship's log, up to {date_text(state.day)}"</p>
-    <data_table.Table table={@table} label="Logged damage" empty="Nothing to report.">
-      view cell(row, field) {
-        match field {
-          "day" => <button class="link" on.click={revisit(row)}>{date_text(row.day)}</button>
-          "entry" => <span class="remarks">{row.entry}</span>
-          "name" => <strong>{row.name}</strong>
-          else => "{row.fortunes}"
+  <Panel heading="The full company" subheading="Being all the damage in the ship's log, up to {date_text(state.day)}">
+    <div class="gazetteer">
+      <data_table.Table table={@table} label="Logged damage" empty="Nothing to report.">
+        view cell(row, field) {
+          match field {
+            "day" => <button class="link" on.click={revisit(row)}>{date_text(row.day)}</button>
+            "entry" => <span class="remarks">{row.entry}</span>
+            "name" => <strong>{row.name}</strong>
+            else => "{row.fortunes}"
+          }
         }
-      }
-    </data_table.Table>
-  </section>
+      </data_table.Table>
+    </div>
+  </Panel>
 }
 
 fn revisit(row: Row) {

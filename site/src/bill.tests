@@ -1,0 +1,73 @@
+// Page tests of the bill for the visitor's scrape.
+import test_tabs { BrowserTab, css, open_tab }
+import ./rules/calendar { Day, day_of, last_day }
+
+with test_tabs
+
+pub fn bill_shown(tab: BrowserTab) -> List<Text> {
+  (items, amounts) = (tab.texts(css(".invoice .item")), tab.texts(css(".invoice .amount")))
+  List.filled_by(items.size, i => "{items[i]}: {amounts[i]}") + tab.texts(css(".settled"))
+}
+
+fn bill_on(tab: BrowserTab, day: Day) -> List<Text> {
+  tab.type("Date", "{day}")
+  bill_shown(tab)
+}
+
+// For the scrape 598-46-13, on 10 April 1984.
+pub const usurpers_bill: List<Text> = [
+  "Seized from Ladelaide wiped off the map: 225",
+  "Seized from Bargentina: 177",
+  "Seized from Hispannerola wiped off the map: 72",
+  "Seized from Tugoslavia: 68",
+  "Seized from Buoyhemia: 24",
+  "Discovered: 932",
+  "Yourope: 1,498",
+  "Spared: 3",
+  "Rust but for you: 7,730",
+  "Rust thanks to you: 8,659",
+]
+
+test "the bill lists the largest seizure first, and the earlier incident in a tie" {
+  set_time_limit(120s)
+  tab = open_tab("/?scrape=598-46-13")
+  expect bill_on(tab, day_of(1984, 4, 10)) == usurpers_bill
+  expect tab.texts(css("#poster ~ .panel h2")) == ["The Damages", "The full company"]
+  expect bill_on(tab, day_of(1979, 8, 18)).filter(line => line.ends_with(": 31"))
+    == ["Seized from Tugoslavia: 31", "Seized from Bargentina: 31"]
+  expect bill_on(tab, day_of(1984, 4, 10)) == usurpers_bill
+}
+
+test "the bill has a line for rust that's let loose, and for rust that changes hands" {
+  set_time_limit(120s)
+  expect bill_on(open_tab("/?scrape=398-120-50"), last_day) == [
+    "Seized from Antiquaysia: 494",
+    "Seized from Quaysia: 455",
+    "Discovered: 445",
+    "Yourope: 1,394",
+    "Let loose: 5",
+    "Changed hands: 2",
+    "Rust but for you: 9,295",
+    "Rust thanks to you: 9,745",
+  ]
+}
+
+test "the bill starts on the scrape's day, and the painters wear it down to nothing" {
+  set_time_limit(120s)
+  tab = open_tab("/?scrape=598-46-13")
+  expect bill_on(tab, day_of(1955, 8, 21)) == [] and tab.count(css(".invoice")) == 0
+  expect bill_on(tab, day_of(1955, 8, 22))
+    == ["Discovered: 4", "Yourope: 4", "Rust but for you: 121", "Rust thanks to you: 125"]
+  expect bill_on(tab, day_of(1965, 3, 22)).has("Seized from Ladelaide wiped off the map: 84")
+  expect bill_on(tab, day_of(1965, 3, 23)).has("Seized from Ladelaide wiped off the map: 51")
+  expect bill_on(tab, day_of(1965, 5, 27)) == ["Nothing to pay."]
+}
+
+test "a scrape that founds nothing has nothing to pay, and no scrape has no bill" {
+  set_time_limit(120s)
+  tab = open_tab("/?scrape=4000-84-40")
+  expect bill_on(tab, day_of(1964, 12, 14)) == ["Nothing to pay."]
+  expect bill_on(tab, last_day) == ["Nothing to pay."]
+  tab.click("Take back your scrape")
+  expect tab.count(css(".invoice")) == 0
+}
