@@ -71,3 +71,23 @@ test "a scrape that founds nothing has nothing to pay, and no scrape has no bill
   tab.click("Take back your scrape")
   expect tab.count(css(".invoice")) == 0
 }
+
+// The land that the plaque names, and any line after its usual two.
+pub fn plaque_at(tab: BrowserTab, column: Int, row: Int) -> List<Text> {
+  tab.point_at(css(".ship"), F64(10 * column), F64(10 * row))
+  tab.texts(css(".plaque strong, .plaque p:nth-child(n + 3)"))
+}
+
+test "the plaque says what one of Yourope's own feet would have been, and no other foot" {
+  set_time_limit(120s)
+  tab = open_tab("/?scrape=598-46-13")
+  tab.type("Date", "{day_of(1984, 4, 10)}")
+  expect plaque_at(tab, 48, 11) == ["Yourope", "But for you, this would be Ladelaide."]
+  expect plaque_at(tab, 30, 11) == ["Yourope", "But for you, this would be Hispannerola."]
+  expect plaque_at(tab, 45, 25) == ["Yourope", "But for you, this would be paint."]
+  expect plaque_at(tab, 54, 44) == ["Bargentina"]
+  expect plaque_at(tab, 29, 7) == ["Yourope"]
+
+  tab.type("Date", "{day_of(1965, 5, 27)}")
+  expect plaque_at(tab, 48, 11) == ["Yourope"] and tab.has_text(css(".plaque"), "drowned")
+}

@@ -1,8 +1,10 @@
 // What someone learns by pointing at the hull.
 import ./chart { Chart }
+import ./damages { Fate }
 import ./feats { rank_of }
 import ./geography { steel_around }
 import ./hull { Land }
+import ./logbook { name_of }
 import ./plating { Cell, distance_squared }
 
 // A shore is a thin thing to hit, so pointing this many feet out to sea still counts.
@@ -24,4 +26,13 @@ pub fn fortunes(chart: Chart, land: Land) -> Text {
   area = chart.area(land)
   if rank_of(area) is some(rank) { return "{rank.title} of {area.with_commas()} sq ft" }
   if chart.drowned.has(land) { "drowned under paint" } else { "nowhere to be seen" }
+}
+
+// What one of Yourope's own feet would have been. Any other foot has no such story.
+pub fn but_for_you(fate: Fate) -> Text? {
+  match fate {
+    :seized(victim) => name_of(victim)
+    :discovered => "paint"
+    else => none
+  }
 }

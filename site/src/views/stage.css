@@ -24,6 +24,7 @@
 .plaque strong { color: var(--gold); font-size: 19px; letter-spacing: 0.08em; text-transform: uppercase }
 .entry { font: 13px/1.4 var(--typewriter) }
 .entry q { font-weight: bold }
+.but-for-you { color: var(--gold); font-style: italic }
 
 .stage :global(button) { border: 1px solid var(--paper); background: var(--navy); color: var(--paper); opacity: 1 }
 .stage :global(button:is(:disabled, [aria-disabled="true"])) { color: #f7e9c655 }

@@ -1,7 +1,7 @@
 // The ship in its ring, and what the pointer does there.
 import ../rules/coast { centre_of, units_a_cell }
 import ../rules/docks { columns_painted }
-import ../rules/enquiries { fortunes, land_pointed_at }
+import ../rules/enquiries { but_for_you, fortunes, land_pointed_at }
 import ../rules/calendar { date_text }
 import ../rules/headlines { founding }
 import ../rules/hull { Land }
@@ -129,8 +129,8 @@ pub view Stage() {
     <div class="enquiries" role="status">
       if state.is_aiming {
         <Invitation/>
-      } else if @pointed_land is some(land) {
-        <Plaque land={land}/>
+      } else if @pointed_land is some(land) and @pointer is some(cell) {
+        <Plaque land={land} cell={cell}/>
       }
     </div>
   </div>
@@ -168,12 +168,15 @@ view Ship(pointed_land: Land?) {
   }
 }
 
-view Plaque(land: Land) {
+view Plaque(land: Land, cell: Cell) {
   entry = founding(state.poster, land)
 
   <div class="plaque">
     <p><strong>{name_of(land)}</strong>", {fortunes(state.poster.chart, land)}"</p>
     <p class="entry">"Founded {date_text(entry.day)}: " <q>{entry.wording}</q></p>
+    if state.bill is some(bill) and but_for_you(bill.fates[cell]) is some(ground) {
+      <p class="but-for-you">"But for you, this would be {ground}."</p>
+    }
   </div>
 }
 
