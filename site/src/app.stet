@@ -5,7 +5,7 @@ import ./views/billing { Banner, Billing }
 import ./views/gazetteer { Gazetteer }
 import ./views/invoice { Invoice }
 import ./views/lettering { TypeCase }
-import ./views/scraping { Patter, ScrapeButton }
+import ./views/scraping { Patter, ScrapeControls }
 import ./views/stage { Stage }
 import ./views/timeline { Dateline, Timeline, Transport }
 
@@ -20,7 +20,7 @@ view Page() {
         <Timeline/>
         <Transport/>
         <Dateline/>
-        <ScrapeButton/>
+        <ScrapeControls/>
         <Patter/>
       </div>
     </article>

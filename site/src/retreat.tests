@@ -14,8 +14,8 @@ const foot = 10.0
 // A path's numbers are whole, so rounding can move a curve by up to half a unit.
 const rounding = 0.5
 
-data Spot { x: F64, y: F64 }
-data Curve { from: (Int, Int), via: (Int, Int), to: (Int, Int) }
+pub data Spot { x: F64, y: F64 }
+pub data Curve { from: (Int, Int), via: (Int, Int), to: (Int, Int) }
 
 fn Curve.at(self, along: F64) -> Spot {
   (a, b, c) = ((1.0 - along) * (1.0 - along), 2.0 * along * (1.0 - along), along * along)
@@ -25,7 +25,7 @@ fn Curve.at(self, along: F64) -> Spot {
   }
 }
 
-fn curves_in(path: Str) -> Set<Curve> {
+pub fn curves_in(path: Str) -> Set<Curve> {
   var curves = Set<Curve>(), pen = (0, 0)
   for command in path.replace("Z", "").replace("M", "Q").split('Q') {
     match command.words().list().map(word => word.to_int() else panic("not a number")) {
@@ -51,7 +51,7 @@ fn distance_to_line(spot: Spot, a: Spot, b: Spot) -> F64 {
 }
 
 // How far inland a spot is, up to a foot. It's negative at sea.
-fn distance_inland(coast: Set<Curve>, spot: Spot) -> F64 {
+pub fn distance_inland(coast: Set<Curve>, spot: Spot) -> F64 {
   var is_inland = false, nearest = foot
   for curve in coast {
     if (F64(curve.via.1) - spot.y).abs() > 2.5 * foot { continue }

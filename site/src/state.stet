@@ -17,9 +17,13 @@ pub live voyage = if @scrape is some(scrape) { @unscraped.with_scrape(scrape) } 
 pub var day: Day = @scrape?.day else opening_day
 pub var is_playing = false
 pub var is_aiming = false
+pub var shows_conquests = false
 
 pub live poster = @voyage.poster_on(@day)
 pub live bill = @poster.bill(@unscraped)
+
+// The bill whose seizures are drawn on the hull.
+pub live conquests = if @shows_conquests { @bill } else { none }
 
 pub fn go_to(chosen: Day) {
   @is_playing = false
@@ -44,7 +48,12 @@ pub fn make_scrape(cell: Cell) {
   router.replace("?scrape={write_scrape(Scrape { day: @day, cell })}")
 }
 
-pub fn take_back_scrape() { router.replace("/") }
+pub fn take_back_scrape() {
+  @shows_conquests = false
+  router.replace("/")
+}
+
+pub fn show_conquests(is_on: Bool) { @shows_conquests = is_on }
 
 task play {
   run while @is_playing

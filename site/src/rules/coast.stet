@@ -1,6 +1,7 @@
 // Turns a chart's cells into outlines.
 import ./calendar { Day }
 import ./chart { Chart, chart_on }
+import ./damages { Bill }
 import ./docks { coat_on }
 import ./hull { Hull, Land }
 import ./plating { Cell, cell_count, column_of, columns, is_steel, row_of, sides_and_corners }
@@ -23,6 +24,11 @@ pub fn coastlines(chart: Chart) -> List<Outline> {
 
 pub fn territories(chart: Chart) -> List<Outline> {
   walk_edges(chart.rust.map(rust => rust?.land), (from, to) => reach(chart, from, to))
+}
+
+// The ground that Yourope has seized, with each victim as the land of its outlines.
+pub fn seized_territories(chart: Chart, bill: Bill) -> List<Outline> {
+  walk_edges(bill.fates.map(fate => fate.victim()), (from, to) => reach(chart, from, to))
 }
 
 pub fn drowned_coastlines(chart: Chart) -> List<Outline> {

@@ -7,6 +7,10 @@ import ./plating { cell_count }
 // How one foot differs from what it would have been.
 pub type Fate = unchanged | seized(victim: Land) | discovered | let_loose | changed_hands | spared
 
+pub fn Fate.victim(self) -> Land? {
+  if self is :seized(victim) { victim } else { none }
+}
+
 fn fate_of(owner: Land?, but_for_you: Land?) -> Fate {
   if owner == but_for_you { return :unchanged }
   match (owner, but_for_you) {

@@ -40,7 +40,10 @@ pub view Gazetteer() {
   ]
   live table = data_table.table(rows(state.poster), row => row.name, @columns, default_sort: "day")
 
-  <Panel heading="The full company" subheading="Being all the damage in the ship's log, up to {date_text(state.day)}">
+  <Panel
+    heading="The full company"
+    subheading="Being all the damage in the ship's log, up to {date_text(state.day)}"
+  >
     <div class="gazetteer">
       <data_table.Table table={@table} label="Logged damage" empty="Nothing to report.">
         view cell(row, field) {

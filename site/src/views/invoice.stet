@@ -16,6 +16,7 @@ fn lines(bill: Bill) -> List<Line> {
     area: seizure.area,
     is_wiped_out: seizure.is_wiped_out,
   })
+
   charges.extend([
     Line { item: "Discovered", area: bill.discovered },
     Line { item: name_of(visitor_land), area: bill.yourope(), is_total: true },
@@ -31,7 +32,10 @@ fn lines(bill: Bill) -> List<Line> {
 }
 
 pub view Invoice(bill: Bill) {
-  <Panel heading="The Damages" subheading="Being the bill for your scrape, as at {date_text(state.day)}">
+  <Panel
+    heading="The Damages"
+    subheading="Being the bill for your scrape, as at {date_text(state.day)}"
+  >
     <div class="invoice">
       if bill.has_nothing_to_pay() {
         <p class="settled">"Nothing to pay."</p>

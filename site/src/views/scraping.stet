@@ -1,4 +1,4 @@
-// The button for the visitor's scrape, and the line that tells them what to do next.
+// The controls for the visitor's scrape, and the line that tells them what to do next.
 import icons { Icon }
 import ../rules/calendar { date_text, last_day }
 import ../rules/enquiries { fortunes }
@@ -6,7 +6,24 @@ import ../rules/logbook { name_of, visitor_land }
 import ../rules/voyage { Poster }
 import ../state
 
-pub view ScrapeButton() {
+pub view ScrapeControls() {
+  <div class="scrape-controls">
+    if state.voyage.scrape is not none {
+      <label class="conquests">
+        <input
+          type="checkbox"
+          role="switch"
+          checked={state.shows_conquests}
+          on.change={state.show_conquests(checked)}
+        />
+        <span>"Show my conquests"</span>
+      </label>
+    }
+    <ScrapeButton/>
+  </div>
+}
+
+view ScrapeButton() {
   <button
     class="scrape"
     class.unused={state.voyage.scrape is none and not state.is_aiming}

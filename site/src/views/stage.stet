@@ -149,7 +149,7 @@ view Ship(pointed_land: Land?) {
 
   if @painted is none { <Wave row={:back} day={state.day}/> }
   <Upperworks/>
-  <World chart={state.poster.chart} starring={@starring}/>
+  <World chart={state.poster.chart} starring={@starring} conquests={state.conquests}/>
   if @painted is some(columns) {
     <DryDock columns_painted={columns} light={@light}/>
   } else {

@@ -1,11 +1,13 @@
 // The hull as a map, on which paint is the sea and rust is the land.
 import ../rules/chart { Chart }
 import ../rules/coast { coastlines, drowned_coastlines, path_of, territories, units_a_cell }
+import ../rules/damages { Bill }
 import ../rules/docks { columns_painted, newest_coat }
 import ../rules/grain { scatter }
 import ../rules/hull { Land }
-import ../rules/logbook { shade_of }
+import ../rules/logbook { shade_of, visitor_land }
 import ../rules/plating { bottom_edge, bow, columns, stern, top_edge }
+import ./hatching { Hatching }
 
 const hull_outline = outline_of_hull()
 
@@ -24,8 +26,8 @@ fn position(column: F64, row: F64) -> Text {
   "{(column * F64(units_a_cell)).to_fixed(0)} {(row * F64(units_a_cell)).to_fixed(1)}"
 }
 
-// The `starring` land is outlined in light.
-pub view World(chart: Chart, starring: Land?) {
+// The `starring` land is outlined in light, and the `conquests` are hatched.
+pub view World(chart: Chart, starring: Land?, conquests: Bill?) {
   <defs>
     <clipPath id="hull-shape"><path d={hull_outline}/></clipPath>
     <Pitting/>
@@ -35,7 +37,7 @@ pub view World(chart: Chart, starring: Land?) {
   <path class="hull-edge" d={hull_outline}/>
   <g clip-path="url(#hull-shape)">
     <Paint chart={chart}/>
-    <Lands chart={chart} starring={starring}/>
+    <Lands chart={chart} starring={starring} conquests={conquests}/>
     <path class="seams" d={seams}/>
     <path class="rivets" d={seams} transform="translate(8 8)"/>
   </g>
@@ -59,7 +61,7 @@ view Paint(chart: Chart) {
   </g>
 }
 
-view Lands(chart: Chart, starring: Land?) {
+view Lands(chart: Chart, starring: Land?, conquests: Bill?) {
   live coast = path_of(coastlines(chart))
   live outlines = territories(chart)
 
@@ -75,6 +77,13 @@ view Lands(chart: Chart, starring: Land?) {
     />
   }
   <path fill="url(#pitting)" d={@coast}/>
+  if conquests is some(bill) {
+    <Hatching
+      chart={chart}
+      bill={bill}
+      shore={@outlines.filter(outline => outline.land == visitor_land)}
+    />
+  }
   <path class="starring" d={path_of(@outlines.filter(outline => outline.land == starring))}/>
 }
 
