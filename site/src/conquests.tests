@@ -144,3 +144,17 @@ test "the switch is beside the button, on a phone and on a wide screen" {
     expect not tab.overflows_horizontally(css("html"))
   }
 }
+
+test "a wide screen shows Occupied Ladelaide on her ground, in type that can be read" {
+  set_time_limit(120s)
+  tab = open_conquests("598-46-13", heyday)
+  tab.resize(1440, 900)
+  expect tab.texts(css(".occupied-name"))[0] == "Occupied Ladelaide"
+  (label, ground) =
+    (tab.bounding_boxes(css(".occupied-name"))[0], tab.bounding_box(css("[data-victim='4']")))
+  expect ground.x < label.x and label.x + label.width < ground.x + ground.width
+  expect ground.y < label.y and label.y + label.height < ground.y + ground.height
+  expect label.height > 20.0
+  tab.click(switch)
+  expect tab.count(css(".occupied-name")) == 0
+}

@@ -24,8 +24,10 @@ pub fn Rectangle.overlaps(self, other: Rectangle) -> Bool {
     and 2 * (@centre.y - other.centre.y).abs() < @height + other.height
 }
 
-pub fn labels(poster: Poster) -> List<Label> {
-  var placed = List<Label>()
+pub fn pin_box(pin: Point) -> Rectangle { Rectangle { centre: pin, width: 12, height: 12 } }
+
+// The scratches and the ring, on which nothing may be written.
+pub fn keep_clear(poster: Poster) -> List<Rectangle> {
   var taken = poster.chart.scratches()
     .map(cell => Rectangle { centre: centre_of(cell), width: scratch_size, height: scratch_size })
   if limelight(poster) is :ring(cell) {
@@ -36,9 +38,14 @@ pub fn labels(poster: Poster) -> List<Label> {
     })
   }
 
+  taken
+}
+
+pub fn labels(poster: Poster) -> List<Label> {
+  var placed = List<Label>(), taken = keep_clear(poster)
   for request in requests(poster) {
     Place { name, kind, cell } = request.place
-    pin = Rectangle { centre: centre_of(cell), width: 12, height: 12 }
+    pin = pin_box(centre_of(cell))
     if kind is not :land and placed.any(label => label.box.overlaps(pin)) { continue }
 
     may_overhang = is_billed(request.place, poster)

@@ -23,7 +23,7 @@ pub fn capitals(chart: Chart) -> Map<Land, Cell> {
   Map.of(chart.lands(), land => (land, most_central(cells[land])))
 }
 
-fn most_central(cells: [Cell]) -> Cell {
+pub fn most_central(cells: [Cell]) -> Cell {
   middle = cell_at(cells.sum(column_of) / cells.size, cells.sum(row_of) / cells.size)
   cells.min_by(cell => distance_squared(cell, middle)) else panic("a place has at least one cell")
 }

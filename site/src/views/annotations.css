@@ -1,4 +1,4 @@
-.place-name {
+.place-name, .occupied-name {
   font-family: var(--serif);
   font-weight: bold;
   text-anchor: middle;
@@ -10,6 +10,7 @@
 .land-name { fill: #fff3d6; stroke: #3a1408; text-transform: uppercase; letter-spacing: 0.04em }
 .cape-name { fill: #fff3d6; stroke: #0c222b; font-style: italic }
 .sea-name { fill: #b8f0ea; stroke: #0c222b; font-style: italic }
+.occupied-name { fill: var(--ink); stroke: var(--gold); stroke-width: 8; font-style: italic }
 .pin { fill: #fff3d6; stroke: var(--ink); stroke-width: 2.5 }
 
 .ring { fill: none }

@@ -1,6 +1,8 @@
 // What is drawn over the map: place names, scratches, and the ring of lights round the current act.
 import ../rules/coast { Point, centre_of }
 import ../rules/labels { Label, ring_radius }
+import ../rules/logbook { name_of }
+import ../rules/occupations { Occupation, first_line, letter_width }
 import ../rules/plating { Cell }
 
 pub view PlaceNames(labels: [Label]) {
@@ -17,6 +19,19 @@ pub view PlaceNames(labels: [Label]) {
       lengthAdjust="spacingAndGlyphs"
     >
       {label.name}
+    </text>
+  }
+}
+
+pub view OccupiedNames(occupations: [Occupation]) {
+  for occupation in occupations {
+    (at, name) = (occupation.box.centre, name_of(occupation.victim))
+    <text class="occupied-name" font-size="22">
+      <tspan x={at.x} y={at.y - 4} textLength={first_line.size * letter_width}>{first_line}</tspan>
+
+      // The space has a place of its own, or it would push the first line off centre.
+      <tspan x={at.x}>" "</tspan>
+      <tspan x={at.x} y={at.y + 17} textLength={name.size * letter_width}>{name}</tspan>
     </text>
   }
 }

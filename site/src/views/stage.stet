@@ -7,11 +7,14 @@ import ../rules/headlines { founding }
 import ../rules/hull { Land }
 import ../rules/labels { labels }
 import ../rules/logbook { name_of }
+import ../rules/occupations { occupations }
 import ../rules/places { centre_of_attention, limelight }
 import ../rules/plating { Cell, cell_at, column_of, row_of, steel_at }
 import ../rules/voyage { Poster }
 import ../state
-import ./annotations { PlaceNames, Reticle, RingOfLights, SceneOfIncident, Scratches }
+import ./annotations {
+  OccupiedNames, PlaceNames, Reticle, RingOfLights, SceneOfIncident, Scratches,
+}
 import ./camera { Camera }
 import ./scenery { DryDock, Upperworks, Wave, painters_at }
 import ./world { World }
@@ -160,6 +163,10 @@ view Ship(pointed_land: Land?) {
 
   // A long scratch runs out past the ring's rim, and one at the hull's edge mustn't be clipped.
   <Scratches cells={state.poster.chart.scratches()}/>
+
+  if state.conquests is some(bill) {
+    <OccupiedNames occupations={occupations(state.poster, bill, @names)}/>
+  }
 
   // The land that's pointed at gives up its name to the plaque, which leaves room for the cross.
   <PlaceNames labels={@names.filter(label => label.name != pointed_land.map(name_of))}/>

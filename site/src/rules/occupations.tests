@@ -1,0 +1,51 @@
+import ./calendar { day_of, last_day }
+import ./docks { dock_days }
+import ./grain { scatter }
+import ./labels { labels, ring_radius }
+import ./logbook { Scrape, visitor_land }
+import ./places { limelight }
+import ./plating { cell_at, cell_count }
+import ./voyage { Voyage }
+
+test "four of the usurper's five victims have room for a label" {
+  logged = Voyage()
+  voyage = logged.with_scrape(Scrape { day: 598, cell: cell_at(46, 13) })
+  poster = voyage.poster_on(day_of(1984, 4, 10))
+  placed = occupations(poster, poster.bill(logged) else panic("there's no bill"), labels(poster))
+  expect placed.map(label => name_of(label.victim))
+    == ["Ladelaide", "Bargentina", "Tugoslavia", "Buoyhemia"]
+}
+
+fn square(cell: Cell, side: Int) -> Rectangle {
+  Rectangle { centre: centre_of(cell), width: side, height: side }
+}
+
+test "a label is on its own victim's ground, and hides no coast, ring, scratch or name" {
+  set_time_limit(120s)
+  logged = Voyage()
+  var seen = 0
+  for trial in 0..12 {
+    cell = cell_at(30 + scatter(trial, 13) % 175, 9 + scatter(trial, 14) % 60)
+    voyage = logged.with_scrape(Scrape { day: trial * 100, cell })
+    for day in [3000, dock_days[1] - 1, dock_days[1] + 30, 10_000, 11_057, 13_000, last_day] {
+      (poster, before) = (voyage.poster_on(day), logged.poster_on(day).chart)
+      names = labels(poster)
+      placed = occupations(poster, poster.bill(logged) else panic("there's no bill"), names)
+      for i, label in placed {
+        under = List
+          .filled_by(cell_count, foot => Cell(foot))
+          .filter(foot => label.box.overlaps(square(foot, 10)))
+        expect under.all(foot => poster.chart.land_at(foot) == visitor_land)
+        expect Set.of(under.filter_map(foot => before.land_at(foot))).keys() == [label.victim]
+
+        var others = names.map(name => name.box) + placed[..i].map(other => other.box)
+        others.append(poster.chart.scratches().map(foot => square(foot, 20)))
+        if limelight(poster) is :ring(middle) { others.push(square(middle, 2 * ring_radius + 40)) }
+        expect not others.any(other => other.overlaps(label.box))
+        seen += 1
+      }
+    }
+  }
+
+  expect seen > 100
+}
