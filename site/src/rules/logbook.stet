@@ -19,26 +19,35 @@ pub table Shade | colour: Literal {
   gold          | "#f4b62c"
 }
 
-// Lands that ever touch need different shades. shades.tests finds any that lack them.
-table Incident | date: (Int, Int, Int) | place: (Int, Int) | mark: Mark | fatigue: u8
-    | shade: Shade {
-  bottle     | (1954, 6, 12)  | (216, 30) | :chip  | 35  | :ginger
-  quay       | (1955, 2, 3)   | (84, 40)  | :graze | 30  | :brick
-  other_quay | (1956, 1, 17)  | (138, 40) | :graze | 28  | :ginger
-  tug        | (1957, 5, 29)  | (14, 24)  | :gouge | 190 | :brick
-  ladle      | (1958, 11, 4)  | (46, 14)  | :chip  | 250 | :ginger
-  anchor     | (1960, 3, 21)  | (200, 17) | :gouge | 80  | :umber
-  shoal      | (1961, 10, 9)  | (186, 64) | :graze | 110 | :ginger
-  scupper    | (1963, 7, 2)   | (166, 9)  | :drip  | 200 | :brick
-  buoy       | (1968, 4, 19)  | (34, 56)  | :chip  | 110 | :ginger
-  barge      | (1970, 9, 8)   | (54, 44)  | :graze | 60  | :umber
-  piano      | (1972, 12, 14) | (122, 10) | :gouge | 60  | :brick
-  ice        | (1975, 1, 27)  | (208, 48) | :graze | 110 | :umber
-  spanner    | (1979, 8, 6)   | (28, 9)   | :chip  | 120 | :umber
-  lock       | (1982, 3, 15)  | (190, 38) | :graze | 90  | :brick
-  trolley    | (1988, 10, 22) | (58, 66)  | :gouge | 30  | :ginger
-  gull       | (1990, 6, 1)   | (228, 6)  | :chip  | 60  | :brick
-  surveyor   | (1992, 4, 7)   | (128, 66) | :chip  | 10  | :brick
+// The colour in which a land's ground is hatched when the visitor has seized it.
+pub table Dye | colour: Literal {
+  red         | "#a3122e"
+  blue        | "#1d4fb8"
+  green       | "#1c7a4a"
+  black       | "#24140e"
+}
+
+// Lands that ever touch need different shades. shades.tests finds any that lack them, and
+// hatching.tests does the same for dyes.
+table Incident | date: (Int, Int, Int) | place: (Int, Int) | mark: Mark | fatigue: u8 | shade: Shade
+    | dye: Dye {
+  bottle     | (1954, 6, 12)  | (216, 30) | :chip  | 35  | :ginger | :green
+  quay       | (1955, 2, 3)   | (84, 40)  | :graze | 30  | :brick  | :blue
+  other_quay | (1956, 1, 17)  | (138, 40) | :graze | 28  | :ginger | :green
+  tug        | (1957, 5, 29)  | (14, 24)  | :gouge | 190 | :brick  | :red
+  ladle      | (1958, 11, 4)  | (46, 14)  | :chip  | 250 | :ginger | :blue
+  anchor     | (1960, 3, 21)  | (200, 17) | :gouge | 80  | :umber  | :blue
+  shoal      | (1961, 10, 9)  | (186, 64) | :graze | 110 | :ginger | :blue
+  scupper    | (1963, 7, 2)   | (166, 9)  | :drip  | 200 | :brick  | :red
+  buoy       | (1968, 4, 19)  | (34, 56)  | :chip  | 110 | :ginger | :green
+  barge      | (1970, 9, 8)   | (54, 44)  | :graze | 60  | :umber  | :black
+  piano      | (1972, 12, 14) | (122, 10) | :gouge | 60  | :brick  | :red
+  ice        | (1975, 1, 27)  | (208, 48) | :graze | 110 | :umber  | :black
+  spanner    | (1979, 8, 6)   | (28, 9)   | :chip  | 120 | :umber  | :green
+  lock       | (1982, 3, 15)  | (190, 38) | :graze | 90  | :brick  | :red
+  trolley    | (1988, 10, 22) | (58, 66)  | :gouge | 30  | :ginger | :blue
+  gull       | (1990, 6, 1)   | (228, 6)  | :chip  | 60  | :brick  | :black
+  surveyor   | (1992, 4, 7)   | (128, 66) | :chip  | 10  | :brick  | :black
 }
 
 pub data Entry { land_name: Text, remark: Text, lunch: Text }
@@ -102,6 +111,8 @@ pub fn name_of(land: Land) -> Text { entry_of(land).land_name }
 pub fn shade_of(land: Land) -> Shade {
   if land == visitor_land { :gold } else { Incident.all[land].shade }
 }
+
+pub fn dye_of(victim: Land) -> Dye { Incident.all[victim].dye }
 
 pub fn Entry.wording(self) -> Text { "{@remark} {@lunch} for lunch." }
 

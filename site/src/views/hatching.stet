@@ -2,21 +2,14 @@
 import ../rules/chart { Chart }
 import ../rules/coast { Outline, path_of, seized_territories }
 import ../rules/damages { Bill }
-import ../rules/hull { Land }
-import ../rules/logbook { Shade, logged_damage, shade_of, visitor_land }
-import ../rules/plating { column_of }
+import ../rules/logbook { Shade, dye_of, shade_of }
 
-// Each is a tile two feet square, whose lines cross all four of its feet.
+// Each is a tile two feet square, whose lines cross all four of its feet. They're thin, so that the
+// ground stays gold.
 table Strokes | width: F64 | path: Str {
-  rising      | 4.0        | "M-5 10L10-5M0 25L25 0"
-  falling     | 4.0        | "M0-5L25 20M-5 10L10 25"
-  crossed     | 2.2        | "M-5 10L10-5M0 25L25 0M0-5L25 20M-5 10L10 25"
-}
-
-table Dye | colour: Literal {
-  red     | "#b3231b"
-  navy    | "#16314a"
-  green   | "#1c7a4a"
+  rising      | 3.0        | "M-5 10L10-5M0 25L25 0"
+  falling     | 3.0        | "M0-5L25 20M-5 10L10 25"
+  crossed     | 1.7        | "M-5 10L10-5M0 25L25 0M0-5L25 20M-5 10L10 25"
 }
 
 // Victims whose ground touches would have touched as lands, and such lands differ in shade.
@@ -25,16 +18,6 @@ table strokes_for(shade: Shade) -> Strokes {
   :brick  => :falling
   else    => :crossed
 }
-
-// The lands of one shade take the dyes in turn from the stern, so that near neighbours differ too.
-const dyes = List.filled_by(visitor_land, land => {
-  aft = List
-    .filled_by(visitor_land, other => other)
-    .count(other => shade_of(other) == shade_of(land) and station(other) < station(land))
-  Dye.all[(aft + Int(shade_of(land))) % Dye.all.size]
-})
-
-fn station(land: Land) -> Int { column_of(logged_damage[land].cells[0]) }
 
 // `shore` is Yourope's own outline, which keeps the hatching off the coast's ink.
 pub view Hatching(chart: Chart, bill: Bill, shore: [Outline]) {
@@ -45,13 +28,13 @@ pub view Hatching(chart: Chart, bill: Bill, shore: [Outline]) {
     for victim in bill.seizures.map(seizure => seizure.victim).sorted() {
       strokes = strokes_for(shade_of(victim))
       <pattern id="hatch-{victim}" width="20" height="20" patternUnits="userSpaceOnUse">
-        <path d={strokes.path} stroke={dyes[victim].colour} stroke-width={strokes.width}/>
+        <path d={strokes.path} stroke={dye_of(victim).colour} stroke-width={strokes.width}/>
       </pattern>
       <path
         class="seized"
         data-victim={victim}
         fill="url(#hatch-{victim})"
-        stroke={dyes[victim].colour}
+        stroke={dye_of(victim).colour}
         d={path_of(@outlines.filter(outline => outline.land == victim))}
       />
     }

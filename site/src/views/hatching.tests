@@ -5,7 +5,7 @@ import ../rules/logbook { name_of }
 import ../rules/voyage { Voyage }
 
 // Each coat has the most rust on its last day.
-test "lands that touch are hatched with different strokes, and those within six feet still differ" {
+test "lands within six feet are hatched in different colours, and if they touch, different strokes" {
   set_time_limit(120s)
   logged = Voyage()
   var alike = Set<Text>()
@@ -15,8 +15,9 @@ test "lands that touch are hatched with different strokes, and those within six 
       land = speck?.land else continue
       for near in steel_around(cell, 6) {
         other = chart.land_at(near) else continue
-        if other <= land or strokes_for(shade_of(land)) != strokes_for(shade_of(other)) { continue }
-        if dyes[land] == dyes[other] or steel_around(cell, 1).has(near) {
+        if other <= land { continue }
+        share_strokes = strokes_for(shade_of(land)) == strokes_for(shade_of(other))
+        if dye_of(land) == dye_of(other) or (share_strokes and steel_around(cell, 1).has(near)) {
           _ = alike.add("{name_of(land)} and {name_of(other)}")
         }
       }
