@@ -27,13 +27,17 @@ pub view OccupiedNames(occupations: [Occupation]) {
   for occupation in occupations {
     (at, name) = (occupation.box.centre, name_of(occupation.victim))
     <text class="occupied-name" font-size="22">
-      <tspan x={at.x} y={at.y - 4} textLength={first_line.size * letter_width}>{first_line}</tspan>
+      <FittedLine words={first_line} x={at.x} y={at.y - 4}/>
 
       // The space has a place of its own, or it would push the first line off centre.
       <tspan x={at.x}>" "</tspan>
-      <tspan x={at.x} y={at.y + 17} textLength={name.size * letter_width}>{name}</tspan>
+      <FittedLine words={name} x={at.x} y={at.y + 17}/>
     </text>
   }
+}
+
+view FittedLine(words: Str, x: Int, y: Int) {
+  <tspan x={x} y={y} textLength={words.size * letter_width} lengthAdjust="spacingAndGlyphs">{words}</tspan>
 }
 
 pub view RingOfLights(cell: Cell) {
