@@ -4,14 +4,14 @@ import ./rules/docks { dock_days }
 
 with test_tabs
 
-fn open_phone(address: Str) -> BrowserTab {
+pub fn open_phone(address: Str) -> BrowserTab {
   tab = open_tab(address)
   tab.resize(390, 800)
   wait(1s)
   tab
 }
 
-fn is_in_frame(tab: BrowserTab, selector: Str) -> Bool {
+pub fn is_in_frame(tab: BrowserTab, selector: Str) -> Bool {
   (frame, part) = (tab.bounding_box(css(".stage")), tab.bounding_box(css(selector)))
   frame.x < part.x + part.width / 2.0 < frame.x + frame.width
     and frame.y < part.y + part.height / 2.0 < frame.y + frame.height
@@ -79,4 +79,57 @@ test "wherever the keys take the crosshairs, at any zoom, they stay in a frame t
     expect ship.x < frame.x + 1.0 and ship.y < frame.y + 1.0
     expect ship.y + ship.height > frame.y + frame.height - 1.0
   }
+}
+
+const yourope = "[data-land='17']"
+
+test "the switch turns a phone to Yourope, until the next act turns it" {
+  set_time_limit(120s)
+  tab = open_phone("/?scrape=598-46-13")
+  tab.type("Date", "11057")
+  expect shows_the_act(tab) and not is_in_frame(tab, yourope)
+  tab.click("Show my conquests")
+  tab.press_in("Date", "shift+right")
+  wait(1s)
+  expect is_in_frame(tab, yourope)
+
+  // Sri Anchor makes her debut at the far end of the ship.
+  for day in ["2271", "11057"] {
+    tab.type("Date", day)
+    expect shows_the_act(tab) and not is_in_frame(tab, yourope)
+  }
+
+  // This time, the camera has yet to turn to the act.
+  tab.click("Show my conquests")
+  tab.type("Date", "162")
+  tab.type("Date", "11057")
+  tab.click("Show my conquests")
+  wait(1s)
+  expect is_in_frame(tab, yourope)
+}
+
+test "the switch moves nothing while Yourope has no rust, or on a wide screen" {
+  set_time_limit(120s)
+  (width, day) = each((390, 597), (390, 4164), (1440, 11_057))
+  tab = open_tab("/?scrape=598-46-13")
+  tab.resize(width, 900)
+  tab.type("Date", "{day}")
+  wait(1s)
+  tab.click("Zoom in")
+  wait(1s)
+  before = tab.bounding_box(css(".ship"))
+  tab.click("Show my conquests")
+  wait(1s)
+  expect tab.bounding_box(css(".ship")) == before
+}
+
+test "in dry dock the switch turns a phone to Yourope, and the painters have it back the next day" {
+  set_time_limit(120s)
+  tab = open_phone("/?scrape=0-170-40")
+  tab.type("Date", "{dock_days[1] + 10}")
+  tab.click("Show my conquests")
+  wait(1s)
+  expect is_in_frame(tab, yourope) and not is_in_frame(tab, ".brush")
+  tab.press_in("Date", "shift+right")
+  expect is_in_frame(tab, ".brush")
 }

@@ -15,21 +15,45 @@ fn aimed_at(subject: (F64, F64), scale: F64) -> Zoom {
 }
 
 // `subject` is how far across and down the picture the act is, each from 0 to 1. `crosshairs` is
-// the same for the spot that the keyboard is pointing at.
+// the same for the spot that the keyboard is pointing at, and `yourope` for the middle of her rust,
+// while the conquests are shown.
 pub view Camera(
   act: Feat,
   day: Day,
   subject: (F64, F64),
   is_moving: Bool,
   crosshairs: (F64, F64)?,
+  shows_conquests: Bool,
+  yourope: (F64, F64)?,
   children: view(),
 ) {
   var zoom = Zoom()
 
+  // When the switch turned the picture to Yourope. She has it until the act changes, or moves on.
+  var detour: (Feat, Day)? = none
+  live is_on_detour = @detour is some((during, since)) and during == act and (since == day or not is_moving)
+  live target = if @is_on_detour and yourope is some(spot) { spot } else { subject }
+
+  task turn_to_yourope {
+    run while shows_conquests
+
+    if yourope is some(spot) {
+      @detour = (act, day)
+      if screen.is_narrow { @zoom = aimed_at(spot, min(@zoom.scale, close_up)) }
+    }
+  }
+
+  // Coming back to the same act later shows the act.
+  task end_the_detour {
+    restart on @is_on_detour
+
+    if not @is_on_detour { @detour = none }
+  }
+
   task fit_screen {
     restart on screen.is_narrow
 
-    @zoom = aimed_at(subject, if screen.is_narrow { close_up } else { 1.0 })
+    @zoom = aimed_at(@target, if screen.is_narrow { close_up } else { 1.0 })
   }
 
   task follow_the_act {
@@ -38,7 +62,7 @@ pub view Camera(
 
     // Waiting keeps the picture still while someone drags through many acts.
     await sleep(300ms)
-    @zoom = aimed_at(subject, min(@zoom.scale, close_up))
+    @zoom = aimed_at(@target, min(@zoom.scale, close_up))
   }
 
   // This can't wait, since the date never rests during play. It keeps the scale that the visitor
@@ -47,7 +71,7 @@ pub view Camera(
     run while screen.is_narrow and is_moving
     restart on day
 
-    @zoom = aimed_at(subject, @zoom.scale)
+    @zoom = aimed_at(@target, @zoom.scale)
   }
 
   task follow_the_keys {

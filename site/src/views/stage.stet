@@ -6,9 +6,9 @@ import ../rules/calendar { date_text }
 import ../rules/headlines { founding }
 import ../rules/hull { Land }
 import ../rules/labels { labels }
-import ../rules/logbook { name_of }
+import ../rules/logbook { name_of, visitor_land }
 import ../rules/occupations { occupations }
-import ../rules/places { centre_of_attention, limelight }
+import ../rules/places { capitals, centre_of_attention, limelight }
 import ../rules/plating { Cell, cell_at, column_of, row_of, steel_at }
 import ../rules/voyage { Poster }
 import ../state
@@ -65,6 +65,7 @@ pub view Stage() {
   // Where the keys last put the pointer. The camera follows them, and never the mouse.
   var steered_to: Cell? = none
   live subject = subject_of(state.poster)
+  live yourope = if state.shows_conquests { capitals(state.poster.chart).get(visitor_land) } else { none }
   live pointed_land = if not state.is_aiming and @pointer is some(cell) {
     land_pointed_at(state.poster.chart, cell)
   } else {
@@ -102,6 +103,8 @@ pub view Stage() {
       subject={as_fractions(@subject)}
       is_moving={state.poster.headliner is :deluge}
       crosshairs={@steered_to.map(cell => as_fractions(position_of(cell)))}
+      shows_conquests={state.shows_conquests}
+      yourope={@yourope.map(cell => as_fractions(position_of(cell)))}
     >
       <div
         id="hull-control"
