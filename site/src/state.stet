@@ -1,23 +1,26 @@
 // What the page knows, and the only ways to change it.
 import router
 import ./rules/calendar { Day, day_of, last_day }
-import ./rules/links { read_scrape, write_scrape }
+import ./rules/links { read_day, read_scrape, write_scrape }
 import ./rules/logbook { Scrape }
 import ./rules/plating { Cell }
 import ./rules/running_order { play_on }
 import ./rules/voyage { Voyage }
 
-// The page opens on its best act, unless its address has a scrape to show.
+// The page opens on its best act, unless its address has a date or a scrape to show.
 const opening_day = day_of(1984, 4, 10)
 
 live unscraped = Voyage()
 live scrape = read_scrape(router.query("scrape") else "")
 pub live voyage = if @scrape is some(scrape) { @unscraped.with_scrape(scrape) } else { @unscraped }
 
-pub var day: Day = @scrape?.day else opening_day
+live linked_day: Day = read_day(router.query("on") else "") else (@scrape?.day else opening_day)
+live links_conquests = @scrape is not none and router.query("conquests") == "1"
+
+pub var day: Day = @linked_day
 pub var is_playing = false
 pub var is_aiming = false
-pub var shows_conquests = false
+pub var shows_conquests = @links_conquests
 
 pub live poster = @voyage.poster_on(@day)
 pub live bill = @poster.bill(@unscraped)
@@ -54,6 +57,18 @@ pub fn take_back_scrape() {
 }
 
 pub fn show_conquests(is_on: Bool) { @shows_conquests = is_on }
+
+// Following a link, or going Back from one, changes the address without loading the page. Making
+// or taking back a scrape replaces the address, and leaves the date alone.
+task open_the_address {
+  restart on @scrape, @linked_day, @links_conquests
+
+  if router.arrival is :pushed | :back_forward {
+    go_to(@linked_day)
+    @is_aiming = false
+    @shows_conquests = @links_conquests
+  }
+}
 
 task play {
   run while @is_playing

@@ -19,8 +19,13 @@ pub fn day_of(year: Int, month: Int, day: Int) -> Day {
   date.day_number() - launch.day_number()
 }
 
+// Returns none for a date that's outside the forty years.
+pub fn day_on(date: time.Date) -> Day? { Day.of(date.day_number() - launch.day_number()) }
+
+pub fn date_of(day: Day) -> time.Date { time.Date.from_day_number(launch.day_number() + day) }
+
 pub fn date_text(day: Day) -> Text {
-  date = time.Date.from_day_number(launch.day_number() + day)
+  date = date_of(day)
   "{date.day} {months[date.month - 1]} {date.year}"
 }
 

@@ -8,3 +8,22 @@
 .total { letter-spacing: 0.05em; text-transform: uppercase }
 .amount { font: bold 16px var(--typewriter) }
 em { margin-left: 0.3em; color: var(--red); font-size: 14px; font-weight: bold; white-space: nowrap }
+
+.friend {
+  display: flex;
+  align-items: center;
+  gap: 8px;
+  width: fit-content;
+  min-height: 44px;
+  margin: 20px auto 0;
+  padding: 0 22px;
+  border: 4px double var(--gold);
+  background: var(--red);
+  color: var(--paper);
+  font: bold 14px var(--serif);
+  letter-spacing: 0.08em;
+  text-decoration: none;
+  text-transform: uppercase;
+}
+
+.friend:hover { background: var(--navy) }

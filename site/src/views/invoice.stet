@@ -1,8 +1,10 @@
 // The bill for the visitor's scrape, as the show presents it.
 import fields
+import icons { Icon }
 import extra/data_table
 import ../rules/calendar { date_text }
 import ../rules/damages { Bill }
+import ../rules/links { link_to }
 import ../rules/logbook { name_of, visitor_land }
 import ../state
 import ./panel { Panel }
@@ -41,6 +43,11 @@ pub view Invoice(bill: Bill) {
         <p class="settled">"Nothing to pay."</p>
       } else {
         <Charges lines={lines(bill)}/>
+      }
+      if state.poster.scrape is some(scrape) {
+        <a class="friend" href={link_to(scrape, state.day, state.shows_conquests)}>
+          <Icon name={icons.ticket}/>"Show a friend"
+        </a>
       }
     </div>
   </Panel>
