@@ -28,7 +28,7 @@ pub fn territories(chart: Chart) -> List<Outline> {
 
 // The ground that Yourope has seized, with each victim as the land of its outlines.
 pub fn seized_territories(chart: Chart, bill: Bill) -> List<Outline> {
-  walk_edges(bill.fates.map(fate => fate.victim()), (from, to) => reach(chart, from, to))
+  walk_edges(bill.victims, (from, to) => reach(chart, from, to))
 }
 
 pub fn drowned_coastlines(chart: Chart) -> List<Outline> {

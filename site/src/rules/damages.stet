@@ -5,11 +5,7 @@ import ./logbook { visitor_land }
 import ./plating { cell_count }
 
 // How one foot differs from what it would have been.
-pub type Fate = unchanged | seized(victim: Land) | discovered | let_loose | changed_hands | spared
-
-pub fn Fate.victim(self) -> Land? {
-  if self is :seized(victim) { victim } else { none }
-}
+type Fate = unchanged | seized(victim: Land) | discovered | let_loose | changed_hands | spared
 
 fn fate_of(owner: Land?, but_for_you: Land?) -> Fate {
   if owner == but_for_you { return :unchanged }
@@ -24,9 +20,9 @@ fn fate_of(owner: Land?, but_for_you: Land?) -> Fate {
 
 pub data Seizure { victim: Land, area: Int, is_wiped_out: Bool }
 
-// Areas are in square feet. Whatever tells of a single foot reads it from `fates`.
+// Areas are in square feet. `victims` has, for each foot, the land that it was seized from, if any.
 pub type Bill {
-  pub readonly fates: List<Fate>,
+  pub readonly victims: List<Land?>,
   pub readonly seizures: List<Seizure>,
   pub readonly discovered: Int,
   pub readonly let_loose: Int,
@@ -36,30 +32,42 @@ pub type Bill {
   pub readonly rust_thanks_to_you: Int,
 }
 
-// `unscraped` is the hull as it would have been on the chart's day.
-pub fn Bill.new(chart: Chart, unscraped: Chart) -> Bill {
-  fates = List.filled_by(cell_count, cell => fate_of(chart.land_at(cell), unscraped.land_at(cell)))
+// `but_for_you` has the land that each foot would have been on the chart's day.
+pub fn Bill.new(chart: Chart, but_for_you: [Land?]) -> Bill {
+  require but_for_you.size == cell_count
+
+  var victims: List<Land?> = List.filled(cell_count, none), seized = Map<Land, Int>()
+  var discovered = 0, let_loose = 0, changed_hands = 0, spared = 0
+  for cell in 0..cell_count {
+    match fate_of(chart.land_at(cell), but_for_you[cell]) {
+      :unchanged => {}
+      :seized(victim) => {
+        victims[cell] = victim
+        seized.get_or_insert(victim, 0) += 1
+      }
+      :discovered => discovered += 1
+      :let_loose => let_loose += 1
+      :changed_hands => changed_hands += 1
+      :spared => spared += 1
+    }
+  }
+
   Bill {
-    fates,
-    seizures: seizures_in(fates, chart),
-    discovered: fates.count(fate => fate is :discovered),
-    let_loose: fates.count(fate => fate is :let_loose),
-    changed_hands: fates.count(fate => fate is :changed_hands),
-    spared: fates.count(fate => fate is :spared),
-    rust_but_for_you: unscraped.rusted_area(),
+    victims,
+    seizures: in_order(seized, chart),
+    discovered,
+    let_loose,
+    changed_hands,
+    spared,
+    rust_but_for_you: but_for_you.count(land => land is not none),
     rust_thanks_to_you: chart.rusted_area(),
   }
 }
 
 // The largest comes first. Lands are numbered in the order of their incidents, which settles a tie.
-fn seizures_in(fates: [Fate], chart: Chart) -> List<Seizure> {
-  var areas = Map<Land, Int>()
-  for fate in fates {
-    if fate is :seized(victim) { areas.get_or_insert(victim, 0) += 1 }
-  }
-
-  areas.keys()
-    .map(victim => Seizure { victim, area: areas[victim], is_wiped_out: chart.area(victim) == 0 })
+fn in_order(seized: Map<Land, Int>, chart: Chart) -> List<Seizure> {
+  seized.keys()
+    .map(victim => Seizure { victim, area: seized[victim], is_wiped_out: chart.area(victim) == 0 })
     .sorted_by(seizure => (-seizure.area, seizure.victim))
 }
 

@@ -1,10 +1,10 @@
 // What someone learns by pointing at the hull.
 import ./chart { Chart }
-import ./damages { Fate }
+import ./damages { Bill }
 import ./feats { rank_of }
 import ./geography { steel_around }
 import ./hull { Land }
-import ./logbook { name_of }
+import ./logbook { name_of, visitor_land }
 import ./plating { Cell, distance_squared }
 
 // A shore is a thin thing to hit, so pointing this many feet out to sea still counts.
@@ -29,10 +29,7 @@ pub fn fortunes(chart: Chart, land: Land) -> Text {
 }
 
 // What one of Yourope's own feet would have been. Any other foot has no such story.
-pub fn but_for_you(fate: Fate) -> Text? {
-  match fate {
-    :seized(victim) => name_of(victim)
-    :discovered => "paint"
-    else => none
-  }
+pub fn but_for_you(chart: Chart, bill: Bill, cell: Cell) -> Text? {
+  if chart.land_at(cell) != visitor_land { return none }
+  if bill.victims[cell] is some(victim) { name_of(victim) } else { "paint" }
 }

@@ -1,12 +1,13 @@
 // Fits a label such as "Occupied Ladelaide" on to each victim's ground, in whatever room the place
 // names have left. It stays inside Yourope, so that it hides no coast.
+import ./chart { Chart }
 import ./coast { centre_of, units_a_cell }
 import ./damages { Bill }
 import ./hull { Land }
 import ./labels { Label, Rectangle, keep_clear, pin_box }
-import ./logbook { name_of }
+import ./logbook { name_of, visitor_land }
 import ./places { most_central }
-import ./plating { Cell, column_of, distance_squared, row_of, steel_at }
+import ./plating { Cell, column_of, columns, distance_squared, row_of, steel_at }
 import ./voyage { Poster }
 
 pub data Occupation { key victim: Land, box: Rectangle }
@@ -20,14 +21,15 @@ const rows_beside = 2
 
 pub fn occupations(poster: Poster, bill: Bill, names: [Label]) -> List<Occupation> {
   var grounds = Map<Land, List<Cell>>()
-  for cell, fate in bill.fates {
-    if fate is :seized(victim) { grounds.get_or_insert(victim, []).push(cell) }
+  for cell, loser in bill.victims {
+    if loser is some(victim) { grounds.get_or_insert(victim, []).push(cell) }
   }
 
   var placed = List<Occupation>()
   var taken = keep_clear(poster) + names.flat_map(name => [name.box, pin_box(name.pin)])
   for seizure in bill.seizures {
-    box = find_room(bill, seizure.victim, grounds[seizure.victim], taken) else continue
+    box = find_room(poster.chart, bill, seizure.victim, grounds[seizure.victim], taken)
+      else continue
     placed.push(Occupation { victim: seizure.victim, box })
     taken.push(box)
   }
@@ -37,7 +39,13 @@ pub fn occupations(poster: Poster, bill: Bill, names: [Label]) -> List<Occupatio
 
 // The free place that's nearest the middle of the ground. The label has to lie on some of that
 // ground, and to leave at least half of it in view.
-fn find_room(bill: Bill, victim: Land, ground: [Cell], taken: [Rectangle]) -> Rectangle? {
+fn find_room(
+  chart: Chart,
+  bill: Bill,
+  victim: Land,
+  ground: [Cell],
+  taken: [Rectangle],
+) -> Rectangle? {
   letters = max(first_line.size, name_of(victim).size)
   columns_beside = (letters * letter_width).ceil_div(2 * units_a_cell)
   middle = most_central(ground)
@@ -49,7 +57,7 @@ fn find_room(bill: Bill, victim: Land, ground: [Cell], taken: [Rectangle]) -> Re
     for column in left..=right {
       cell = steel_at(column, row) else continue
       if distance_squared(cell, middle) >= nearest { continue }
-      covered = ground_covered(bill, victim, cell, columns_beside) else continue
+      covered = ground_covered(chart, bill, victim, cell, columns_beside) else continue
       if not 0 < covered <= ground.size.ceil_div(2) { continue }
       box = Rectangle {
         centre: centre_of(cell),
@@ -72,12 +80,21 @@ fn extent(numbers: [Int], margin: Int) -> (Int, Int) {
 
 // How many of the victim's feet a label here would cover. It's none if the label would stray off
 // Yourope, or on to another victim's ground.
-fn ground_covered(bill: Bill, victim: Land, centre: Cell, columns_beside: Int) -> Int? {
+fn ground_covered(
+  chart: Chart,
+  bill: Bill,
+  victim: Land,
+  centre: Cell,
+  columns_beside: Int,
+) -> Int? {
   var covered = 0
   for down in -rows_beside..=rows_beside {
     for across in -columns_beside..=columns_beside {
-      fate = bill.fates[try steel_at(column_of(centre) + across, row_of(centre) + down)]
-      if fate.victim() == victim { covered += 1 } else if fate is not :discovered { return none }
+      foot = try Cell.of(centre + down * columns + across)
+      if chart.land_at(foot) != visitor_land { return none }
+      loser = bill.victims[foot] else continue
+      if loser != victim { return none }
+      covered += 1
     }
   }
 

@@ -23,6 +23,16 @@ pub fn capitals(chart: Chart) -> Map<Land, Cell> {
   Map.of(chart.lands(), land => (land, most_central(cells[land])))
 }
 
+// The same for one land, which is quicker.
+pub fn capital_of(chart: Chart, land: Land) -> Cell? {
+  var cells = List<Cell>()
+  for cell, speck in chart.rust {
+    if speck?.land == land { cells.push(cell) }
+  }
+
+  if cells.is_empty() { none } else { most_central(cells) }
+}
+
 pub fn most_central(cells: [Cell]) -> Cell {
   middle = cell_at(cells.sum(column_of) / cells.size, cells.sum(row_of) / cells.size)
   cells.min_by(cell => distance_squared(cell, middle)) else panic("a place has at least one cell")

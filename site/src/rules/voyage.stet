@@ -104,7 +104,7 @@ pub fn Poster.bill(self, unscraped: Voyage) -> Bill? {
   require unscraped.scrape is none
 
   if @scrape is none { return none }
-  Bill(@chart, chart_on(unscraped.hull, @chart.day))
+  Bill(@chart, List.filled_by(cell_count, cell => unscraped.hull.rust_on(cell, @chart.day)?.land))
 }
 
 // The damage that founded this land, or tried to.

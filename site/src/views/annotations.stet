@@ -37,7 +37,9 @@ pub view OccupiedNames(occupations: [Occupation]) {
 }
 
 view FittedLine(words: Str, x: Int, y: Int) {
-  <tspan x={x} y={y} textLength={words.size * letter_width} lengthAdjust="spacingAndGlyphs">{words}</tspan>
+  <tspan x={x} y={y} textLength={words.size * letter_width} lengthAdjust="spacingAndGlyphs">
+    {words}
+  </tspan>
 }
 
 pub view RingOfLights(cell: Cell) {

@@ -31,7 +31,8 @@ pub view Camera(
 
   // When the switch turned the picture to Yourope. She has it until the act changes, or moves on.
   var detour: (Feat, Day)? = none
-  live is_on_detour = @detour is some((during, since)) and during == act and (since == day or not is_moving)
+  live is_on_detour =
+    @detour is some((during, since)) and during == act and (since == day or not is_moving)
   live target = if @is_on_detour and yourope is some(spot) { spot } else { subject }
 
   task turn_to_yourope {

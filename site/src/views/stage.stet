@@ -8,7 +8,7 @@ import ../rules/hull { Land }
 import ../rules/labels { labels }
 import ../rules/logbook { name_of, visitor_land }
 import ../rules/occupations { occupations }
-import ../rules/places { capitals, centre_of_attention, limelight }
+import ../rules/places { capital_of, centre_of_attention, limelight }
 import ../rules/plating { Cell, cell_at, column_of, row_of, steel_at }
 import ../rules/voyage { Poster }
 import ../state
@@ -65,7 +65,12 @@ pub view Stage() {
   // Where the keys last put the pointer. The camera follows them, and never the mouse.
   var steered_to: Cell? = none
   live subject = subject_of(state.poster)
-  live yourope = if state.shows_conquests { capitals(state.poster.chart).get(visitor_land) } else { none }
+  live yourope = if state.shows_conquests {
+    capital_of(state.poster.chart, visitor_land)
+  } else {
+    none
+  }
+
   live pointed_land = if not state.is_aiming and @pointer is some(cell) {
     land_pointed_at(state.poster.chart, cell)
   } else {
@@ -152,6 +157,11 @@ view Ship(pointed_land: Land?) {
 
   live painted = columns_painted(state.day)
   live names = labels(state.poster)
+  live occupied = if state.conquests is some(bill) {
+    occupations(state.poster, bill, @names)
+  } else {
+    []
+  }
 
   if @painted is none { <Wave row={:back} day={state.day}/> }
   <Upperworks/>
@@ -167,9 +177,7 @@ view Ship(pointed_land: Land?) {
   // A long scratch runs out past the ring's rim, and one at the hull's edge mustn't be clipped.
   <Scratches cells={state.poster.chart.scratches()}/>
 
-  if state.conquests is some(bill) {
-    <OccupiedNames occupations={occupations(state.poster, bill, @names)}/>
-  }
+  <OccupiedNames occupations={@occupied}/>
 
   // The land that's pointed at gives up its name to the plaque, which leaves room for the cross.
   <PlaceNames labels={@names.filter(label => label.name != pointed_land.map(name_of))}/>
@@ -184,7 +192,7 @@ view Plaque(land: Land, cell: Cell) {
   <div class="plaque">
     <p><strong>{name_of(land)}</strong>", {fortunes(state.poster.chart, land)}"</p>
     <p class="entry">"Founded {date_text(entry.day)}: " <q>{entry.wording}</q></p>
-    if state.bill is some(bill) and but_for_you(bill.fates[cell]) is some(ground) {
+    if state.bill is some(bill) and but_for_you(state.poster.chart, bill, cell) is some(ground) {
       <p class="but-for-you">"But for you, this would be {ground}."</p>
     }
   </div>
