@@ -28,7 +28,8 @@ pub fn territories(chart: Chart) -> List<Outline> {
 
 // The ground that Yourope has seized, with each victim as the land of its outlines.
 pub fn seized_territories(chart: Chart, bill: Bill) -> List<Outline> {
-  walk_edges(bill.victims, (from, to) => reach(chart, from, to))
+  // In Chromium, every coast is walked at half the speed unless all these lists come from `map`.
+  walk_edges(bill.victims.map(victim => victim), (from, to) => reach(chart, from, to))
 }
 
 pub fn drowned_coastlines(chart: Chart) -> List<Outline> {
