@@ -30,6 +30,8 @@ pub fn fortunes(chart: Chart, land: Land) -> Text {
 
 // What one of Yourope's own feet would have been. Any other foot has no such story.
 pub fn but_for_you(chart: Chart, bill: Bill, cell: Cell) -> Text? {
+  claim (result is none) == (chart.rust[cell]?.land != visitor_land)
+
   if chart.land_at(cell) != visitor_land { return none }
   if bill.victims[cell] is some(victim) { name_of(victim) } else { "paint" }
 }

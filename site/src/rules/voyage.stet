@@ -102,6 +102,23 @@ pub proof fn an_encore_has_come_through_the_paint(voyage: Voyage, day: Day) {
 // What the poster's scrape has cost, against the same day of a voyage that has none.
 pub fn Poster.bill(self, unscraped: Voyage) -> Bill? {
   require unscraped.scrape is none
+  claim (result is none) == (@scrape is none)
+  claim if result is some(bill) {
+    bill.yourope() == @chart.area(visitor_land) and every cell in 0..cell_count {
+      bill.victims[cell]
+        == if @chart.land_at(cell) == visitor_land {
+          unscraped.hull.rust_on(cell, @chart.day)?.land
+        } else {
+          none
+        }
+    }
+  }
+
+  claim if result is some(bill) {
+    bill.yourope() + bill.let_loose + bill.changed_hands + bill.spared
+      == range_list(0, cell_count)
+        .count(cell => @chart.rust[cell]?.land != unscraped.hull.rust_on(cell, @chart.day)?.land)
+  }
 
   if @scrape is none { return none }
   Bill(@chart, List.filled_by(cell_count, cell => unscraped.hull.rust_on(cell, @chart.day)?.land))
