@@ -158,3 +158,15 @@ test "a wide screen shows Occupied Ladelaide on her ground, in type that can be 
   tab.click(switch)
   expect tab.count(css(".occupied-name")) == 0
 }
+
+test "the switch never squeezes the button's words out of it, or runs into the date" {
+  set_time_limit(120s)
+  tab = open_tab("/?scrape=598-46-13")
+  for width in [320, 360, 701, 901] {
+    tab.resize(width, 800)
+    expect not tab.overflows_horizontally(css(".scrape"))
+      and not tab.overflows_horizontally(css("html"))
+    (date, label) = (tab.bounding_box(css(".dateline")), tab.bounding_box(css(".conquests")))
+    expect date.x + date.width <= label.x or date.y + date.height <= label.y
+  }
+}

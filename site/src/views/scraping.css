@@ -1,5 +1,5 @@
 .scrape-controls { display: flex; justify-content: end; align-items: center; gap: 4px 10px }
-.scrape { white-space: nowrap }
+.scrape { flex: none; white-space: nowrap }
 .scrape.unused { border-color: var(--gold); background: var(--gold); color: var(--ink) }
 .conquests {
   display: flex;
@@ -19,11 +19,10 @@
 
 .patter { grid-column: 1 / -1; margin: 0; color: #9fd3cf; font-size: 15px; font-style: italic; text-align: center }
 
-@media (max-width: 900px) {
+@media (700px < width <= 900px) {
   .scrape-controls { flex-wrap: wrap }
 }
 
 @media (max-width: 700px) {
-  .scrape-controls { justify-content: center }
-  .scrape { flex: 1 }
+  .scrape { flex: 1; white-space: normal }
 }
