@@ -18,6 +18,12 @@ It's written in Stet, whose pages are experimental. It has only been tried in Ch
     stet prove          # proves the claims
     stet test           # runs the tests, some of which need Chromium
 
+## A question for the owner
+
+- In dry dock, who has a phone's picture after "Show my conquests" is turned on? The ticket gives it
+  to Yourope until the next act, but the painters are to be kept in view for as long as they have the
+  headline. For now Yourope has it until the date changes, just as if you had moved it yourself.
+
 ## Where the brief was silent
 
 - You have one scrape at a time. You can take it back and try elsewhere. It's kept in the page's
@@ -59,7 +65,7 @@ It's written in Stet, whose pages are experimental. It has only been tried in Ch
 - A name that has no room on the hull is left off. One that's in the headline may hang over the edge.
 - The painters fade while they're in front of the ring of lights.
 - Play gives each act about three seconds, however few days it has.
-- The log has room for its longest entries, so the picture never covers it and the slider stays put.
+- The log has room for its longest entries, so the ship never covers it and the slider stays put.
 
 ## The bill and the conquests
 
@@ -81,12 +87,16 @@ ground counts as paint, and scratches count for nothing. Neither shows before yo
   "Nothing to pay." replaces every line.
 - "Show my conquests" hatches each seized foot. The switch is there while you have a scrape. It starts
   off, keeps its setting as the date moves, and goes off when you take the scrape back.
+- Each logged land is always hatched in the same way. Victims whose ground is within six feet
+  differ in colour, and if it touches, in their strokes too.
 - A victim's ground is labelled where that hides no coast, ring, scratch or name, and moves no name.
+  The label lies on some of that ground, on no other victim's, and leaves half of it in view.
 - Turning the switch on brings Yourope, if she has any rust, into a phone's picture, until the next
-  act turns it.
+  act turns it. Turning it off moves nothing.
 - Pointing at one of Yourope's own rusty feet tells you what it would have been, switch or no switch.
 - "Show a friend" links to the scrape, the date and the switch. `conquests=1` does nothing without a
   scrape. Making or taking back a scrape never moves the date.
+- Following your own link adds it to the history. Back and Forward open each address as it's written.
 
 ## The rules, and how they're kept
 
@@ -108,6 +118,11 @@ nothing panics is only tested.
 | A phone keeps the painters in view | Nothing. | Both men and the brush are in the frame at 390 by 800, when dragging, stepping, playing and zoomed in. |
 | The camera shows the act, or the keyboard's crosshairs | Nothing. | A phone turns when the headline changes. The keys reach each corner of the hull, and the crosshairs stay in the frame at four zooms. |
 | Lands that touch look different | Nothing. | With no scrape, every pair that ever touches is at least 0.12 apart in the Oklab colour space. |
+| The bill balances | Each foot that differs is counted once, Yourope's total is her area, and the tallies differ by Discovered plus Let loose minus Spared. Each line counts just the feet that it names. Each victim has one line, in order, and is wiped off the map exactly when it has no rust. There's nothing to pay exactly when no foot differs (`damages.stet`). There's a bill exactly when the poster has a scrape, and it's against the same day of the unscraped hull (`voyage.stet`). | The panel's words, the order of its other lines, and that empty ones are left out. |
+| The hatching, the plaque and the bill agree | The bill marks a foot with a victim exactly when it's Yourope's and would have been that land's, and a victim's line counts those feet (`damages.stet`). The plaque has an extra line for just Yourope's own feet (`enquiries.stet`). | The drawn hatching encloses the middles of just those feet, on three posters. The plaque names the right land. |
+| Looking changes nothing | There's no claim. The switch is no input to the poster, the place names or the bill. | The coast, areas, names and headline are the same with the switch on. A date has the same bill and hatching on coming back to it, and the same bill by a link. |
+| The conquests hide nothing | Nothing. | Under twelve scrapes, each label is inside Yourope and clear of the ring, scratches and names. The hatching is clipped to her, and drawn under those. |
+| A link opens on its scrape, date and switch | Nothing. | Every date reads back, and mangled ones are ignored. A phone opens with Yourope in the frame. |
 
 Two of the rules are proved because they're checked on every call. The hull refuses any rust that has no
 cause. The poster checks its act, and if that can't be seen, bills the painters, the largest land or
@@ -141,9 +156,11 @@ scrape. With each of five scrapes, it looks daily for two months and then every 
 
 - `site/src/rules/` has no vars or views. `logbook` has the damage, `spread` grows it into a `hull`,
   and a `chart` is one day of that. `geography`, `feats` and `programme` find the acts, `headlines`
-  words them, and `voyage` puts it all together.
-- `site/src/state.stet` has the date and the scrape, and `site/src/views/` draws the poster. The
-  circus alphabet in `wood_type.stet` was drawn for this page, so there are no fonts to load.
+  words them, and `voyage` puts it all together. `damages` works out the bill, and `occupations`
+  labels the conquests.
+- `site/src/state.stet` has the date, the scrape and the switch, and `site/src/views/` draws the
+  poster. The circus alphabet in `wood_type.stet` was drawn for this page, so there are no fonts to
+  load.
 
 It uses Stet's look, icons, tooltips, extra/zoomable and extra/data_table. The plaque that names a
 shore isn't a tooltip, since it goes by a position on the hull and not by an element, and has to
