@@ -11,6 +11,7 @@ cause and the lunch.
 - **Make your one scrape,** anywhere and at any date, and slide forward. It takes 1,000 square feet
   to be an empire. Rust is quick over a freshly drowned continent, if you want to usurp one.
 - **Get the bill** for your scrape, show your conquests on the hull, and send both to a friend.
+- **See what's worth waiting for.** The list of damage gives each land's top billing, and its date.
 
 It's written in Stet, whose pages are experimental. It has only been tried in Chromium.
 
@@ -20,9 +21,10 @@ It's written in Stet, whose pages are experimental. It has only been tried in Ch
 
 ## A question for the owner
 
-- In dry dock, who has a phone's picture after "Show my conquests" is turned on? The ticket gives it
-  to Yourope until the next act, but the painters are to be kept in view for as long as they have the
-  headline. For now Yourope has it until the date changes, just as if you had moved it yourself.
+- Should a poster from before your scrape show the top billings that it will spoil? The ticket asks
+  for the highest rank in the forty years, but the brief says that your scrape changes nothing before
+  it happened. For now the brief wins, and until the scrape's day the column is as with no scrape. So
+  a date that you press there may lead to a poster on which the scrape has spoilt that promise.
 
 ## Where the brief was silent
 
@@ -92,11 +94,28 @@ ground counts as paint, and scratches count for nothing. Neither shows before yo
 - A victim's ground is labelled where that hides no coast, ring, scratch or name, and moves no name.
   The label lies on some of that ground, on no other victim's, and leaves half of it in view.
 - Turning the switch on brings Yourope, if she has any rust, into a phone's picture, until the next
-  act turns it. Turning it off moves nothing.
+  act turns it. In dry dock she has it until the date changes, and then the painters have it back.
+  Turning it off moves nothing.
 - Pointing at one of Yourope's own rusty feet tells you what it would have been, switch or no switch.
 - "Show a friend" links to the scrape, the date and the switch. `conquests=1` does nothing without a
   scrape. Making or taking back a scrape never moves the date.
 - Following your own link adds it to the history. Back and Forward open each address as it's written.
+
+## Top billing
+
+The list's last column gives the highest rank that a land holds in the forty years, and the first
+day that it holds it. That day may be behind or ahead of the poster's, and pressing it goes there.
+
+- The day is the one on which the area is reached, whether or not a headline says so. Being drowned
+  or usurped takes nothing away, and regaining a rank doesn't move the day.
+- A land that never has any rust "never appears", and has no date.
+- Yourope has a top billing too, and from the day of your scrape she may change her neighbours'.
+  Before that day nobody suspects a thing, and each land's is as with no scrape.
+- Sorted in descending order, the column runs from the highest rank down, with the earlier day first
+  and "never appears" last. Ascending order is the other way round. In both, a tie goes to the
+  earlier incident, and your scrape counts by its date, after any other incident of that day.
+- In every row, the rank under "Now" is never above the top billing. When the top billing falls on
+  the poster's own date, "Now" shows that rank.
 
 ## The rules, and how they're kept
 
