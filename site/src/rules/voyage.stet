@@ -15,8 +15,16 @@ import ./programme {
   Act, acts_until, book_acts, has_closing_act, is_in_order, is_showing, top_of_the_bill,
 }
 import ./spread { weather, weather_again }
+import ./top_billing { TopBilling, top_billing_of }
 
-pub type Voyage { hull: Hull, pub readonly acts: List<Act>, pub readonly scrape: Scrape? }
+// `advertised` has the top billings of a voyage with no scrape, which stand until the scrape's day.
+pub type Voyage {
+  hull: Hull,
+  pub readonly acts: List<Act>,
+  pub readonly scrape: Scrape?,
+  top_billings: List<TopBilling?>,
+  advertised: List<TopBilling?>,
+}
   // There is no damage but what's in the log, and one scrape at most.
   claim @hull.damage
     == if @scrape is some(scrape) { logged_damage + [scrape.damage()] } else { logged_damage }
@@ -24,18 +32,21 @@ pub type Voyage { hull: Hull, pub readonly acts: List<Act>, pub readonly scrape:
   claim every act in @acts { fits_the_log(act.feat, @hull, act.day) }
 
 // Everything that the poster is drawn from. It has only the acts and the scrape that have happened.
+// Each land's top billing looks ahead, but knows nothing of a scrape that's still to come.
 pub type Poster {
   pub readonly chart: Chart,
   pub readonly acts: List<Act>,
   pub readonly headliner: Feat,
   pub readonly scrape: Scrape?,
+  pub readonly top_billings: List<TopBilling?>,
 }
   claim is_true(@headliner, @chart)
 
 pub fn Voyage.new() -> Voyage {
   hull = weather(logged_damage)
   acts = book_acts(hull, [], 0)
-  Voyage { hull, acts, scrape: none }
+  top_billings = top_billings_of(hull)
+  Voyage { hull, acts, scrape: none, top_billings, advertised: top_billings }
 }
 
 pub fn Voyage.with_scrape(self, scrape: Scrape) -> Voyage {
@@ -44,7 +55,11 @@ pub fn Voyage.with_scrape(self, scrape: Scrape) -> Voyage {
 
   hull = weather_again(@hull, scrape.damage())
   acts = book_acts(hull, @acts, scrape.day)
-  Voyage { hull, acts, scrape }
+  Voyage { hull, acts, scrape, top_billings: top_billings_of(hull), advertised: @advertised }
+}
+
+fn top_billings_of(hull: Hull) -> List<TopBilling?> {
+  List.filled_by(visitor_land + 1, land => top_billing_of(hull, land))
 }
 
 pub fn Voyage.poster_on(self, day: Day) -> Poster {
@@ -66,7 +81,8 @@ pub fn Voyage.poster_on(self, day: Day) -> Poster {
   acts = acts_until(@acts, day)
   headliner = top_of_the_bill(acts, chart)
   scrape = if @scrape is some(made) and made.day <= day { made } else { none }
-  Poster { chart, acts, headliner, scrape }
+  top_billings = if scrape is none { @advertised } else { @top_billings }
+  Poster { chart, acts, headliner, scrape, top_billings }
 }
 
 pub proof fn scrape_changes_nothing_before_it(voyage: Voyage, scrape: Scrape, day: Day) {

@@ -1,4 +1,4 @@
-import ./calendar { last_day }
+import ./calendar { day_of, last_day }
 import ./docks { days_in_dock, dock_days }
 import ./grain { scatter }
 import ./plating { cell_at }
@@ -117,5 +117,23 @@ test "any other act gives way to a scrape, and isn't billed on the next day" {
     voyage = logged.with_scrape(Scrape { day, cell: cell_at(120, 52) })
     expect voyage.acts.filter(act => day <= act.day <= day + 1)
       == [Act { day, feat: :debut(visitor_land) }]
+  }
+}
+
+test "a scrape spoils its neighbours' top billings from its own day, and no sooner" {
+  voyage = Voyage().with_scrape(Scrape { day: 598, cell: cell_at(46, 13) })
+  (ladelaide, bargentina) = (4, 9)
+  for day in [0, 597] {
+    tops = voyage.poster_on(day).top_billings
+    expect tops[ladelaide] == TopBilling { rank: :kingdom, day: day_of(1968, 11, 15) }
+    expect tops[bargentina] == TopBilling { rank: :continent, day: day_of(1983, 3, 30) }
+    expect tops[visitor_land] is none
+  }
+
+  for day in [598, last_day] {
+    tops = voyage.poster_on(day).top_billings
+    expect tops[ladelaide] is none
+    expect tops[bargentina] == TopBilling { rank: :kingdom, day: day_of(1974, 12, 27) }
+    expect tops[visitor_land] == TopBilling { rank: :empire, day: day_of(1969, 1, 10) }
   }
 }
