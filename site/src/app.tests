@@ -175,6 +175,7 @@ test "the company lists the damage so far, and each date goes back to its debut"
     "Ship named, belatedly. Bottle broke at third attempt. Sandwiches for lunch.",
     "New Champagne",
     "a speck of 2 sq ft",
+    "a kingdom on 5 March 1973",
   ]
 }
 

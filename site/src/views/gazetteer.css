@@ -2,5 +2,8 @@
 strong { letter-spacing: 0.05em; text-transform: uppercase }
 button { white-space: nowrap }
 
-/* On a narrow screen each row is a card, in which the remarks need a line to themselves. */
-.gazetteer :global(td:has(.remarks)) { flex: 1 0 100% }
+/* Just too wide for cards, five columns have to close up to leave room for the remarks. */
+@media (48rem < width < 64rem) {
+  .gazetteer :global(:is(th, td)) { padding-inline: 6px }
+  .top-billing { white-space: normal }
+}

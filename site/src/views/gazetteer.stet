@@ -1,15 +1,25 @@
 // The damage that has been logged so far, and what became of it.
 import fields
 import extra/data_table
-import ../rules/calendar { date_text }
+import ../rules/calendar { Day, date_text }
 import ../rules/enquiries { fortunes }
 import ../rules/headlines { founding }
 import ../rules/logbook { name_of, visitor_land }
+import ../rules/top_billing { TopBilling }
 import ../rules/voyage { Poster }
 import ../state
 import ./panel { Panel }
 
-pub data Row { land: Int, day: Int, entry: Text, name: Text, area: Int, fortunes: Text }
+pub data Row {
+  land: Int,
+  day: Int,
+  entry: Text,
+  name: Text,
+  area: Int,
+  fortunes: Text,
+  top_billing: TopBilling?,
+}
+
 pub Row is fields.Fields
 
 fn rows(poster: Poster) -> List<Row> {
@@ -25,6 +35,7 @@ fn rows(poster: Poster) -> List<Row> {
       name: name_of(land),
       area: poster.chart.area(land),
       fortunes: fortunes(poster.chart, land),
+      top_billing: poster.top_billings[land],
     })
   }
 
@@ -37,6 +48,7 @@ pub view Gazetteer() {
     data_table.column("entry", "The mate's remarks", sortable: false),
     data_table.column("name", "Appearing as"),
     data_table.column("area", "Now", numeric: true),
+    data_table.column("top_billing", "Top billing", numeric: true, has_data: false),
   ]
   live table = data_table.table(rows(state.poster), row => row.name, @columns, default_sort: "day")
 
@@ -48,10 +60,11 @@ pub view Gazetteer() {
       <data_table.Table table={@table} label="Logged damage" empty="Nothing to report.">
         view cell(row, field) {
           match field {
-            "day" => <button class="link" on.click={revisit(row)}>{date_text(row.day)}</button>
+            "day" => <DateButton day={row.day}/>
             "entry" => <span class="remarks">{row.entry}</span>
             "name" => <strong>{row.name}</strong>
-            else => "{row.fortunes}"
+            "area" => "{row.fortunes}"
+            else => <Prospects top={row.top_billing}/>
           }
         }
       </data_table.Table>
@@ -59,7 +72,22 @@ pub view Gazetteer() {
   </Panel>
 }
 
-fn revisit(row: Row) {
-  state.go_to(row.day)
+view Prospects(top: TopBilling?) {
+  <span class="top-billing">
+    if top is some(best) {
+      "{best.rank.title} on "
+      <DateButton day={best.day}/>
+    } else {
+      "never appears"
+    }
+  </span>
+}
+
+view DateButton(day: Day) {
+  <button class="link" on.click={visit(day)}>{date_text(day)}</button>
+}
+
+fn visit(day: Day) {
+  state.go_to(day)
   Window.scroll_to("poster")
 }

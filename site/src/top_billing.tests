@@ -1,0 +1,125 @@
+// Page tests of the list's last column, which says how far each land will go.
+import test_tabs { BrowserTab, css, in_row, open_tab, wait }
+import ./rules/calendar { Day, day_of, last_day }
+
+with test_tabs
+
+const usurper = "/?scrape=598-46-13&on=1984-04-10"
+
+fn names(tab: BrowserTab) -> List<Text> { tab.texts(css(".gazetteer td strong")) }
+
+// What a land's row has under "Now" and "Top billing".
+fn row_of(tab: BrowserTab, name: Str) -> (Text, Text) {
+  cells = tab.texts(css(".gazetteer td"))
+  at = cells.find_where(cell => cell == name) else panic("{name} isn't listed")
+  (cells[at + 1], cells[at + 2])
+}
+
+fn top_of(tab: BrowserTab, name: Str) -> Text { row_of(tab, name).1 }
+fn go_to(tab: BrowserTab, day: Day) { tab.type("Date", "{day}") }
+
+test "the last column gives each land's highest rank, on a day that's behind or ahead" {
+  tab = open_tab("/")
+  expect tab.texts(css(".gazetteer th"))
+    == ["Logged", "The mate's remarks", "Appearing as", "Now", "Top billing"]
+  expect top_of(tab, "Quaysia") == "an empire on 7 December 1964"
+  expect top_of(tab, "Antiquaysia") == "an empire on 14 November 1968"
+  expect top_of(tab, "Hispannerola") == "a duchy on 2 March 1981"
+  expect row_of(tab, "Portugoole") == ("a kingdom of 370 sq ft", "a continent on 28 March 1989")
+}
+
+test "a land has its top billing while it's a speck, and keeps it under the paint" {
+  tab = open_tab("/?on=1955-02-03")
+  (champagne, quaysia) = ("a kingdom on 5 March 1973", "an empire on 7 December 1964")
+  expect names(tab) == ["New Champagne", "Quaysia"]
+  expect row_of(tab, "New Champagne").0.starts_with("a speck")
+  expect top_of(tab, "New Champagne") == champagne
+  expect row_of(tab, "Quaysia") == ("a speck of 8 sq ft", quaysia)
+
+  go_to(tab, day_of(1965, 5, 27))
+  expect row_of(tab, "New Champagne") == ("drowned under paint", champagne)
+  expect row_of(tab, "Quaysia") == ("drowned under paint", quaysia)
+
+  go_to(tab, last_day)
+  expect top_of(tab, "Tapmania") == "a speck on 7 April 1992"
+}
+
+test "pressing the date stops the show on that day's poster, whatever has the headline" {
+  tab = open_tab("/")
+  tab.click("Play")
+  tab.click(in_row("Quaysia", "7 December 1964"))
+  expect tab.texts(css(".date")) == ["7 December 1964"] and tab.is_visible("Play")
+  expect row_of(tab, "Quaysia").0 == "an empire of 1,000 sq ft"
+  expect tab.has_text(css(".headline"), "Portugoole dives to the keel")
+  tab.press_in("Date", "shift+left")
+  expect row_of(tab, "Quaysia").0 == "a continent of 999 sq ft"
+}
+
+test "Yourope has a top billing, and spoils her neighbours' until the scrape is taken back" {
+  tab = open_tab(usurper)
+  expect top_of(tab, "Yourope") == "an empire on 10 January 1969"
+  expect top_of(tab, "Tugoslavia") == "a continent on 24 January 1975"
+  expect top_of(tab, "Bargentina") == "a kingdom on 27 December 1974"
+  expect top_of(tab, "Ladelaide") == "never appears"
+  expect top_of(tab, "Hispannerola") == "never appears"
+  expect tab.count(css(".top-billing button")) == names(tab).size - 2
+
+  tab.click("Take back your scrape")
+  expect top_of(tab, "Bargentina") == "a continent on 30 March 1983"
+  expect top_of(tab, "Ladelaide") == "a kingdom on 15 November 1968"
+}
+
+test "a usurped land keeps its top billing, and a direct hit never appears" {
+  expect row_of(open_tab("/?scrape=4140-15-21&on=1994-01-01"), "Tugoslavia")
+    == ("nowhere to be seen", "a kingdom on 3 September 1962")
+  expect top_of(open_tab("/?scrape=4000-84-40"), "Yourope") == "never appears"
+}
+
+test "on the eve of a scrape the list is as with no scrape, and the next day it's spoilt" {
+  (plain, tab) = (open_tab("/"), open_tab("/?scrape=4140-15-21"))
+  go_to(plain, 4139)
+  go_to(tab, 4139)
+  expect tab.texts(css(".gazetteer td")) == plain.texts(css(".gazetteer td"))
+  expect top_of(tab, "Tugoslavia").starts_with("a continent")
+  go_to(tab, 4140)
+  expect top_of(tab, "Tugoslavia") == "a kingdom on 3 September 1962"
+}
+
+test "each date in the column leads to a poster on which the land has just got that rank" {
+  set_time_limit(120s)
+  tab = open_tab(usurper)
+  for name in names(tab) {
+    go_to(tab, last_day)
+    (rank, some(date)) = top_of(tab, name).cut_text(" on ") else continue
+    tab.click(in_row(name, css(".top-billing button")))
+    expect tab.texts(css(".date")) == [date] and row_of(tab, name).0.starts_with("{rank} of ")
+    tab.press_in("Date", "shift+left")
+    expect not row_of(tab, name).0.starts_with(rank)
+  }
+}
+
+test "a phone's card shows the whole top billing, and its date brings the poster into view" {
+  set_time_limit(120s)
+  tab = open_tab("/")
+  tab.resize(390, 800)
+  expect tab.texts(in_row("Antiquaysia", css(".top-billing"))) == ["an empire on 14 November 1968"]
+  words = tab.bounding_box(in_row("Antiquaysia", css(".top-billing")))
+  cell = tab.bounding_box(in_row("Antiquaysia", css("td:last-child")))
+  expect cell.x <= words.x and words.x + words.width <= cell.x + cell.width <= 390.0
+  expect not tab.overflows_horizontally(css("html"))
+
+  tab.click(in_row("Locksembourg", css(".top-billing button")))
+  wait(2s)
+  expect 0.0 <= tab.bounding_box(css(".headline")).y < 400.0
+}
+
+test "at any width the whole list is in view, with no sideways scrolling" {
+  set_time_limit(120s)
+  tab = open_tab("/?scrape=598-46-13&on=1994-01-01")
+  for width in [320, 390, 768, 769, 900, 1023, 1024, 1440] {
+    tab.resize(width, 800)
+    room = tab.bounding_box(css(".gazetteer")).width
+    expect tab.bounding_box(css(".gazetteer table")).width <= room + 0.5
+    expect not tab.overflows_horizontally(css("html, .gazetteer td"))
+  }
+}
