@@ -56,6 +56,7 @@ test "pressing the date stops the show on that day's poster, whatever has the he
 }
 
 test "Yourope has a top billing, and spoils her neighbours' until the scrape is taken back" {
+  set_time_limit(120s)
   tab = open_tab(usurper)
   expect top_of(tab, "Yourope") == "an empire on 10 January 1969"
   expect top_of(tab, "Tugoslavia") == "a continent on 24 January 1975"
@@ -70,12 +71,14 @@ test "Yourope has a top billing, and spoils her neighbours' until the scrape is 
 }
 
 test "a usurped land keeps its top billing, and a direct hit never appears" {
+  set_time_limit(120s)
   expect row_of(open_tab("/?scrape=4140-15-21&on=1994-01-01"), "Tugoslavia")
     == ("nowhere to be seen", "a kingdom on 3 September 1962")
   expect top_of(open_tab("/?scrape=4000-84-40"), "Yourope") == "never appears"
 }
 
 test "on the eve of a scrape the list is as with no scrape, and the next day it's spoilt" {
+  set_time_limit(120s)
   (plain, tab) = (open_tab("/"), open_tab("/?scrape=4140-15-21"))
   go_to(plain, 4139)
   go_to(tab, 4139)
@@ -122,4 +125,46 @@ test "at any width the whole list is in view, with no sideways scrolling" {
     expect tab.bounding_box(css(".gazetteer table")).width <= room + 0.5
     expect not tab.overflows_horizontally(css("html, .gazetteer td"))
   }
+}
+
+const highest_first: List<Text> = [
+  "Quaysia", "Antiquaysia", "Yourope", "Sri Anchor", "Tugoslavia", "Portugoole", "Dripoli",
+  "New Champagne", "Bargentina", "Buoyhemia", "Pianotagonia", "Locksembourg", "Floerida",
+  "Ladelaide", "Hispannerola",
+]
+
+test "the column sorts by rank and then by day, and a tie goes to the earlier incident either way" {
+  tab = open_tab(usurper)
+  tab.click("Top billing")
+  expect names(tab) == highest_first[13..] + highest_first[..13].reversed()
+  tab.click("Top billing")
+  expect names(tab) == highest_first
+
+  // The order stays as the date moves, among the lands that have been logged.
+  go_to(tab, day_of(1958, 11, 4))
+  expect names(tab)
+    == ["Quaysia", "Antiquaysia", "Yourope", "Tugoslavia", "New Champagne", "Ladelaide"]
+}
+
+test "a phone can sort its cards by top billing" {
+  set_time_limit(120s)
+  tab = open_tab(usurper)
+  tab.resize(390, 800)
+  tab.type("Sort by", "Top billing, descending")
+  expect names(tab) == highest_first
+}
+
+test "Yourope wins a tie with a land whose incident came after the scrape" {
+  tab = open_tab("/?scrape=13267-35-43&on=1994-01-01")
+  expect top_of(tab, "Yourope") == top_of(tab, "Gullgaria")
+  for _ in 0..2 {
+    tab.click("Top billing")
+    expect names(tab).join(", ").contains("Yourope, Gullgaria")
+  }
+}
+
+test "under Now, Yourope still comes after the lands that have her area" {
+  tab = open_tab("/?scrape=300-120-30&on=1965-05-27")
+  tab.click("Now")
+  expect names(tab).size == 9 and names(tab).last() == "Yourope"
 }

@@ -1,5 +1,5 @@
 // How far each land will go: the highest rank that it ever holds, and the first day that it does.
-import ./calendar { Day }
+import ./calendar { Day, last_day }
 import ./feats { Rank, rank_of }
 import ./hull { Hull, Land }
 
@@ -15,4 +15,10 @@ pub fn top_billing_of(hull: Hull, land: Land) -> TopBilling? {
   }
 
   top
+}
+
+// A number to sort by. It's greater for a higher rank, and then for an earlier day.
+pub fn prominence(top: TopBilling?) -> Int {
+  best = top else return 0
+  best.rank.least_area * (last_day + 1) - best.day
 }

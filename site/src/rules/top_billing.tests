@@ -82,3 +82,10 @@ test "each land's top billing is the one that's found by looking at the hull eve
   expect List.filled_by(hull.damage.size, land => top_billing_of(hull, land))
     == top_billings_by_looking(hull)
 }
+
+test "the lowest prominence of each rank is above the highest of the rank below" {
+  order =
+    Rank.all.flat_map(rank => [last_day, 1, 0].map(day => prominence(TopBilling { rank, day })))
+  expect prominence(none) < order[0]
+  for i in 1..order.size { expect order[i - 1] < order[i] }
+}

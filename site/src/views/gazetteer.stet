@@ -5,7 +5,7 @@ import ../rules/calendar { Day, date_text }
 import ../rules/enquiries { fortunes }
 import ../rules/headlines { founding }
 import ../rules/logbook { name_of, visitor_land }
-import ../rules/top_billing { TopBilling }
+import ../rules/top_billing { TopBilling, prominence }
 import ../rules/voyage { Poster }
 import ../state
 import ./panel { Panel }
@@ -18,11 +18,12 @@ pub data Row {
   area: Int,
   fortunes: Text,
   top_billing: TopBilling?,
+  prominence: Int,
 }
 
 pub Row is fields.Fields
 
-fn rows(poster: Poster) -> List<Row> {
+fn rows(poster: Poster, sorts: [data_table.Sort]) -> List<Row> {
   var found = List<Row>()
   for land in 0..=visitor_land {
     if land == visitor_land and poster.scrape is none { continue }
@@ -36,21 +37,32 @@ fn rows(poster: Poster) -> List<Row> {
       area: poster.chart.area(land),
       fortunes: fortunes(poster.chart, land),
       top_billing: poster.top_billings[land],
+      prominence: prominence(poster.top_billings[land]),
     })
   }
 
+  // The table leaves rows that tie as they are, and Yourope is the last land whatever her date.
+  if sorts.any(sort => sort.field == "prominence") { found.sort_by(row => row.day) }
   found
 }
 
 pub view Gazetteer() {
+  var query = data_table.Query {}
   live columns = [
     data_table.column("day", "Logged"),
     data_table.column("entry", "The mate's remarks", sortable: false),
     data_table.column("name", "Appearing as"),
     data_table.column("area", "Now", numeric: true),
-    data_table.column("top_billing", "Top billing", numeric: true, has_data: false),
+    data_table.column("prominence", "Top billing"),
   ]
-  live table = data_table.table(rows(state.poster), row => row.name, @columns, default_sort: "day")
+  live table = data_table.table(
+    rows(state.poster, data_table.read_sorts(@query.sort)),
+    row => row.name,
+    @columns,
+    @query,
+    default_sort: "day",
+    on.query: @query = value,
+  )
 
   <Panel
     heading="The full company"
