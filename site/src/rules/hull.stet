@@ -150,9 +150,23 @@ spec fn never_rusts(hull: Hull, land: Land) -> Bool {
 // How many square feet of the land can be seen on each day. It's far quicker than charting them
 // all.
 pub fn Hull.areas_by_day(self, land: Land) -> List<Int> {
+  claim result.size == last_day + 1
+  claim every day in 0..=last_day { result[day] == area_on(self, land, day) }
+
   var areas = List.filled(last_day + 1, 0)
-  for coat in 0..coat_count {
-    for cell in 0..cell_count {
+  for cell in 0..cell_count {
+    // The gains and losses up to each day add up to its feet, among those that have been gone
+    // through.
+    invariant areas.size == last_day + 1
+      and every day in 0..=last_day { areas[..day + 1].sum() == feet_before(cell, self, land, day) }
+
+    for coat in 0..coat_count {
+      invariant areas.size == last_day + 1 and every day in 0..=last_day {
+        areas[..day + 1].sum()
+          == feet_before(cell, self, land, day)
+            + Int(coat_on(cell, day) < coat and @rust_on(cell, day)?.land == land)
+      }
+
       rust = @coats[coat][cell] else continue
       if rust.land != land { continue }
       areas[rust.since] += 1
@@ -161,8 +175,26 @@ pub fn Hull.areas_by_day(self, land: Land) -> List<Int> {
   }
 
   // So far, each day has only its own gains and losses.
-  for day in 1..=last_day { areas[day] += areas[day - 1] }
+  spec changes = areas
+  for day in 1..=last_day {
+    invariant areas.size == last_day + 1 and every other in 0..=last_day {
+      areas[other] == if other < day { changes[..other + 1].sum() } else { changes[other] }
+    }
+
+    areas[day] += areas[day - 1]
+  }
+
   areas
+}
+
+pub spec fn area_on(hull: Hull, land: Land, day: Day) -> Int {
+  feet_before(cell_count, hull, land, day)
+}
+
+spec fn feet_before(end: Int, hull: Hull, land: Land, day: Day) -> Int {
+  require end <= cell_count
+
+  range_list(0, end).count(cell => hull.rust_on(cell, day)?.land == land)
 }
 
 // Whether two hulls have the same history until the day before `day`.
