@@ -2,7 +2,7 @@
 // which knows nothing of the days after its own.
 import ./calendar { Day }
 import ./hull {
-  Damage, Hull, Land, Rust, is_scratched, later_damage_leaves_scratches_alone, same_before,
+  Damage, Hull, Land, Rust, area_on, is_scratched, later_damage_leaves_scratches_alone, same_before,
 }
 import ./plating { Cell, cell_count, is_steel }
 
@@ -53,6 +53,15 @@ pub proof fn depends_only_on_the_past(a: Hull, b: Hull, blow: Damage, day: Day) 
   claim identical(chart_on(a, day), chart_on(b, day))
 
   later_damage_leaves_scratches_alone(a, b, blow, day)
+}
+
+pub proof fn has_the_hulls_areas(hull: Hull, day: Day, land: Land) {
+  claim chart_on(hull, day).area(land) == area_on(hull, land, day)
+
+  prove identical(
+    chart_on(hull, day).rust,
+    range_list(0, cell_count).map(cell => hull.rust_on(cell, day)),
+  )
 }
 
 pub fn Chart.land_at(self, cell: Cell) -> Land? { @rust[cell]?.land }

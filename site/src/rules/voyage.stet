@@ -1,13 +1,13 @@
 // The forty years from end to end, with or without the visitor's scrape, and the poster for any
 // day.
-import ./calendar { Day }
-import ./chart { Chart, chart_on, depends_only_on_the_past }
+import ./calendar { Day, last_day }
+import ./chart { Chart, chart_on, depends_only_on_the_past, has_the_hulls_areas }
 import ./damages { Bill }
 import ./docks { coat_on }
-import ./feats { Feat, fits_the_log, is_true }
+import ./feats { Feat, fits_the_log, is_true, rank_of }
 import ./hull {
-  Damage, Hull, Land, has_come_back, is_scratched, retaken_ground_has_come_back,
-  traces_back_to_its_damage,
+  Damage, Hull, Land, area_on, has_come_back, is_scratched, retaken_ground_has_come_back,
+  same_history_has_the_same_areas, traces_back_to_its_damage,
 }
 import ./logbook { Scrape, logged_damage, visitor_land }
 import ./plating { Cell, cell_count }
@@ -15,7 +15,7 @@ import ./programme {
   Act, acts_until, book_acts, has_closing_act, is_in_order, is_showing, top_of_the_bill,
 }
 import ./spread { weather, weather_again }
-import ./top_billing { TopBilling, top_billing_of }
+import ./top_billing { TopBilling, is_kept, top_billing_of }
 
 // `advertised` has the top billings of a voyage with no scrape, which stand until the scrape's day.
 pub type Voyage {
@@ -30,6 +30,20 @@ pub type Voyage {
     == if @scrape is some(scrape) { logged_damage + [scrape.damage()] } else { logged_damage }
   claim is_in_order(@acts) and has_closing_act(@acts)
   claim every act in @acts { fits_the_log(act.feat, @hull, act.day) }
+  claim are_kept_until(last_day, @top_billings, @hull)
+  claim if @scrape is some(scrape) {
+    are_kept_until(scrape.day - 1, @advertised, @hull)
+  } else {
+    identical(@advertised, @top_billings)
+  }
+
+spec fn are_kept_until(end: Int, tops: [TopBilling?], hull: Hull) -> Bool {
+  tops.size == visitor_land + 1 and every land in 0..=visitor_land {
+    every day in 0..=last_day {
+      if day <= end { is_kept(tops[land], day, area_on(hull, land, day)) }
+    }
+  }
+}
 
 // Everything that the poster is drawn from. It has only the acts and the scrape that have happened.
 // Each land's top billing looks ahead, but knows nothing of a scrape that's still to come.
@@ -41,6 +55,16 @@ pub type Poster {
   pub readonly top_billings: List<TopBilling?>,
 }
   claim is_true(@headliner, @chart)
+  claim @top_billings.size == visitor_land + 1
+  // No land's rank is above its top billing, and on that day it's the very rank.
+  claim every land, top in @top_billings {
+    if rank_of(@chart.area(land)) is some(now) {
+      top is some(best) and now.least_area <= best.rank.least_area
+    }
+  }
+  claim every land, top in @top_billings {
+    if top is some(best) and best.day == @chart.day { rank_of(@chart.area(land)) == best.rank }
+  }
 
 pub fn Voyage.new() -> Voyage {
   hull = weather(logged_damage)
@@ -55,10 +79,20 @@ pub fn Voyage.with_scrape(self, scrape: Scrape) -> Voyage {
 
   hull = weather_again(@hull, scrape.damage())
   acts = book_acts(hull, @acts, scrape.day)
+
+  // What was advertised stays true until the scrape, since no area differs before then.
+  prove every land in 0..=visitor_land {
+    every day in 0..scrape.day { area_on(hull, land, day) == area_on(@hull, land, day) }
+  } by {
+    same_history_has_the_same_areas(hull, @hull, scrape.day, land, day)
+  }
+
   Voyage { hull, acts, scrape, top_billings: top_billings_of(hull), advertised: @advertised }
 }
 
 fn top_billings_of(hull: Hull) -> List<TopBilling?> {
+  claim are_kept_until(last_day, result, hull)
+
   List.filled_by(visitor_land + 1, land => top_billing_of(hull, land))
 }
 
@@ -77,11 +111,18 @@ pub fn Voyage.poster_on(self, day: Day) -> Poster {
     }
   }
 
+  // Unless a scrape is still to come, the top billings are true of the whole forty years.
+  claim if result.scrape == @scrape { are_kept_until(last_day, result.top_billings, @hull) }
+
   chart = chart_on(@hull, day)
   acts = acts_until(@acts, day)
   headliner = top_of_the_bill(acts, chart)
   scrape = if @scrape is some(made) and made.day <= day { made } else { none }
   top_billings = if scrape is none { @advertised } else { @top_billings }
+  prove every land in 0..=visitor_land { is_kept(top_billings[land], day, chart.area(land)) } by {
+    has_the_hulls_areas(@hull, day, land)
+  }
+
   Poster { chart, acts, headliner, scrape, top_billings }
 }
 
