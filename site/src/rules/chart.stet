@@ -57,11 +57,6 @@ pub proof fn depends_only_on_the_past(a: Hull, b: Hull, blow: Damage, day: Day) 
 
 pub proof fn has_the_hulls_areas(hull: Hull, day: Day, land: Land) {
   claim chart_on(hull, day).area(land) == area_on(hull, land, day)
-
-  prove identical(
-    chart_on(hull, day).rust,
-    range_list(0, cell_count).map(cell => hull.rust_on(cell, day)),
-  )
 }
 
 pub fn Chart.land_at(self, cell: Cell) -> Land? { @rust[cell]?.land }

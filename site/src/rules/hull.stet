@@ -243,12 +243,6 @@ pub proof fn later_damage_leaves_scratches_alone(a: Hull, b: Hull, blow: Damage,
 pub proof fn same_history_has_the_same_areas(a: Hull, b: Hull, until: Day, land: Land, day: Day) {
   require same_before(a, b, until) and day < until
   claim area_on(a, land, day) == area_on(b, land, day)
-
-  count_same(
-    range_list(0, cell_count),
-    cell => a.rust_on(cell, day)?.land == land,
-    cell => b.rust_on(cell, day)?.land == land,
-  )
 }
 
 // Rust stays, and stays in the same land, until the painters reach it.
