@@ -126,7 +126,7 @@ nothing panics is only tested.
 | Rule | Proved | Only tested |
 |-|-|-|
 | A date always shows the same coastlines | There's no claim. A poster is a pure function of the date and the scrape. | The page draws the same coast on coming back to a date, and after a reload or an earlier scrape. |
-| Your scrape changes nothing before it | On every earlier day, the rust, the scratches, the acts so far and the act on the poster are the same as with no scrape (`voyage.stet`). | The page draws that poster, and a scrape does change what comes after. |
+| Your scrape changes nothing before it | On every earlier day, the rust, the scratches, the acts so far, the act on the poster and the top billings are the same as with no scrape (`voyage.stet`). | The page draws that poster and its list, and a scrape does change what comes after. |
 | Rust grows only from logged damage | Each rusty cell leads back, through older rust beside it or under the paint, to the place and day of the damage that the poster blames (`hull.stet`, `voyage.stet`). The only damage is the log's and your scrape, which is when and where you chose (`logbook.stet`). | Rust spreads at all, and blisters back. The right words of the log are shown for a land. |
 | Rust retreats only under paint | A rusty cell stays rusty, and in the same land, until the painters reach it (`hull.stet`), which they do only in dry dock (`docks.stet`). Between a rusty cell and a painted one, the shore never draws back unless the painters come within a foot (`coast.stet`). | The curves drawn along those shores enclose just the rusty cells, and no stretch retreats (see below). |
 | A scratch is only where damage fell, and goes only under paint | A cell is scratched on a day exactly when damage has fallen on it, the painters haven't covered it since, and that damage never gives rise to any rust (`hull.stet`, `voyage.stet`). | The page draws those feet and no others. Its colours stand out from each shade and from gold, a phone shows it, and no name lies on it. |
@@ -142,6 +142,9 @@ nothing panics is only tested.
 | Looking changes nothing | There's no claim. The switch is no input to the poster, the place names or the bill. | The coast, areas, names and headline are the same with the switch on. A date has the same bill and hatching on coming back to it, and the same bill by a link. |
 | The conquests hide nothing | Nothing. | Under twelve scrapes, each label is inside Yourope and clear of the ring, scratches and names. The hatching is clipped to her, and drawn under those. |
 | A link opens on its scrape, date and switch | Nothing. | Every date reads back, and mangled ones are ignored. A phone opens with Yourope in the frame. |
+| A top billing is the highest rank, on its first day | The land has that rank on that day, a lower one or none on every earlier day, and never a higher. It has no top billing exactly when it never has any rust (`top_billing.stet`). A poster has those of its own voyage, unless the scrape is still to come (`voyage.stet`). | The words, that each row has its own land's, and where the date leads. The whole column is in view at eight widths from 320 to 1440. |
+| "Now" is never above the top billing, and is that rank on its day | Both hold for every land on every poster, before a scrape or after it (`voyage.stet`). | Under one scrape, each date in the column leads to a row that shows that rank. |
+| Top billing sorts by rank, and then by day | The number that it sorts by is greater for a higher rank and then for an earlier day, and least for "never appears" (`top_billing.stet`). | The list follows that number, on a phone too, and a tie goes to the earlier incident. |
 
 Two of the rules are proved because they're checked on every call. The hull refuses any rust that has no
 cause. The poster checks its act, and if that can't be seen, bills the painters, the largest land or
@@ -175,8 +178,8 @@ scrape. With each of five scrapes, it looks daily for two months and then every 
 
 - `site/src/rules/` has no vars or views. `logbook` has the damage, `spread` grows it into a `hull`,
   and a `chart` is one day of that. `geography`, `feats` and `programme` find the acts, `headlines`
-  words them, and `voyage` puts it all together. `damages` works out the bill, and `occupations`
-  labels the conquests.
+  words them, and `voyage` puts it all together. `damages` works out the bill, `occupations`
+  labels the conquests, and `top_billing` finds how far each land will go.
 - `site/src/state.stet` has the date, the scrape and the switch, and `site/src/views/` draws the
   poster. The circus alphabet in `wood_type.stet` was drawn for this page, so there are no fonts to
   load.
