@@ -119,36 +119,44 @@ day that it holds it. That day may be behind or ahead of the poster's, and press
 
 ## The rules, and how they're kept
 
-The hull is a grid of cells, each a foot square. The proofs are about those cells and the data that
-a poster is drawn from, and stop short of the words and the SVG. They cover calls that return: that
-nothing panics is only tested.
+The hull is a grid of cells, each a foot square. The proofs are about those cells, and the facts that
+a poster is drawn from. These things are only tested, for every rule below:
+
+- The page puts those facts into the right words and drawing, and nothing panics.
+- A click, a key or a link puts your scrape on the spot and the day that you chose.
+- Every poster from that day on takes your scrape into account, in the bill and the top billings.
 
 | Rule | Proved | Only tested |
 |-|-|-|
-| A date always shows the same coastlines | There's no claim. A poster is a pure function of the date and the scrape. | The page draws the same coast on coming back to a date, and after a reload or an earlier scrape. |
-| Your scrape changes nothing before it | On every earlier day, the rust, the scratches, the acts so far, the act on the poster and the top billings are the same as with no scrape (`voyage.stet`). | The page draws that poster and its list, and a scrape does change what comes after. |
-| Rust grows only from logged damage | Each rusty cell leads back, through older rust beside it or under the paint, to the place and day of the damage that the poster blames (`hull.stet`, `voyage.stet`). The only damage is the log's and your scrape, which is when and where you chose (`logbook.stet`). | Rust spreads at all, and blisters back. The right words of the log are shown for a land. |
+| Your scrape changes nothing before it | On every earlier day, the rust, the scratches, the acts so far, the act on the poster and the top billings are the same as with no scrape (`voyage.stet`). | A scrape does change what comes after. |
+| Rust grows only from logged damage | Each rusty cell leads back, through older rust beside it or under the paint, to the place and day of the damage that the poster blames (`hull.stet`, `voyage.stet`). The only damage is the log's and your scrape, which falls on its spot and runs on for three feet at most (`logbook.stet`). | Rust spreads at all, and blisters back. The right words of the log are shown for a land. |
 | Rust retreats only under paint | A rusty cell stays rusty, and in the same land, until the painters reach it (`hull.stet`), which they do only in dry dock (`docks.stet`). Between a rusty cell and a painted one, the shore never draws back unless the painters come within a foot (`coast.stet`). | The curves drawn along those shores enclose just the rusty cells, and no stretch retreats (see below). |
-| A scratch is only where damage fell, and goes only under paint | A cell is scratched on a day exactly when damage has fallen on it, the painters haven't covered it since, and that damage never gives rise to any rust (`hull.stet`, `voyage.stet`). | The page draws those feet and no others. Its colours stand out from each shade and from gold, a phone shows it, and no name lies on it. |
-| Every headline describes something visible | The act on a poster is true of the hull that day (see below). | The words match the act, and the wood type spells them. A place that they name is labelled, and no scenery hides the middle of the ring. |
-| Your empire is announced when it comes | Nothing. | Under thirty scrapes, no poster shows an empire that hasn't been billed. |
-| A scrape cancels no debut or drowning by taking its day | Nothing. | With a scrape on each of those twenty days, at three places, the act is on the next day's poster. Under a direct hit, the rest of the programme is as with no scrape. Stepping and Play show both acts. |
-| Next act doesn't repeat a rank | A step forward never lands on the same land at the same rank as the poster that it left. On every day but the last, it reaches an act that hadn't yet opened. Any act that it skips bills that land at that rank, on some day of its run (`running_order.stet`). | The button takes that step, and Previous act retraces its stops. |
-| A phone keeps the painters in view | Nothing. | Both men and the brush are in the frame at 390 by 800, when dragging, stepping, playing and zoomed in. |
-| The camera shows the act, or the keyboard's crosshairs | Nothing. | A phone turns when the headline changes. The keys reach each corner of the hull, and the crosshairs stay in the frame at four zooms. |
-| Lands that touch look different | Nothing. | With no scrape, every pair that ever touches is at least 0.12 apart in the Oklab colour space. |
-| The bill balances | Each foot that differs is counted once, Yourope's total is her area, and the tallies differ by Discovered plus Let loose minus Spared. Each line counts just the feet that it names. Each victim has one line, in order, and is wiped off the map exactly when it has no rust. There's nothing to pay exactly when no foot differs (`damages.stet`). There's a bill exactly when the poster has a scrape, and it's against the same day of the unscraped hull (`voyage.stet`). | The panel's words, the order of its other lines, and that empty ones are left out. |
-| The hatching, the plaque and the bill agree | The bill marks a foot with a victim exactly when it's Yourope's and would have been that land's, and a victim's line counts those feet (`damages.stet`). The plaque has an extra line for just Yourope's own feet (`enquiries.stet`). | The drawn hatching encloses the middles of just those feet, on three posters. The plaque names the right land. |
-| Looking changes nothing | There's no claim. The switch is no input to the poster, the place names or the bill. | The coast, areas, names and headline are the same with the switch on. A date has the same bill and hatching on coming back to it, and the same bill by a link. |
-| The conquests hide nothing | Nothing. | Under twelve scrapes, each label is inside Yourope and clear of the ring, scratches and names. The hatching is clipped to her, and drawn under those. |
-| A link opens on its scrape, date and switch | Nothing. | Every date reads back, and mangled ones are ignored. A phone opens with Yourope in the frame. |
-| A top billing is the highest rank, on its first day | The land has that rank on that day, a lower one or none on every earlier day, and never a higher. It has no top billing exactly when it never has any rust (`top_billing.stet`). A poster has those of its own voyage, unless the scrape is still to come (`voyage.stet`). | The words, that each row has its own land's, and where the date leads. The whole column is in view at eight widths from 320 to 1440. |
+| A scratch is only where damage fell, and goes only under paint | A cell is scratched exactly when damage that founds nothing has fallen on it, and the painters haven't covered it since (`hull.stet`, `voyage.stet`). | A scratch stands out from each shade and from gold, a phone shows it, and no name lies on it. |
+| Every headline describes something visible | The act on a poster is true of the hull that day (see below). | No scenery hides the middle of the ring. A place in the headline is named on the hull (but see bug 3 in REVIEWS.md). |
+| Next act goes to the next act, and doesn't repeat a rank | It never bills the same land at the same rank twice running. On every day but the last, it moves the date to or past the opening of a later act. Any act that it skips altogether would have repeated that rank on one of its days (`running_order.stet`). | The poster that it stops on still shows the act (but see bug 1 in REVIEWS.md). Previous act retraces its stops. |
+| The bill balances | Each foot that differs from the unscraped hull of that day is counted once, on the line that names it. Yourope's total is her area, and the tallies differ by Discovered plus Let loose minus Spared. Each victim has one line, in order, and is wiped off the map exactly when it has no rust. There's nothing to pay exactly when no foot differs (`damages.stet`, `voyage.stet`). | The order of the other lines, and that empty ones are left out. |
+| The hatching, the plaque and the bill agree | A foot is seized from a land exactly when it's Yourope's and would have been that land's, and that land's line counts those feet (`damages.stet`). Only Yourope's own feet get "But for you" on the plaque, and all of them do (`enquiries.stet`). | The hatching encloses the middles of just the seized feet, on three posters. The plaque names the right land. |
+| A top billing is the highest rank, on its first day | The land has that rank on that day, a lower one or none on every earlier day, and never a higher. It "never appears" exactly when it never has any rust (`top_billing.stet`). Before your scrape's day, all this is of the forty years with no scrape (`voyage.stet`). | Each row has its own land's, and its date leads to that day. The whole column is in view at eight widths from 320 to 1440. |
 | "Now" is never above the top billing, and is that rank on its day | Both hold for every land on every poster, before a scrape or after it (`voyage.stet`). | Under one scrape, each date in the column leads to a row that shows that rank. |
-| Top billing sorts by rank, and then by day | The number that it sorts by is greater for a higher rank and then for an earlier day, and least for "never appears" (`top_billing.stet`). | The list follows that number, on a phone too, and a tie goes to the earlier incident. |
+| Top billing sorts by rank, and then by day | Each row is given a score. It's greater for a higher rank, then for an earlier day, and least for "never appears" (`top_billing.stet`). | The list sorts by that score, on a phone too, and a tie goes to the earlier incident. |
 
-Two of the rules are proved because they're checked on every call. The hull refuses any rust that has no
+Two of these are proved because they're checked on every call. The hull refuses any rust that has no
 cause. The poster checks its act, and if that can't be seen, bills the painters, the largest land or
 a spotless hull. That every kind of act does get billed is only tested.
+
+The rest of the rules have no proof.
+
+| Rule | Tested |
+|-|-|
+| A date always shows the same coastlines | The page draws the same coast on coming back to a date, and after a reload or an earlier scrape. A poster is worked out from nothing but the date and the scrape. |
+| Your empire is announced when it comes | Under thirty scrapes, no poster shows an empire that hasn't been billed (but see bug 4 in REVIEWS.md). |
+| A scrape cancels no debut or drowning by taking its day | With a scrape on each of those twenty days, at three places, the act is on the next day's poster. Under a direct hit, the rest of the programme is as with no scrape. Stepping and Play show both acts. |
+| A phone keeps the painters in view | Both men and the brush are in the frame at 390 by 800, when dragging, stepping, playing and zoomed in. |
+| The camera shows the act, or the keyboard's crosshairs | A phone turns when the headline changes. The keys reach each corner of the hull, and the crosshairs stay in the frame at four zooms. |
+| Lands that touch look different | With no scrape, every pair that ever touches is at least 0.12 apart in the Oklab colour space. |
+| Showing your conquests changes nothing else | The coast, areas, names and headline are the same with the switch on. A date has the same bill and hatching on coming back to it, and the same bill by a link. |
+| The conquests hide nothing | Under twelve scrapes, each label is inside Yourope and clear of the ring, scratches and names. The hatching is clipped to her, and drawn under those. |
+| A link opens on its scrape, date and switch | Every date reads back, and mangled ones are ignored. A phone opens with Yourope in the frame. Back and Forward open each address (but see bug 2 in REVIEWS.md). |
 
 ### Headlines
 
@@ -156,13 +164,13 @@ a spotless hull. That every kind of act does get billed is only tested.
 
 | Act | Proved | Only tested |
 |-|-|-|
-| A cape | Its tip is on the shore of a land of 100 square feet or more. Facing some way from it, there's paint five or six feet ahead, to the left and to the right. | The tip is joined to that much rust, and isn't an islet. |
-| A direct hit | The cell is one that the damage fell on, and was the named land's rust on that day, as it still is. It has a scratch. | The ring is on that cell. |
+| A cape | Its tip is on the shore of a land of 100 square feet or more, and has paint on three sides, five or six feet away. | The tip is joined to that much rust, and isn't an islet. |
+| A direct hit | The damage fell on a cell that was the named land's rust that day. The cell still is, and has a scratch. | The ring is on that cell. |
 | An inland sea | It's shut in by rust. The log beneath has one entry, which is that of a land on its shore that day (`headlines.stet`). | That land had the most shore when the sea was named. |
 | Rises again | The ship is out of dock. The land has blistered through at a cell that it held until the latest painting covered it. | |
-| Reaches a landmark | The land has a cell that the rules count as that landmark, and its damage fell on no such cell. | The name and the load line are drawn on those cells, to half a foot. The ring for the keel, the rail or the bow is at that edge of the drawn hull. |
-| A share of the ship | More than that many quarters of the steel are rust, and no more than the next quarter. | The words give that fraction. |
-| The rest | Lands that touch are neighbours, a rank is the one that the land has that day, the largest land takes the bow on the last day, and so on. | The word for each rank. Which entries of the log are beneath. |
+| Reaches a landmark | The land has rusted one of the landmark's cells, and its damage fell on none of them. | The name and the load line are drawn on those cells, to half a foot. The ring for the keel, the rail or the bow is at that edge of the drawn hull. |
+| A share of the ship | "Over a quarter" means more than a quarter of the steel and no more than half, and so on up. | The words give that fraction. |
+| The rest | Lands that meet touch, if only at a corner, and hemispheres are both empires. A land that's introduced has rust, and a rank is the one that it has that day. No land is larger than one that's held over or takes the bow, which comes on the last day. The drowning is in dry dock, and "Not one speck" means none. | The word for each rank. Which entries of the log are beneath. |
 
 `sceptic.tests` reads the words of each kind of headline, and looks for the thing on the hull. It's
 run on the first and last day of each act, for about 80 scrapes at the bow, at the stern and between.
