@@ -68,3 +68,58 @@ Each was seen in the built page. None loses anything, or puts a wrong figure on 
   become "a kingdom on 3 September 1962".
 - **Next act can repeat a headline that isn't a rank.** From `/?scrape=11506-48-36&on=1985-09-30` it
   goes from "Held over: Yourope" to "Held over: Yourope", five months on. Both are true.
+
+## 8 January 2027, again, at 1c068ae
+
+The code is as it was for the review above. This one looked mostly at what's drawn, and what hides it.
+
+### What was tried
+
+- Where each name lies, through tests that aren't committed: every fifth day with no scrape, and
+  every 47th under 237 scrapes. Under 637 scrapes, what Next act's stops show, and how small a billed
+  sea gets.
+- The built page in Chromium: whether a control hides the ring, at ten widths; dragging, swiping,
+  double-clicking and Play while aiming; the keys under a resting mouse; dates pressed far down the
+  list; a phone on its side; dark mode, forced colours and large type.
+- At 600 points on drawn land, the plaque named that land. Play ran through all forty years on a
+  phone, with the conquests on, at 2.8 seconds an act and with no error.
+- Not settled: whether Play is smooth. With no GPU, it drew about 30 frames a second at 390 wide and
+  12 at 1280, with or without the conquests.
+
+### Bugs, worst first
+
+Both were seen in the built page, and both need a scrape. They're numbered on from those above.
+
+**5. A land's name can be written wholly on another land, even when it's in the headline.**
+
+- Input: open `/?scrape=1931-197-21&on=1975-07-03`, which says "Antiquaysia meets Dripoli".
+- Right: "Dripoli" is on or plainly belongs to her own rust, or hangs over the edge above her. A name
+  on a land reads as that land's, and the README leaves off, or overhangs, one that has no room.
+- Seen: "Dripoli" is written on Yourope's gold, with nothing to lead to Dripoli, who has no name on
+  her. Pointing at the word gives "Yourope, an empire of 1,377 sq ft".
+- Likewise `/?scrape=12544-157-8&on=1991-01-18` says "Dripoli meets Yourope", and writes both names
+  on Antiquaysia. At `/?scrape=1475-219-20&on=1958-03-03`, "Yourope" is written across New Champagne,
+  and covers most of her.
+- Under 47 of the 237 scrapes, some name lay at least nine tenths on one other land. Under 23 it was
+  a name in the headline. With no scrape it never happened.
+
+**6. The "Zoom in" button can hide the act altogether.**
+
+- Input: on a touch screen that's 320 or 768 wide, open `/?scrape=3000-212-66`. Or at 320, zoom in on
+  the foot of the bow on 20 March 1962, and scrape there.
+- Right: Yourope is in view under "Introducing Yourope". SPEC.md says "Every headline must describe
+  something visible on the hull", and the README that no scenery hides the middle of the ring.
+- Seen: she and the middle of the ring are behind the + button. After the scrape is made by hand, the
+  phone zooms back out by itself and puts her there.
+- It takes a scrape within a few feet of that spot. `3000-214-65` is hidden at 320, 344 and 360, and
+  at five widths from 701 to 844, but not at 390.
+
+Bug 1 also loses a direct hit. From `/?scrape=8316-159-67&on=1976-09-22`, Next act goes to
+1 November and shows the drowning again, and not "Antiquaysia takes a direct hit".
+
+### For the owner to decide
+
+- **A billed sea can be little more than a blot of ink.** The proof asks only for some paint that's
+  shut in, and the coast's ink is drawn over it. At `/?scrape=4693-217-40&on=1993-07-04`, "The
+  Semi-Gloss Sea is surrounded" rings eight square feet, of which less than one shows as paint. That
+  was the worst of the 45 smallest, out of about 3,900 billings.
