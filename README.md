@@ -19,13 +19,6 @@ It's written in Stet, whose pages are experimental. It has only been tried in Ch
     stet prove          # proves the claims
     stet test           # runs the tests, some of which need Chromium
 
-## A question for the owner
-
-- Should a poster from before your scrape show the top billings that it will spoil? The ticket asks
-  for the highest rank in the forty years, but the brief says that your scrape changes nothing before
-  it happened. For now the brief wins, and until the scrape's day the column is as with no scrape. So
-  a date that you press there may lead to a poster on which the scrape has spoilt that promise.
-
 ## Where the brief was silent
 
 - You have one scrape at a time. You can take it back and try elsewhere. It's kept in the page's
@@ -51,15 +44,18 @@ It's written in Stet, whose pages are experimental. It has only been tried in Ch
 - Your scrape keeps its own day. A debut or a drowning that it displaces opens on the next day, and
   no other act moves. Any other act that wanted the day gives way, and so does the finale.
 - Your empire doesn't wait. It's billed on the day that it's reached, or the next if an incident or
-  a dry dock has that one. The last day is the finale's.
+  a dry dock has that one. The last day is the finale's. The exception is an empire that's reached on
+  a dry dock's first day and is cut down by the next, which waits until it's regained
+  (`?scrape=2033-28-22`).
 - A land isn't billed for reaching the keel, or any other landmark, if its damage fell there.
 - Ranks go by area alone, whether or not a land is joined to another. It's a speck, then a duchy from
   20 square feet, a kingdom from 150, a continent from 400 and an empire from 1,000.
 - A headline that gives a rank follows its land up the ranks, from the very day of each step.
   Stepping passes over an act that would only repeat the rank that's on the poster. A rank may be
-  billed again after other acts.
+  billed again after other acts, and stepping may show "Held over" twice running.
 - An inland sea is blamed on the land that had most of its shore when it was named, and is billed
-  only while that land is still on its shore.
+  only while that land is still on its shore. A billed sea may be so small that its coast's ink
+  nearly fills it.
 - On a phone the picture turns to each act, and follows the painters for as long as they have the
   headline. It follows them at your zoom, and stays where you move it until the date changes.
 - Each logged land has one of three shades of rust, for good, and Yourope is gold. With no scrape,
@@ -110,7 +106,8 @@ day that it holds it. That day may be behind or ahead of the poster's, and press
   or usurped takes nothing away, and regaining a rank doesn't move the day.
 - A land that never has any rust "never appears", and has no date.
 - Yourope has a top billing too, and from the day of your scrape she may change her neighbours'.
-  Before that day nobody suspects a thing, and each land's is as with no scrape.
+  Before that day nobody suspects a thing, and each land's is as with no scrape. So a date that you
+  press there may lead to a poster on which the scrape has spoilt that promise.
 - Sorted in descending order, the column runs from the highest rank down, with the earlier day first
   and "never appears" last. Ascending order is the other way round. In both, a tie goes to the
   earlier incident, and your scrape counts by its date, after any other incident of that day.
@@ -149,7 +146,7 @@ The rest of the rules have no proof.
 | Rule | Tested |
 |-|-|
 | A date always shows the same coastlines | The page draws the same coast on coming back to a date, and after a reload or an earlier scrape. A poster is worked out from nothing but the date and the scrape. |
-| Your empire is announced when it comes | Under thirty scrapes, no poster shows an empire that hasn't been billed (but see bug 4 in REVIEWS.md). |
+| Your empire is announced when it comes | Under thirty scrapes, no poster shows an empire that hasn't been billed. None of them is the exception above. |
 | A scrape cancels no debut or drowning by taking its day | With a scrape on each of those twenty days, at three places, the act is on the next day's poster. Under a direct hit, the rest of the programme is as with no scrape. Stepping and Play show both acts. |
 | A phone keeps the painters in view | Both men and the brush are in the frame at 390 by 800, when dragging, stepping, playing and zoomed in. |
 | The camera shows the act, or the keyboard's crosshairs | A phone turns when the headline changes. The keys reach each corner of the hull, and the crosshairs stay in the frame at four zooms. |
