@@ -1,0 +1,102 @@
+// Page tests of who is who. They read the names, the lines and the lands as they're drawn.
+import test_tabs { BrowserTab, css, open_tab }
+import ./retreat { Curve, Spot, curves_in, distance_inland }
+import ./rules/logbook { name_of, visitor_land }
+
+with test_tabs
+
+data Line { from: Spot, to: Spot }
+data Name { words: Text, middle: Spot, width: F64, height: F64, line: Line? }
+
+fn number(tab: BrowserTab, target: Str, attribute: Str) -> F64 {
+  tab.attribute(target, attribute)?.to_float() else panic("{target} has no {attribute}")
+}
+
+fn line_from(tab: BrowserTab, words: Str) -> Line? {
+  line = css(".tie[data-name=\"{words}\"] .tie-thread")
+  if tab.count(line) == 0 { return none }
+  Line {
+    from: Spot { x: number(tab, line, "x1"), y: number(tab, line, "y1") },
+    to: Spot { x: number(tab, line, "x2"), y: number(tab, line, "y2") },
+  }
+}
+
+// A line of type is about an eighth taller than its size, and its middle is a third above its foot.
+fn names_shown(tab: BrowserTab) -> List<Name> {
+  tab.texts(css(".place-name")).map(words => {
+    text = css(".place-name", text: words)
+    size = number(tab, text, "font-size")
+    Name {
+      words,
+      middle: Spot { x: number(tab, text, "x"), y: number(tab, text, "y") - size / 3.0 },
+      width: number(tab, text, "textLength"),
+      height: 1.125 * size,
+      line: line_from(tab, words),
+    }
+  })
+}
+
+fn lands_shown(tab: BrowserTab) -> Map<Text, Set<Curve>> {
+  var shores = Map<Text, Set<Curve>>()
+  for land in 0..=visitor_land {
+    shape = css("[data-land='{land}']")
+    if tab.count(shape) == 0 { continue }
+    shores[name_of(land)] = curves_in(tab.attribute(shape, "d") else panic("it has no outline"))
+  }
+
+  shores
+}
+
+fn is_on(shore: Set<Curve>, spot: Spot) -> Bool { distance_inland(shore, spot) > 0.0 }
+
+fn Name.is_astray(self, lands: Map<Text, Set<Curve>>) -> Bool {
+  if is_on(lands[@words], @middle) { return false }
+  spots = List.filled_by(64, i => Spot {
+    x: @middle.x + @width * (F64(i % 16) - 7.5) / 16.0,
+    y: @middle.y + @height * (F64(i / 16) - 1.5) / 4.0,
+  })
+
+  4 * spots.count(spot => lands.any((land, shore) => land != @words and is_on(shore, spot))) > 64
+}
+
+fn Name.covers(self, spot: Spot, margin: F64) -> Bool {
+  (spot.x - @middle.x).abs() < @width / 2.0 + margin
+    and (spot.y - @middle.y).abs() < @height / 2.0 + margin
+}
+
+// The lands whose name is shown, and either isn't astray or has a line that ends on her own rust.
+fn rightly_named(tab: BrowserTab) -> List<Text> {
+  lands = lands_shown(tab)
+  names_shown(tab)
+    .filter(name => lands.has(name.words))
+    .filter(name => match name.line {
+      some(line) => name.covers(line.from, 5.0) and is_on(lands[name.words], line.to)
+      none => not name.is_astray(lands)
+    })
+    .map(name => name.words)
+}
+
+fn expect_rightly_named(tab: BrowserTab, lands: [Str]) {
+  named = rightly_named(tab)
+  expect lands.filter(land => not named.has(land)) == []
+}
+
+test "lands that meet aren't named on somebody else" {
+  set_time_limit(120s)
+  (address, one, other) = each(
+    ("/?scrape=1931-197-21&on=1975-07-03", "Antiquaysia", "Dripoli"),
+    ("/?scrape=12544-157-8&on=1991-01-18", "Dripoli", "Yourope"),
+  )
+  tab = open_tab(address)
+  expect tab.has_text(css(".headline"), "{one} meets {other}")
+  expect_rightly_named(tab, [one, other])
+}
+
+test "Yourope's name doesn't pass for that of New Champagne, who is just below her" {
+  expect_rightly_named(open_tab("/?scrape=1475-219-20&on=1958-03-03"), ["Yourope", "New Champagne"])
+}
+
+test "with no scrape, all fifteen lands are rightly named at Trolleynesia's debut" {
+  named = rightly_named(open_tab("/?on=1988-11-28"))
+  expect named.has("Trolleynesia") and named.size == 15
+}
