@@ -1,6 +1,7 @@
 // Page tests of who is who. They read the names, the lines and the lands as they're drawn.
 import test_tabs { BrowserTab, css, open_tab }
 import ./retreat { Curve, Spot, curves_in, distance_inland }
+import ./rules/calendar { day_of }
 import ./rules/logbook { name_of, visitor_land }
 
 with test_tabs
@@ -99,4 +100,20 @@ test "Yourope's name doesn't pass for that of New Champagne, who is just below h
 test "with no scrape, all fifteen lands are rightly named at Trolleynesia's debut" {
   named = rightly_named(open_tab("/?on=1988-11-28"))
   expect named.has("Trolleynesia") and named.size == 15
+}
+
+test "Tugoslavia is named on each day that she meets Yourope, though the ring has her middle" {
+  set_time_limit(120s)
+  tab = open_tab("/?scrape=13974-26-22")
+  for day in day_of(1992, 11, 28)..=day_of(1992, 12, 28) {
+    tab.type("Date", "{day}")
+    expect tab.has_text(css(".headline"), "Tugoslavia meets Yourope")
+    expect_rightly_named(tab, ["Tugoslavia", "Yourope"])
+  }
+}
+
+test "New Champagne is named when she meets Yourope, between the ring and the bow" {
+  tab = open_tab("/?scrape=809-211-29&on=1957-12-01")
+  expect tab.has_text(css(".headline"), "New Champagne meets Yourope")
+  expect_rightly_named(tab, ["New Champagne", "Yourope"])
 }
