@@ -1,8 +1,12 @@
 // Page tests of who is who. They read the names, the lines and the lands as they're drawn.
 import test_tabs { BrowserTab, css, open_tab }
 import ./retreat { Curve, Spot, curves_in, distance_inland }
-import ./rules/calendar { day_of }
-import ./rules/logbook { name_of, visitor_land }
+import ./rules/calendar { Day, day_of, last_day }
+import ./rules/grain { scatter }
+import ./rules/links { write_scrape }
+import ./rules/logbook { Scrape, logged_damage, name_of, visitor_land }
+import ./rules/plating { column_of, row_of, steel_at }
+import ./rules/voyage { Voyage }
 
 with test_tabs
 
@@ -66,9 +70,8 @@ fn Name.covers(self, spot: Spot, margin: F64) -> Bool {
 }
 
 // The lands whose name is shown, and either isn't astray or has a line that ends on her own rust.
-fn rightly_named(tab: BrowserTab) -> List<Text> {
-  lands = lands_shown(tab)
-  names_shown(tab)
+fn rightly_named(names: [Name], lands: Map<Text, Set<Curve>>) -> List<Text> {
+  names
     .filter(name => lands.has(name.words))
     .filter(name => match name.line {
       some(line) => name.covers(line.from, 5.0) and is_on(lands[name.words], line.to)
@@ -78,7 +81,7 @@ fn rightly_named(tab: BrowserTab) -> List<Text> {
 }
 
 fn expect_rightly_named(tab: BrowserTab, lands: [Str]) {
-  named = rightly_named(tab)
+  named = rightly_named(names_shown(tab), lands_shown(tab))
   expect lands.filter(land => not named.has(land)) == []
 }
 
@@ -98,7 +101,8 @@ test "Yourope's name doesn't pass for that of New Champagne, who is just below h
 }
 
 test "with no scrape, all fifteen lands are rightly named at Trolleynesia's debut" {
-  named = rightly_named(open_tab("/?on=1988-11-28"))
+  tab = open_tab("/?on=1988-11-28")
+  named = rightly_named(names_shown(tab), lands_shown(tab))
   expect named.has("Trolleynesia") and named.size == 15
 }
 
@@ -116,4 +120,62 @@ test "New Champagne is named when she meets Yourope, between the ring and the bo
   tab = open_tab("/?scrape=809-211-29&on=1957-12-01")
   expect tab.has_text(css(".headline"), "New Champagne meets Yourope")
   expect_rightly_named(tab, ["New Champagne", "Yourope"])
+}
+
+fn Line.crosses(self, name: Name) -> Bool {
+  List.filled_by(101, step => F64(step) / 100.0).any(along => {
+    (x, y) = (@from.x + along * (@to.x - @from.x), @from.y + along * (@to.y - @from.y))
+    name.covers(Spot { x, y }, 0.0)
+  })
+}
+
+fn faults_on(tab: BrowserTab, day: Day) -> List<Text> {
+  tab.type("Date", "{day}")
+  (names, lands) = (names_shown(tab), lands_shown(tab))
+  named = rightly_named(names, lands)
+  var faults = lands.keys().filter(land => not named.has(land)).map(land => "who is {land}?")
+  for name in names {
+    line = name.line else continue
+    faults.append(
+      names.filter(other => line.crosses(other)).map(other => "{other.words} is crossed")
+    )
+  }
+
+  faults.map(fault => "{tab.address()} on day {day}: {fault}")
+}
+
+test "with no scrape, every land is rightly named at each act, and no line crosses a name" {
+  set_time_limit(5m)
+  tab = open_tab("/")
+  expect Voyage().acts.flat_map(act => faults_on(tab, act.day)) == []
+}
+
+test "so it is when a scrape crowds any land, from before her birth or after it" {
+  set_time_limit(5m)
+  land = each(0..visitor_land)
+  birth = logged_damage[land]
+  (column, row) = (column_of(birth.cells[0]), row_of(birth.cells[0]))
+  spots = List
+    .filled_by(20, i => (scatter(land, i) % 25 - 12, scatter(i, land) % 25 - 12))
+    .filter_map(((across, down)) => steel_at(column + across, row + down))
+  logged = Voyage()
+  var faults = List<Text>()
+  for (cell, day) in [(spots[0], birth.day / 3), (spots[1], birth.day + 200)] {
+    scrape = Scrape { day, cell }
+    tab = open_tab("/?scrape={write_scrape(scrape)}")
+
+    // The ring is what leaves least room, so these are the acts that put it nearest to her.
+    acts = logged.with_scrape(scrape).acts.filter(
+      act => act.feat is :debut(star) | :in_vain(star, _, _)
+          and (star == land or star == visitor_land)
+        or act.feat is :touch(border) and border.other_land == visitor_land
+    )
+    for shown in acts.map(act => act.day) + [(day + last_day) / 2, last_day] {
+      faults.append(faults_on(tab, shown))
+    }
+
+    tab.close()
+  }
+
+  expect faults == []
 }
