@@ -60,10 +60,20 @@ It's written in Stet, whose pages are experimental. It has only been tried in Ch
   headline. It follows them at your zoom, and stays where you move it until the date changes.
 - Each logged land has one of three shades of rust, for good, and Yourope is gold. With no scrape,
   lands that ever touch have different shades. A scrape moves borders, but recolours nothing.
-- A name that has no room on the hull is left off. One that's in the headline may hang over the edge.
 - The painters fade while they're in front of the ring of lights.
 - Play gives each act about three seconds, however few days it has.
 - The log has room for its longest entries, so the ship never covers it and the slider stays put.
+
+## Names
+
+- Every land is named, and so is every place in the headline. Any other cape or sea is left off if
+  it has no room. A land gives up its name to the plaque while you point at her.
+- A land's name is astray if its middle is off her own rust, and more than a quarter of it lies on
+  other lands. One that would be astray, or has no room beside her, is moved, and tied to the middle
+  of her rust by a thin line. So is one that's within a foot of being astray. It needs no line if
+  the move puts it on her own rust.
+- A line may cross the ring, but no name. Names keep off the ring, the scratches and one another.
+- A name that's in the headline may hang over the edge. So may a land's, as a last resort.
 
 ## The bill and the conquests
 
@@ -87,8 +97,8 @@ ground counts as paint, and scratches count for nothing. Neither shows before yo
   off, keeps its setting as the date moves, and goes off when you take the scrape back.
 - Each logged land is always hatched in the same way. Victims whose ground is within six feet
   differ in colour, and if it touches, in their strokes too.
-- A victim's ground is labelled where that hides no coast, ring, scratch or name, and moves no name.
-  The label lies on some of that ground, on no other victim's, and leaves half of it in view.
+- A victim's ground is labelled where that hides no coast, ring, scratch, name or line, and moves no
+  name. The label lies on some of that ground, on no other victim's, and leaves half of it in view.
 - Turning the switch on brings Yourope, if she has any rust, into a phone's picture, until the next
   act turns it. In dry dock she has it until the date changes, and then the painters have it back.
   Turning it off moves nothing.
@@ -129,7 +139,7 @@ a poster is drawn from. These things are only tested, for every rule below:
 | Rust grows only from logged damage | Each rusty cell leads back, through older rust beside it or under the paint, to the place and day of the damage that the poster blames (`hull.stet`, `voyage.stet`). The only damage is the log's and your scrape, which falls on its spot and runs on for three feet at most (`logbook.stet`). | Rust spreads at all, and blisters back. The right words of the log are shown for a land. |
 | Rust retreats only under paint | A rusty cell stays rusty, and in the same land, until the painters reach it (`hull.stet`), which they do only in dry dock (`docks.stet`). Between a rusty cell and a painted one, the shore never draws back unless the painters come within a foot (`coast.stet`). | The curves drawn along those shores enclose just the rusty cells, and no stretch retreats (see below). |
 | A scratch is only where damage fell, and goes only under paint | A cell is scratched exactly when damage that founds nothing has fallen on it, and the painters haven't covered it since (`hull.stet`, `voyage.stet`). | A scratch stands out from each shade and from gold, a phone shows it, and no name lies on it. |
-| Every headline describes something visible | The act on a poster is true of the hull that day (see below). | No scenery hides the middle of the ring. A place in the headline is named on the hull (but see bug 3 in REVIEWS.md). |
+| Every headline describes something visible | The act on a poster is true of the hull that day (see below). | No scenery hides the middle of the ring. |
 | Next act goes to the next act, and doesn't repeat a rank | It never bills the same land at the same rank twice running. On every day but the last, it moves the date to or past the opening of a later act. Any act that it skips altogether would have repeated that rank on one of its days (`running_order.stet`). | The poster that it stops on still shows the act (but see bug 1 in REVIEWS.md). Previous act retraces its stops. |
 | The bill balances | Each foot that differs from the unscraped hull of that day is counted once, on the line that names it. Yourope's total is her area, and the tallies differ by Discovered plus Let loose minus Spared. Each victim has one line, in order, and is wiped off the map exactly when it has no rust. There's nothing to pay exactly when no foot differs (`damages.stet`, `voyage.stet`). | The order of the other lines, and that empty ones are left out. |
 | The hatching, the plaque and the bill agree | A foot is seized from a land exactly when it's Yourope's and would have been that land's, and that land's line counts those feet (`damages.stet`). Only Yourope's own feet get "But for you" on the plaque, and all of them do (`enquiries.stet`). | The hatching encloses the middles of just the seized feet, on three posters. The plaque names the right land. |
@@ -146,6 +156,7 @@ The rest of the rules have no proof.
 | Rule | Tested |
 |-|-|
 | A date always shows the same coastlines | The page draws the same coast on coming back to a date, and after a reload or an earlier scrape. A poster is worked out from nothing but the date and the scrape. |
+| Every place in the headline is named, and no land's name is astray without a line | The names, lines and shores are read from the page, at each act with no scrape, and under 34 scrapes that crowd each land in turn. Every land is rightly named, and no line crosses a name. A cape or sea in the headline is named at each act, under 24 scrapes round the hull's edge. |
 | Your empire is announced when it comes | Under thirty scrapes, no poster shows an empire that hasn't been billed. None of them is the exception above. |
 | A scrape cancels no debut or drowning by taking its day | With a scrape on each of those twenty days, at three places, the act is on the next day's poster. Under a direct hit, the rest of the programme is as with no scrape. Stepping and Play show both acts. |
 | A phone keeps the painters in view | Both men and the brush are in the frame at 390 by 800, when dragging, stepping, playing and zoomed in. |

@@ -1,8 +1,11 @@
-// Fits place names on to the hull, clear of the ring and of any scratch. A name that has no room is
-// left off, unless it's in the headline, and then it may hang over the edge.
+// Fits place names on to the hull, clear of the ring and of any scratch. A land's name that has no
+// room beside her, or would be astray there, is tied to her by a line. A cape's or a sea's is left
+// off, unless it's in the headline. A name that's in the headline may hang over the edge, and so
+// may a land's as a last resort.
 import ./chart { Chart }
 import ./coast { Point, centre_of, units_a_cell }
 import ./headlines { headline_for }
+import ./hull { Land }
 import ./place_names { without_article }
 import ./logbook { name_of, visitor_land }
 import ./places { Place, PlaceKind, capes_and_seas, capitals, limelight, small_area }
@@ -12,17 +15,48 @@ import ./voyage { Poster }
 pub const ring_radius = 54
 const ring_clearance = 80
 const scratch_size = 24
+const rigging_height = 180
 
-pub data Label { key name: Text, kind: PlaceKind, size: Int, pin: Point, box: Rectangle }
+// How far from its place a tied name may be. The longest gets it past the ring from any side.
+const tie_gaps = [26, 56, 86, 126, 176, 236]
+
+pub data Label { key name: Text, kind: PlaceKind, size: Int, pin: Point, box: Rectangle, tie: Tie? }
 pub data Rectangle { centre: Point, width: Int, height: Int }
 
+// A line from the edge of a name to its place.
+pub data Tie { from: Point, to: Point }
+
 // A name that's waiting for room, which has to keep `clearance` from the place itself.
-data Request { place: Place, size: Int, clearance: Int }
+data Request { place: Place, size: Int, clearance: Int, is_billed: Bool, was_shut_in: Bool = false }
 
 pub fn Rectangle.overlaps(self, other: Rectangle) -> Bool {
   2 * (@centre.x - other.centre.x).abs() < @width + other.width
     and 2 * (@centre.y - other.centre.y).abs() < @height + other.height
 }
+
+fn Tie.new(box: Rectangle, to: Point) -> Tie {
+  x = to.x.clamp(box.centre.x - box.width / 2, box.centre.x + box.width / 2)
+  y = to.y.clamp(box.centre.y - box.height / 2, box.centre.y + box.height / 2)
+  Tie { from: Point { x, y }, to }
+}
+
+fn Tie.span(self) -> Int { (@to.x - @from.x).abs() + (@to.y - @from.y).abs() }
+
+// They're apart if either lies wholly to one side of the other. The line's ink is six units wide.
+fn Tie.crosses(self, box: Rectangle) -> Bool {
+  (across, down) = (@to.x - @from.x, @to.y - @from.y)
+  (x, y) = (@from.x + @to.x - 2 * box.centre.x, @from.y + @to.y - 2 * box.centre.y)
+  (width, height) = (box.width + 6, box.height + 6)
+  x.abs() < width + across.abs()
+    and y.abs() < height + down.abs()
+    and (x * down - y * across).abs() < width * down.abs() + height * across.abs()
+}
+
+pub fn Label.is_in_the_way_of(self, box: Rectangle) -> Bool {
+  @box.overlaps(box) or pin_box(@pin).overlaps(box) or (@tie is some(tie) and tie.crosses(box))
+}
+
+fn Label.is_crossed_by(self, tie: Tie) -> Bool { tie.crosses(@box) or tie.crosses(pin_box(@pin)) }
 
 pub fn pin_box(pin: Point) -> Rectangle { Rectangle { centre: pin, width: 12, height: 12 } }
 
@@ -42,20 +76,29 @@ pub fn keep_clear(poster: Poster) -> List<Rectangle> {
 }
 
 pub fn labels(poster: Poster) -> List<Label> {
-  var placed = List<Label>(), taken = keep_clear(poster)
-  for request in requests(poster) {
-    Place { name, kind, cell } = request.place
-    pin = pin_box(centre_of(cell))
-    if kind is not :land and placed.any(label => label.box.overlaps(pin)) { continue }
+  var taken = keep_clear(poster), queue = requests(poster)
+  loop {
+    placed = fit(queue, poster.chart, taken)
 
-    may_overhang = is_billed(request.place, poster)
-    free = request.berths()
-      .filter(berth => is_on_hull(berth) or (may_overhang and is_in_picture(berth)))
-      .filter(berth => not taken.any(other => other.overlaps(berth)))
-    box = free.min_by(berth => (not is_on_hull(berth), trespass(berth, poster.chart, cell)))
-      else continue
-    placed.push(Label { name, kind, size: request.size, pin: pin.centre, box })
-    taken.extend([box, pin])
+    // No line can reach a place that other names have shut in. So it jumps the queue, just once,
+    // and nothing may be written on the spot where its line would end.
+    position = queue.find_where(
+      request => request.must_be_named()
+        and not request.was_shut_in
+        and not placed.any(label => label.name == request.place.name)
+    ) else return placed
+    jumper = Request { ..queue.remove(position), was_shut_in: true }
+    taken.push(pin_box(centre_of(jumper.place.cell)))
+    queue.insert(0, jumper)
+  }
+}
+
+fn fit(wanted: [Request], chart: Chart, taken: [Rectangle]) -> List<Label> {
+  var placed = List<Label>()
+  for request in wanted {
+    label =
+      request.beside(chart, taken, placed) else request.tied(chart, taken, placed) else continue
+    placed.push(label)
   }
 
   placed
@@ -63,6 +106,7 @@ pub fn labels(poster: Poster) -> List<Label> {
 
 // Whatever the headline names has first pick, and then the visitor's land.
 fn requests(poster: Poster) -> List<Request> {
+  news = headline_for(poster.headliner).news
   var wanted = List<Request>()
   for land, cell in capitals(poster.chart) {
     area = poster.chart.area(land)
@@ -71,33 +115,75 @@ fn requests(poster: Poster) -> List<Request> {
       place: Place { name: name_of(land), kind: :land, cell },
       size: max(21, 14 + span / 2),
       clearance: if area < small_area { 14 + 6 * span } else { 0 },
+      is_billed: news.contains(name_of(land)),
     })
   }
 
   for place in capes_and_seas(poster) {
-    wanted.push(Request { place, size: 23, clearance: if place.kind is :sea { 26 } else { 16 } })
+    wanted.push(Request {
+      place,
+      size: 23,
+      clearance: if place.kind is :sea { 26 } else { 16 },
+      is_billed: news.contains(without_article(place.name)),
+    })
   }
 
-  wanted.sorted_by(
-    request => (not is_billed(request.place, poster), request.place.name != name_of(visitor_land))
-  )
+  wanted.sorted_by(request => (not request.is_billed, request.place.name != name_of(visitor_land)))
 }
 
-fn is_billed(place: Place, poster: Poster) -> Bool {
-  headline_for(poster.headliner).news.contains(without_article(place.name))
-}
+fn Request.must_be_named(self) -> Bool { @is_billed or @place.kind is :land }
 
-// The places to try, with the nearest first.
-fn Request.berths(self) -> List<Rectangle> {
+// The name on or beside its place, with no line.
+fn Request.beside(self, chart: Chart, taken: [Rectangle], placed: [Label]) -> Label? {
   at = centre_of(@place.cell)
+  if @place.kind is not :land and placed.any(label => label.box.overlaps(pin_box(at))) {
+    return none
+  }
 
-  // Lands are in capitals, and the rest are in a narrow italic. The view fits the text to this
-  // width.
+  var berths = @berths([@clearance, max(@clearance, ring_clearance) + 6])
+  if @clearance == 0 { berths.insert(0, @box_at(at)) }
+  box = try berths
+    .filter(berth => is_on_hull(berth) or (@is_billed and is_in_picture(berth)))
+    .filter(berth => is_free(berth, taken, placed))
+    .min_by(berth => (not is_on_hull(berth), trespass(berth, chart, @place.cell)))
+  if @place.kind is :land and may_be_astray(box, chart, @place.cell) { return none }
+  @label(box, none)
+}
+
+// The name at the end of a line, which is short unless a longer one gets it off other lands.
+fn Request.tied(self, chart: Chart, taken: [Rectangle], placed: [Label]) -> Label? {
+  if not @must_be_named() { return none }
+  at = centre_of(@place.cell)
+  box = try @berths(tie_gaps.map(gap => max(gap, @clearance)))
+    .filter(berth => is_on_hull(berth) or ((@is_billed or @was_shut_in) and is_in_picture(berth)))
+    .filter(berth => is_free(berth, taken, placed))
+    .filter(berth => not placed.any(label => label.is_crossed_by(Tie(berth, at))))
+    .min_by(
+      berth => (
+        not (@is_billed or is_on_hull(berth)),
+        Tie(berth, at).span() + percent_abroad(berth, chart, @place.cell),
+      )
+    )
+  if @place.kind is :land and is_at_home(box, chart, @place.cell) { return @label(box, none) }
+  @label(box, Tie(box, at))
+}
+
+fn Request.label(self, box: Rectangle, tie: Tie?) -> Label {
+  Label { name: @place.name, kind: @place.kind, size: @size, pin: centre_of(@place.cell), box, tie }
+}
+
+// Lands are in capitals, and the rest are in a narrow italic. The view fits the text to this width.
+fn Request.box_at(self, centre: Point) -> Rectangle {
   width = @place.name.size * @size * (if @place.kind is :land { 72 } else { 50 }) / 100
-  height = @size + 6
+  Rectangle { centre, width, height: @size + 6 }
+}
+
+// The places to try, all round the place at each of these distances.
+fn Request.berths(self, gaps: [Int]) -> List<Rectangle> {
+  at = centre_of(@place.cell)
+  Rectangle { width, height, .. } = @box_at(at)
   var berths = List<Rectangle>()
-  if @clearance == 0 { berths.push(Rectangle { centre: at, width, height }) }
-  for gap in [@clearance, max(@clearance, ring_clearance) + 6] {
+  for gap in gaps {
     for (across, down) in [(0, 1), (0, -1), (1, 0), (-1, 0), (-1, 1), (1, 1), (-1, -1), (1, -1)] {
       centre = Point { x: at.x + across * (gap + width / 2), y: at.y + down * (gap + height / 2) }
       berths.push(Rectangle { centre, width, height })
@@ -105,6 +191,11 @@ fn Request.berths(self) -> List<Rectangle> {
   }
 
   berths
+}
+
+fn is_free(berth: Rectangle, taken: [Rectangle], placed: [Label]) -> Bool {
+  not taken.any(other => other.overlaps(berth))
+    and not placed.any(label => label.is_in_the_way_of(berth))
 }
 
 // The steel under a corner, the middle of an edge or the centre, as the two signs choose.
@@ -120,7 +211,7 @@ fn is_on_hull(berth: Rectangle) -> Bool {
 // The picture has room in the rigging, but little past the ends of the ship or under her keel.
 fn is_in_picture(berth: Rectangle) -> Bool {
   berth.width / 2 <= berth.centre.x <= columns * units_a_cell - berth.width / 2
-    and berth.centre.y <= rows * units_a_cell
+    and -rigging_height <= berth.centre.y <= rows * units_a_cell
 }
 
 // A name that lies on someone else's land would seem to be theirs. An inland sea's has no choice.
@@ -130,5 +221,42 @@ fn trespass(berth: Rectangle, chart: Chart, home: Cell) -> Int {
     across => berth.steel_under(across, 0) is some(cell)
       and chart.land_at(cell) is some(land)
       and land != chart.land_at(home)
+  )
+}
+
+// A name is astray if its middle is off her own rust, and more than a quarter of it lies on other
+// lands. A shore may be drawn anywhere between two feet, so a spot that's in doubt counts as
+// theirs.
+fn may_be_astray(berth: Rectangle, chart: Chart, home: Cell) -> Bool {
+  not is_at_home(berth, chart, home) and percent_abroad(berth, chart, home) > 25
+}
+
+fn is_at_home(berth: Rectangle, chart: Chart, home: Cell) -> Bool {
+  lands_round(berth.centre, chart).all(land => land == chart.land_at(home))
+}
+
+// How many of a hundred spots, spread evenly over the name, may be on another land.
+fn percent_abroad(berth: Rectangle, chart: Chart, home: Cell) -> Int {
+  var count = 0
+  for down in -2..=2 {
+    for across in -19..=19 by 2 {
+      x = berth.centre.x + across * berth.width / 40
+      y = berth.centre.y + down * berth.height / 5
+      if lands_round(Point { x, y }, chart)
+          .any(land => land is not none and land != chart.land_at(home)) {
+        count += 1
+      }
+    }
+  }
+
+  count
+}
+
+// Whose are the four feet that a spot lies between. At the very middle of a foot, all are that one.
+fn lands_round(spot: Point, chart: Chart) -> List<Land?> {
+  (left, right) = (spot.x.floor_div(units_a_cell), spot.x.ceil_div(units_a_cell))
+  (top, bottom) = (spot.y.floor_div(units_a_cell), spot.y.ceil_div(units_a_cell))
+  [(left, top), (right, top), (left, bottom), (right, bottom)].map(
+    ((column, row)) => chart.land_at(try steel_at(column, row))
   )
 }

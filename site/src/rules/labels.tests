@@ -1,5 +1,6 @@
 import ./logbook { Scrape }
 import ./plating { cell_at }
+import ./sketches { block, sketch }
 import ./voyage { Voyage }
 
 fn expect_named(voyage: Voyage) {
@@ -62,4 +63,53 @@ test "a name keeps off a scratch, even one at the very middle of its land" {
       expect_named(voyage)
     }
   }
+}
+
+test "a land that's buried under another's name, or shut in by names, is still named" {
+  logged = Voyage()
+  (scrape_day, column, row, day, name) = each(
+    (1636, 49, 12, 3222, "Ladelaide"),
+    (7246, 26, 11, 10_052, "Tugoslavia"),
+    (438, 227, 13, 2512, "Yourope"),
+    (262, 1, 16, 7930, "Tugoslavia"),
+    (3882, 163, 10, 8283, "Dripoli"),
+    (11_556, 27, 14, 13_779, "Hispannerola"),
+    (3126, 38, 68, 7539, "Buoyhemia"),
+    (2485, 203, 16, 12_384, "Sri Anchor"),
+  )
+  voyage = logged.with_scrape(Scrape { day: scrape_day, cell: cell_at(column, row) })
+  poster = voyage.poster_on(day)
+  named = labels(poster).map(label => label.name)
+  expect named.has(name) and poster.chart.lands().all(land => named.has(name_of(land)))
+}
+
+test "a cape that has no room beside it is tied if it's in the headline, and else left off" {
+  (chart, tip) = (sketch([block(100, 30, 21, 6)]), cell_at(120, 32))
+  crowd = Rectangle { centre: centre_of(tip), width: 220, height: 220 }
+  place = Place { name: "Moot Point", kind: :cape, cell: tip }
+  request = Request { place, size: 23, clearance: 16, is_billed: true }
+  placed = fit([request], chart, [crowd])
+  expect placed.map(label => label.tie?.to) == [centre_of(tip)]
+    and not placed[0].box.overlaps(crowd)
+  expect fit([Request { ..request, is_billed: false }], chart, [crowd]) == []
+}
+
+type Coordinate = Int where -40 <= it <= 40
+
+test "a line crosses a box if any point of it is inside, and not if all are well clear" (
+  from: (Coordinate, Coordinate),
+  to: (Coordinate, Coordinate),
+) {
+  if from == to { return }
+  tie = Tie { from: Point { x: from.0, y: from.1 }, to: Point { x: to.0, y: to.1 } }
+  box = Rectangle { centre: Point { x: 5, y: -3 }, width: 30, height: 12 }
+  nearest = List
+      .filled_by(101, step => {
+        (x, y) = (100 * from.0 + step * (to.0 - from.0), 100 * from.1 + step * (to.1 - from.1))
+        max((x - 500).abs() - 1500, (y + 300).abs() - 600)
+      })
+      .min()
+    else panic("a line has points")
+  if nearest <= 200 { expect tie.crosses(box) }
+  if nearest >= 400 { expect not tie.crosses(box) }
 }

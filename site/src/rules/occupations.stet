@@ -4,7 +4,7 @@ import ./chart { Chart }
 import ./coast { centre_of, units_a_cell }
 import ./damages { Bill }
 import ./hull { Land }
-import ./labels { Label, Rectangle, keep_clear, pin_box }
+import ./labels { Label, Rectangle, keep_clear }
 import ./logbook { name_of, visitor_land }
 import ./places { most_central }
 import ./plating { Cell, column_of, columns, distance_squared, row_of, steel_at }
@@ -26,9 +26,9 @@ pub fn occupations(poster: Poster, bill: Bill, names: [Label]) -> List<Occupatio
   }
 
   var placed = List<Occupation>()
-  var taken = keep_clear(poster) + names.flat_map(name => [name.box, pin_box(name.pin)])
+  var taken = keep_clear(poster)
   for seizure in bill.seizures {
-    box = find_room(poster.chart, bill, seizure.victim, grounds[seizure.victim], taken)
+    box = find_room(poster.chart, bill, seizure.victim, grounds[seizure.victim], taken, names)
       else continue
     placed.push(Occupation { victim: seizure.victim, box })
     taken.push(box)
@@ -45,6 +45,7 @@ fn find_room(
   victim: Land,
   ground: [Cell],
   taken: [Rectangle],
+  names: [Label],
 ) -> Rectangle? {
   letters = max(first_line.size, name_of(victim).size)
   columns_beside = (letters * letter_width).ceil_div(2 * units_a_cell)
@@ -66,6 +67,7 @@ fn find_room(
       }
 
       if taken.any(other => other.overlaps(box)) { continue }
+      if names.any(name => name.is_in_the_way_of(box)) { continue }
       (best, nearest) = (box, distance_squared(cell, middle))
     }
   }

@@ -1,4 +1,5 @@
 import ./calendar { day_of, last_day }
+import ./coast { Point }
 import ./docks { dock_days }
 import ./grain { scatter }
 import ./labels { labels, ring_radius }
@@ -48,4 +49,21 @@ test "a label is on its own victim's ground, and hides no coast, ring, scratch o
   }
 
   expect seen > 100
+}
+
+test "a label keeps off the line that ties a name to its land" {
+  logged = Voyage()
+  poster = logged.with_scrape(Scrape { day: 8166, cell: cell_at(187, 32) }).poster_on(10_790)
+  (bill, names) = (poster.bill(logged) else panic("there's no bill"), labels(poster))
+  untied = names.map(name => Label { ..name, tie: none })
+  expect occupations(poster, bill, untied).any(label => is_on_a_line(label, names))
+  expect not occupations(poster, bill, names).any(label => is_on_a_line(label, names))
+}
+
+fn is_on_a_line(label: Occupation, names: [Label]) -> Bool {
+  names.filter_map(name => name.tie).any(tie => List.filled_by(51, step => step).any(step => {
+    x = tie.from.x + (tie.to.x - tie.from.x) * step / 50
+    y = tie.from.y + (tie.to.y - tie.from.y) * step / 50
+    label.box.overlaps(Rectangle { centre: Point { x, y }, width: 4, height: 4 })
+  }))
 }

@@ -12,6 +12,8 @@
 .sea-name { fill: #b8f0ea; stroke: #0c222b; font-style: italic }
 .occupied-name { fill: var(--ink); stroke: var(--gold); stroke-width: 8; font-style: italic }
 .pin { fill: #fff3d6; stroke: var(--ink); stroke-width: 2.5 }
+.tie-edge { stroke: #3a1408; stroke-width: 5.5 }
+.tie-thread { stroke: #fff3d6; stroke-width: 2.5 }
 
 .ring { fill: none }
 .glow { stroke: #fff3b0; stroke-width: 20; stroke-dasharray: 4 15.9 }

@@ -1,9 +1,19 @@
 // What is drawn over the map: place names, scratches, and the ring of lights round the current act.
 import ../rules/coast { Point, centre_of }
-import ../rules/labels { Label, ring_radius }
+import ../rules/labels { Label, Tie, ring_radius }
 import ../rules/logbook { name_of }
 import ../rules/occupations { Occupation, first_line, letter_width }
 import ../rules/plating { Cell }
+
+pub view Ties(labels: [Label]) {
+  for label in labels {
+    Tie { from, to } = label.tie else continue
+    <g class="tie" data-name={label.name}>
+      <line class="tie-edge" x1={from.x} y1={from.y} x2={to.x} y2={to.y}/>
+      <line class="tie-thread" x1={from.x} y1={from.y} x2={to.x} y2={to.y}/>
+    </g>
+  }
+}
 
 pub view PlaceNames(labels: [Label]) {
   for label in labels {

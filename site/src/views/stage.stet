@@ -13,7 +13,7 @@ import ../rules/plating { Cell, cell_at, column_of, row_of, steel_at }
 import ../rules/voyage { Poster }
 import ../state
 import ./annotations {
-  OccupiedNames, PlaceNames, Reticle, RingOfLights, SceneOfIncident, Scratches,
+  OccupiedNames, PlaceNames, Reticle, RingOfLights, SceneOfIncident, Scratches, Ties,
 }
 import ./camera { Camera }
 import ./scenery { DryDock, Upperworks, Wave, painters_at }
@@ -163,6 +163,9 @@ view Ship(pointed_land: Land?) {
     []
   }
 
+  // The land that's pointed at gives up its name to the plaque, which leaves room for the cross.
+  live shown_names = @names.filter(label => label.name != pointed_land.map(name_of))
+
   if @painted is none { <Wave row={:back} day={state.day}/> }
   <Upperworks/>
   <World chart={state.poster.chart} starring={@starring} conquests={state.conquests}/>
@@ -173,14 +176,14 @@ view Ship(pointed_land: Land?) {
     <Wave row={:front} day={state.day}/>
   }
   if @light is :ring(cell) { <RingOfLights cell={cell}/> }
+  <Ties labels={@shown_names}/>
 
   // A long scratch runs out past the ring's rim, and one at the hull's edge mustn't be clipped.
   <Scratches cells={state.poster.chart.scratches()}/>
 
   <OccupiedNames occupations={@occupied}/>
 
-  // The land that's pointed at gives up its name to the plaque, which leaves room for the cross.
-  <PlaceNames labels={@names.filter(label => label.name != pointed_land.map(name_of))}/>
+  <PlaceNames labels={@shown_names}/>
   if pointed_land is some(land) {
     <SceneOfIncident cells={state.poster.damage_behind(land).cells}/>
   }
