@@ -63,6 +63,7 @@ pub fn step_forward(voyage: Voyage, day: Day) -> Day? {
   }
 
   claim if result is some(reached) { skips_only_repeats(voyage, day, reached) }
+  claim if result is some(reached) { is_worth_stopping_on(voyage, reached) }
 
   var stop = try next_stop(voyage.acts, day)
   while bills_same_rank(voyage, day, stop) {
@@ -91,9 +92,58 @@ spec fn skips_only_repeats(voyage: Voyage, from: Day, to: Day) -> Bool {
   }
 }
 
+// Whether the day's headline is this act's. A promotion may have gone on to a higher rank.
+spec fn is_on_the_poster(voyage: Voyage, number: Int, day: Day) -> Bool {
+  is_showing(voyage.acts, number, day)
+    and voyage.poster_on(day) returns _
+    and (voyage.poster_on(day).headliner == voyage.acts[number].feat
+      or (voyage.acts[number].feat is :promotion(booked, _)
+        and voyage.poster_on(day).headliner is :promotion(land, _)
+        and land == booked))
+}
+
+// If the act that's booked for this day is ever on the poster, it's on this day's.
+spec fn is_worth_stopping_on(voyage: Voyage, stop: Day) -> Bool {
+  every number in 0..voyage.acts.size {
+    every day: Day {
+      if is_showing(voyage.acts, number, stop) and is_on_the_poster(voyage, number, day) {
+        is_on_the_poster(voyage, number, stop)
+      }
+    }
+  }
+}
+
 pub fn step_back(voyage: Voyage, day: Day) -> Day? {
+  claim if result is some(reached) { reached < day and is_worth_stopping_on(voyage, reached) }
+
+  // An act that's on a poster in between is on one at either end, or repeats the rank there.
+  claim every number in 0..voyage.acts.size {
+    every between in (result else 0)..day {
+      if is_on_the_poster(voyage, number, between) {
+        is_on_the_poster(voyage, number, day)
+          or (result is some(reached) and is_on_the_poster(voyage, number, reached))
+          or repeats(voyage, number, day)
+          or (result is some(reached) and repeats(voyage, number, reached))
+      }
+    }
+  }
+
   stop = try previous_stop(voyage.acts, first_billed(voyage, day))
   first_billed(voyage, stop)
+}
+
+// Whether, on one of its days, this act bills the land and the rank that are billed on `day`.
+spec fn repeats(voyage: Voyage, number: Int, day: Day) -> Bool {
+  any other_day: Day {
+    is_showing(voyage.acts, number, other_day) and has_same_rank(voyage, day, other_day)
+  }
+}
+
+spec fn has_same_rank(voyage: Voyage, day: Day, other_day: Day) -> Bool {
+  voyage.poster_on(day) returns _
+    and voyage.poster_on(other_day) returns _
+    and voyage.poster_on(day).headliner is :promotion(land, rank)
+    and voyage.poster_on(other_day).headliner == :promotion(land, rank)
 }
 
 // Goes back over any stops that bill the same land at the same rank as this day does.

@@ -1,4 +1,5 @@
 import ./calendar { day_of }
+import ./docks { days_in_dock, dock_days }
 import ./grain { scatter }
 import ./headlines { headline_for }
 import ./logbook { Scrape }
@@ -74,4 +75,42 @@ test "whether the next act is a repeat goes by the headline on the day that's sh
     == "Yourope is now a continent"
   expect step_forward(voyage, day_of(1960, 12, 17)).map(day => news_on(voyage, day))
     == "Yourope dives to the keel"
+}
+
+test "stepping through a dry dock shows each headline that's new on any of its days" {
+  set_time_limit(5m)
+  logged = Voyage()
+  var moved = 0
+  for trial in 0..24 {
+    (first, column) = (dock_days[trial % 3], 30 + scatter(trial, 7) % 175)
+
+    // The painters reach the scrape within a month, and end its act early.
+    day = max(first, first + column / 3 - 1 - scatter(trial, 8) % 30)
+    voyage = logged.with_scrape(Scrape { day, cell: cell_at(column, 9 + scatter(trial, 9) % 60) })
+    last = first + days_in_dock
+    billed = Set.of(List.filled_by(days_in_dock, days => news_on(voyage, first + days))).keys()
+    var stops = List<Day>(), at = first - 1
+    while step_forward(voyage, at) is some(stop) and stop < last {
+      stops.push(stop)
+      at = stop
+    }
+
+    expect Set.of(stops.map(stop => news_on(voyage, stop))).keys() == billed
+    for i in 1..stops.size { expect step_back(voyage, stops[i]) == stops[i - 1] }
+    expect step_back(voyage, last) == at
+
+    // A later day of the drowning leads back to the scrape's act, if that came between.
+    if day > first and news_on(voyage, last - 1) == billed[0] {
+      expect step_back(voyage, last - 1) == at
+    }
+
+    // Only a stop that wouldn't show its act is moved.
+    for planned in best_days(voyage.acts).filter(planned => first <= planned < last) {
+      shows_act = news_on(voyage, planned) == news_on(voyage, opening_day(voyage.acts, planned))
+      expect stops.has(planned) == shows_act
+      if not shows_act { moved += 1 }
+    }
+  }
+
+  expect moved > 5
 }
