@@ -53,6 +53,9 @@ It's written in Stet, whose pages are experimental. It has only been tried in Ch
 - A headline that gives a rank follows its land up the ranks, from the very day of each step.
   Stepping passes over an act that would only repeat the rank that's on the poster. A rank may be
   billed again after other acts, and stepping may show "Held over" twice running.
+- Stepping stops halfway through an act's days, or 60 days in if that's sooner. An act can leave the
+  poster early, as when it's painted over, and if it has gone by then, the stop is on its first day.
+  From any day after it has gone, Previous act goes back to it.
 - An inland sea is blamed on the land that had most of its shore when it was named, and is billed
   only while that land is still on its shore. A billed sea may be so small that its coast's ink
   nearly fills it.
@@ -61,7 +64,8 @@ It's written in Stet, whose pages are experimental. It has only been tried in Ch
 - Each logged land has one of three shades of rust, for good, and Yourope is gold. With no scrape,
   lands that ever touch have different shades. A scrape moves borders, but recolours nothing.
 - The painters fade while they're in front of the ring of lights.
-- Play gives each act about three seconds, however few days it has.
+- Play gives each act about three seconds, however few days it has. One that leaves the poster early
+  shares them with the headline that takes its place.
 - The log has room for its longest entries, so the ship never covers it and the slider stays put.
 
 ## Names
@@ -140,7 +144,7 @@ a poster is drawn from. These things are only tested, for every rule below:
 | Rust retreats only under paint | A rusty cell stays rusty, and in the same land, until the painters reach it (`hull.stet`), which they do only in dry dock (`docks.stet`). Between a rusty cell and a painted one, the shore never draws back unless the painters come within a foot (`coast.stet`). | The curves drawn along those shores enclose just the rusty cells, and no stretch retreats (see below). |
 | A scratch is only where damage fell, and goes only under paint | A cell is scratched exactly when damage that founds nothing has fallen on it, and the painters haven't covered it since (`hull.stet`, `voyage.stet`). | A scratch stands out from each shade and from gold, a phone shows it, and no name lies on it. |
 | Every headline describes something visible | The act on a poster is true of the hull that day (see below). | No scenery hides the middle of the ring. |
-| Next act goes to the next act, and doesn't repeat a rank | It never bills the same land at the same rank twice running. On every day but the last, it moves the date to or past the opening of a later act. Any act that it skips altogether would have repeated that rank on one of its days (`running_order.stet`). | The poster that it stops on still shows the act (but see bug 1 in REVIEWS.md). Previous act retraces its stops. |
+| Stepping shows every act that's ever on the poster, but for a repeated rank | If the act that either button stops at is ever on the poster, it's on that day's. On every day but the last, Next act goes to an act that hadn't yet opened. It never bills the same land at the same rank twice running, and any act that it skips would have repeated that rank on one of its days. Previous act goes to an earlier day. Any act that's on a poster in between is on the one at either end, or repeats the rank there (`running_order.stet`). | Previous act retraces Next act's stops. A stop is moved only if its act wouldn't show. Each button is enabled when it has somewhere to go. |
 | The bill balances | Each foot that differs from the unscraped hull of that day is counted once, on the line that names it. Yourope's total is her area, and the tallies differ by Discovered plus Let loose minus Spared. Each victim has one line, in order, and is wiped off the map exactly when it has no rust. There's nothing to pay exactly when no foot differs (`damages.stet`, `voyage.stet`). | The order of the other lines, and that empty ones are left out. |
 | The hatching, the plaque and the bill agree | A foot is seized from a land exactly when it's Yourope's and would have been that land's, and that land's line counts those feet (`damages.stet`). Only Yourope's own feet get "But for you" on the plaque, and all of them do (`enquiries.stet`). | The hatching encloses the middles of just the seized feet, on three posters. The plaque names the right land. |
 | A top billing is the highest rank, on its first day | The land has that rank on that day, a lower one or none on every earlier day, and never a higher. It "never appears" exactly when it never has any rust (`top_billing.stet`). Before your scrape's day, all this is of the forty years with no scrape (`voyage.stet`). | Each row has its own land's, and its date leads to that day. The whole column is in view at eight widths from 320 to 1440. |

@@ -46,8 +46,73 @@ proof fn opened_acts_come_first(acts: [Act], day: Day) {
   if acts.size > 0 { opened_acts_come_first(acts[..acts.size - 1], day) }
 }
 
+// The stop of the latest act to have opened, which may be on either side of `day`.
+fn latest_stop(acts: [Act], day: Day) -> Day? {
+  claim if is_in_order(acts) {
+    every number in 0..acts.size {
+      is_showing(acts, number, day) == (result is some(stop) and is_showing(acts, number, stop))
+    }
+  }
+
+  proof opened_acts_come_first(acts, day)
+  best_days(acts).get(acts.count(act => act.day <= day) - 1)
+}
+
 pub fn previous_stop(acts: [Act], day: Day) -> Day? {
+  claim if is_in_order(acts) {
+    if result is some(stop) {
+      any number in 1..acts.size {
+        is_showing(acts, number, day) and is_showing(acts, number - 1, stop)
+      }
+    } else {
+      every number in 1..acts.size { day < acts[number].day }
+    }
+  }
+
+  proof opened_acts_come_first(acts, day)
   best_days(acts).get(acts.count(act => act.day <= day) - 2)
+}
+
+// An act can leave the poster early, as when it's painted over. If it isn't there on the day that
+// was planned, the stop is on the first day that it is.
+fn in_time(voyage: Voyage, planned: Day) -> Day {
+  claim is_worth_stopping_on(voyage, result)
+  claim every number in 0..voyage.acts.size {
+    is_showing(voyage.acts, number, result) == is_showing(voyage.acts, number, planned)
+  }
+
+  claim every number in 0..voyage.acts.size {
+    if is_on_the_poster(voyage, number, planned) {
+      result == planned
+    } else if is_showing(voyage.acts, number, planned) {
+      every day: Day {
+        if is_on_the_poster(voyage, number, day) { result <= day }
+      }
+    }
+  }
+
+  if has_its_act(voyage, planned) { return planned }
+  for day in opening_day(voyage.acts, planned)..closing_day(voyage.acts, planned) {
+    invariant every number in 0..voyage.acts.size {
+      every earlier in 0..day {
+        not (is_showing(voyage.acts, number, planned) and is_on_the_poster(voyage, number, earlier))
+      }
+    }
+
+    if has_its_act(voyage, day) { return day }
+  }
+
+  planned
+}
+
+// Only a land's own promotion puts a rank on the poster.
+fn has_its_act(voyage: Voyage, day: Day) -> Bool {
+  claim every number in 0..voyage.acts.size {
+    if is_showing(voyage.acts, number, day) { result == is_on_the_poster(voyage, number, day) }
+  }
+
+  headliner = voyage.poster_on(day).headliner
+  headliner is :promotion(_, _) or headliner == voyage.acts.last_where(act => act.day <= day)?.feat
 }
 
 // A land that outgrows its rank can steal the next act's headline, and stepping skips the repeat.
@@ -65,13 +130,13 @@ pub fn step_forward(voyage: Voyage, day: Day) -> Day? {
   claim if result is some(reached) { skips_only_repeats(voyage, day, reached) }
   claim if result is some(reached) { is_worth_stopping_on(voyage, reached) }
 
-  var stop = try next_stop(voyage.acts, day)
+  var stop = in_time(voyage, try next_stop(voyage.acts, day))
   while bills_same_rank(voyage, day, stop) {
     // Each turn passes over one more act, which has just been seen to be a repeat.
-    invariant skips_only_repeats(voyage, day, stop)
+    invariant skips_only_repeats(voyage, day, stop) and is_worth_stopping_on(voyage, stop)
     decreases last_day - stop
 
-    stop = try next_stop(voyage.acts, stop)
+    stop = in_time(voyage, try next_stop(voyage.acts, stop))
   }
 
   stop
@@ -128,7 +193,7 @@ pub fn step_back(voyage: Voyage, day: Day) -> Day? {
     }
   }
 
-  stop = try previous_stop(voyage.acts, first_billed(voyage, day))
+  stop = try stop_before(voyage, first_billed(voyage, day))
   first_billed(voyage, stop)
 }
 
@@ -146,14 +211,50 @@ spec fn has_same_rank(voyage: Voyage, day: Day, other_day: Day) -> Bool {
     and voyage.poster_on(other_day).headliner == :promotion(land, rank)
 }
 
+// The latest act is behind us too, once it has left the poster.
+fn stop_before(voyage: Voyage, day: Day) -> Day? {
+  claim if result is some(stop) { stop < day and is_worth_stopping_on(voyage, stop) }
+  claim every number in 0..voyage.acts.size {
+    every between in (result else 0)..day {
+      if is_on_the_poster(voyage, number, between) {
+        is_on_the_poster(voyage, number, day)
+          or (result is some(stop) and is_on_the_poster(voyage, number, stop))
+      }
+    }
+  }
+
+  if not has_its_act(voyage, day) and latest_stop(voyage.acts, day) is some(planned) {
+    stop = in_time(voyage, min(planned, day))
+    if stop < day { return stop }
+  }
+
+  in_time(voyage, try previous_stop(voyage.acts, day))
+}
+
 // Goes back over any stops that bill the same land at the same rank as this day does.
 fn first_billed(voyage: Voyage, day: Day) -> Day {
+  claim has_only_repeats(voyage, result, day)
+
   var first = day
-  while previous_stop(voyage.acts, first) is some(stop) and bills_same_rank(voyage, day, stop) {
+  while stop_before(voyage, first) is some(stop) and bills_same_rank(voyage, day, stop) {
+    invariant has_only_repeats(voyage, first, day)
+
     first = stop
   }
 
   first
+}
+
+spec fn has_only_repeats(voyage: Voyage, first: Day, day: Day) -> Bool {
+  first == day
+    or (first < day
+      and is_worth_stopping_on(voyage, first)
+      and has_same_rank(voyage, day, first)
+      and every number in 0..voyage.acts.size {
+        every between in first..=day {
+          if is_on_the_poster(voyage, number, between) { repeats(voyage, number, day) }
+        }
+      })
 }
 
 fn bills_same_rank(voyage: Voyage, day: Day, other_day: Day) -> Bool {
