@@ -105,3 +105,17 @@ test "following your own link, and going Back and Forward, show what each addres
   tab.back()
   expect date_shown(tab) == "22 August 1955" and tab.count(css(".aiming")) == 0
 }
+
+test "Back and Forward open their addresses, though both have the scrape's own day" {
+  set_time_limit(120s)
+  tab = open_tab("/?scrape=598-46-13")
+  tab.click("Show a friend")
+  for address in ["/?scrape=598-46-13", "/?scrape=598-46-13&on=1955-08-22"] {
+    tab.type("Date", "11057")
+    tab.click(switch)
+    expect date_shown(tab) == "10 April 1984" and tab.is_checked(switch)
+    if address.contains("&on=") { tab.forward() } else { tab.back() }
+    expect tab.address() == address
+    expect date_shown(tab) == "22 August 1955" and not tab.is_checked(switch)
+  }
+}
