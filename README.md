@@ -109,7 +109,8 @@ ground counts as paint, and scratches count for nothing. Neither shows before yo
 - Pointing at one of Yourope's own rusty feet tells you what it would have been, switch or no switch.
 - "Show a friend" links to the scrape, the date and the switch. `conquests=1` does nothing without a
   scrape. Making or taking back a scrape never moves the date.
-- Following your own link adds it to the history. Back and Forward open each address as it's written.
+- Following your own link adds it to the history. Back and Forward open each address as it's written,
+  even if it's the one that you were at, or you're coming back from another page.
 
 ## Top billing
 
@@ -168,7 +169,8 @@ The rest of the rules have no proof.
 | Lands that touch look different | With no scrape, every pair that ever touches is at least 0.12 apart in the Oklab colour space. |
 | Showing your conquests changes nothing else | The coast, areas, names and headline are the same with the switch on. A date has the same bill and hatching on coming back to it, and the same bill by a link. |
 | The conquests hide nothing | Under twelve scrapes, each label is inside Yourope and clear of the ring, scratches and names. The hatching is clipped to her, and drawn under those. |
-| A link opens on its scrape, date and switch | Every date reads back, and mangled ones are ignored. A phone opens with Yourope in the frame. Back and Forward open each address (but see bug 2 in REVIEWS.md). |
+| A link opens on its scrape, date and switch | Every date reads back, and mangled ones are ignored. A phone opens with Yourope in the frame. |
+| Back and Forward always show what the address says | In eight histories of links and scrapes, each move shows the same date and switch as a new tab does, even between equal addresses. Coming back from another page was only tried by hand. |
 
 ### Headlines
 

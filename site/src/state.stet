@@ -60,14 +60,22 @@ pub fn show_conquests(is_on: Bool) { @shows_conquests = is_on }
 
 // Following a link, or going Back from one, changes the address without loading the page. Making
 // or taking back a scrape replaces the address, and leaves the date alone.
-task open_the_address {
-  restart on @scrape, @linked_day, @links_conquests
+task follow_the_history {
+  restart on router.url
 
-  if router.arrival is :pushed | :back_forward {
-    go_to(@linked_day)
-    @is_aiming = false
-    @shows_conquests = @links_conquests
+  if router.arrival is :pushed | :back_forward { open_the_address() }
+
+  // Back may also lead to the very same address, or to a page that the browser has kept as it was.
+  loop {
+    await Window.wait_for(["popstate", "pageshow"])
+    open_the_address()
   }
+}
+
+fn open_the_address() {
+  go_to(@linked_day)
+  @is_aiming = false
+  @shows_conquests = @links_conquests
 }
 
 task play {
