@@ -1,5 +1,7 @@
 // Page tests that no button stands in front of the act.
 import test_tabs { BoundingBox, BrowserTab, css, open_blank_tab, wait }
+import ./rules/coast { centre_of }
+import ./rules/plating { Cell, cell_count, is_steel }
 
 with test_tabs
 
@@ -33,4 +35,50 @@ test "a scrape at the foot of the bow is behind no button, and Zoom in can still
   tab.tap("Zoom in")
   wait(1s)
   expect tab.bounding_box(css(".ship")).width > 1.9 * before
+}
+
+const steel = List.filled_by(cell_count, cell => Cell(cell)).filter(is_steel)
+
+// The ring can be on any foot, and the camera isn't always on the ring. So no foot may be hidden.
+fn feet_behind_buttons(tab: BrowserTab) -> Int {
+  ship = tab.bounding_box(css(".ship"))
+  buttons = tab.bounding_boxes(css("button")).filter(button => button.overlaps(ship))
+  scale = ship.width / 2580.0
+  steel.count(cell => {
+    at = centre_of(cell)
+    (x, y) = (ship.x + scale * F64(at.x + 90 - 5), ship.y + scale * F64(at.y + 222 - 5))
+    foot = BoundingBox { x, y, width: 10.0 * scale, height: 10.0 * scale }
+    buttons.any(button => button.overlaps(foot))
+  })
+}
+
+const widths = [320, 344, 360, 390, 480, 600, 700, 701, 768, 844, 900, 960, 1100, 1440, 2560]
+
+test "at any width, no button hides a foot of the hull, wherever the camera turns by itself" {
+  set_time_limit(5m)
+
+  // The camera is on the bow, on the stern, and then on Yourope while the ring is elsewhere.
+  address =
+    each("/?scrape=3000-212-66", "/?on=1957-05-29", "/?scrape=598-46-13&on=1988-11-28&conquests=1")
+  tab = open_at(address, 1440, 900)
+  for width in widths {
+    tab.resize(width, 900)
+    wait(1s)
+    expect (width, feet_behind_buttons(tab)) == (width, 0)
+  }
+}
+
+test "at any width, the zoom's buttons keep their size, and are clear of the slider and its notices" {
+  set_time_limit(120s)
+  tab = open_at("/?scrape=14000-120-52", 1440, 900)
+  for width in widths {
+    tab.resize(width, 900)
+    (poster, below) = (tab.bounding_box(css(".poster")), tab.bounding_box(css(".timeline")))
+    buttons = tab.bounding_boxes(css(".stage button"))
+    expect buttons.map(button => (button.width.round(), button.height.round()))
+      == List.filled(3, (32.0, 32.0))
+    expect buttons.all(
+      button => button.x + button.width < poster.x + poster.width and not button.overlaps(below)
+    )
+  }
 }
