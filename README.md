@@ -63,6 +63,7 @@ It's written in Stet, whose pages are experimental. It has only been tried in Ch
   headline. It follows them at your zoom, and stays where you move it until the date changes.
 - Each logged land has one of three shades of rust, for good, and Yourope is gold. With no scrape,
   lands that ever touch have different shades. A scrape moves borders, but recolours nothing.
+- The zoom's buttons hang below the keel, so they hide none of the hull unless you've zoomed in.
 - The painters fade while they're in front of the ring of lights.
 - Play gives each act about three seconds, however few days it has. One that leaves the poster early
   shares them with the headline that takes its place.
@@ -164,6 +165,7 @@ The rest of the rules have no proof.
 | Every place in the headline is named, and no land's name is astray without a line | The names, lines and shores are read from the page, at each act with no scrape, and under 34 scrapes that crowd each land in turn. Every land is rightly named, and no line crosses a name. A cape or sea in the headline is named at each act, under 24 scrapes round the hull's edge. |
 | Your empire is announced when it comes | Under thirty scrapes, no poster shows an empire that hasn't been billed. None of them is the exception above. |
 | A scrape cancels no debut or drowning by taking its day | With a scrape on each of those twenty days, at three places, the act is on the next day's poster. Under a direct hit, the rest of the programme is as with no scrape. Stepping and Play show both acts. |
+| No button hides the middle of the ring, unless you've zoomed or moved it there | At fifteen widths from 320 to 2560, no foot of the hull is behind a button, with a phone's camera on the bow, the stern or the conquests. The buttons keep their size, and are clear of the slider. |
 | A phone keeps the painters in view | Both men and the brush are in the frame at 390 by 800, when dragging, stepping, playing and zoomed in. |
 | The camera shows the act, or the keyboard's crosshairs | A phone turns when the headline changes. The keys reach each corner of the hull, and the crosshairs stay in the frame at four zooms. |
 | Lands that touch look different | With no scrape, every pair that ever touches is at least 0.12 apart in the Oklab colour space. |

@@ -34,6 +34,9 @@ main {
 }
 
 .poster {
+  /* How much of the picture is below the keel. */
+  --sea-depth: 2.9cqw;
+
   container-type: inline-size;
   border: 3px solid var(--gold);
   color: var(--ink);
@@ -43,6 +46,7 @@ main {
     repeating-conic-gradient(from -3deg at 50% 66%, #f3c860 0 6deg, var(--paper) 6.1deg 11.9deg, #f3c860 12deg);
 }
 
+/* There's room at the top for as much of the zoom's buttons as hangs below the picture. */
 .ringside {
   position: relative;
   display: grid;
@@ -50,7 +54,7 @@ main {
   align-items: center;
   gap: 6px 12px;
   margin-top: -1px;
-  padding: 2px 22px 12px;
+  padding: max(2px, 2rem + 4px - var(--sea-depth)) 22px 12px;
   background: var(--navy);
   color: var(--paper);
 }
@@ -71,5 +75,6 @@ main {
 
 @media (max-width: 700px) {
   main { padding: 4px }
+  .poster { --sea-depth: 6.7cqw }
   .ringside { grid-template-columns: 1fr; gap: 8px; padding-inline: 10px }
 }

@@ -26,6 +26,8 @@
 .entry q { font-weight: bold }
 .but-for-you { color: var(--gold); font-style: italic }
 
+/* The buttons hang below the keel, where they hide no rust unless the visitor has zoomed in. */
+.stage :global(.zoomable-buttons) { top: calc(100% - var(--sea-depth)); bottom: auto; z-index: 1 }
 .stage :global(button) { border: 1px solid var(--paper); background: var(--navy); color: var(--paper); opacity: 1 }
 .stage :global(button:is(:disabled, [aria-disabled="true"])) { color: #f7e9c655 }
 
