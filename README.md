@@ -146,6 +146,7 @@ a poster is drawn from. These things are only tested, for every rule below:
 | Rust retreats only under paint | A rusty cell stays rusty, and in the same land, until the painters reach it (`hull.stet`), which they do only in dry dock (`docks.stet`). Between a rusty cell and a painted one, the shore never draws back unless the painters come within a foot (`coast.stet`). | The curves drawn along those shores enclose just the rusty cells, and no stretch retreats (see below). |
 | A scratch is only where damage fell, and goes only under paint | A cell is scratched exactly when damage that founds nothing has fallen on it, and the painters haven't covered it since (`hull.stet`, `voyage.stet`). | A scratch stands out from each shade and from gold, a phone shows it, and no name lies on it. |
 | Every headline describes something visible | The act on a poster is true of the hull that day (see below). | No scenery hides the middle of the ring. |
+| Every place in the headline is named, and no land's name is astray without a line | No name lies on another, or is crossed by another's line. A line ends on the spot that its name is for, and a land's name that has none has passed the check for being astray (`labels.stet`). | That anything is named at all, that the spot is on her rust, and that the checks for straying and crossing agree with the drawing. For those, every land's name is read from the page at each act with no scrape, and under 34 scrapes that crowd each land in turn. A cape or sea in the headline is named at each act, under 24 scrapes round the hull's edge. |
 | Stepping shows every act that's ever on the poster, but for a repeated rank | If the act that either button stops at is ever on the poster, it's on that day's. On every day but the last, Next act goes to an act that hadn't yet opened. It never bills the same land at the same rank twice running, and any act that it skips would have repeated that rank on one of its days. Previous act goes to an earlier day. Any act that's on a poster in between is on the one at either end, or repeats the rank there (`running_order.stet`). | Previous act retraces Next act's stops. A stop is moved only if its act wouldn't show. Each button is enabled when it has somewhere to go. |
 | The bill balances | Each foot that differs from the unscraped hull of that day is counted once, on the line that names it. Yourope's total is her area, and the tallies differ by Discovered plus Let loose minus Spared. Each victim has one line, in order, and is wiped off the map exactly when it has no rust. There's nothing to pay exactly when no foot differs (`damages.stet`, `voyage.stet`). | The order of the other lines, and that empty ones are left out. |
 | The hatching, the plaque and the bill agree | A foot is seized from a land exactly when it's Yourope's and would have been that land's, and that land's line counts those feet (`damages.stet`). Only Yourope's own feet get "But for you" on the plaque, and all of them do (`enquiries.stet`). | The hatching encloses the middles of just the seized feet, on three posters. The plaque names the right land. |
@@ -153,16 +154,16 @@ a poster is drawn from. These things are only tested, for every rule below:
 | "Now" is never above the top billing, and is that rank on its day | Both hold for every land on every poster, before a scrape or after it (`voyage.stet`). | Under one scrape, each date in the column leads to a row that shows that rank. |
 | Top billing sorts by rank, and then by day | Each row is given a score. It's greater for a higher rank, then for an earlier day, and least for "never appears" (`top_billing.stet`). | The list sorts by that score, on a phone too, and a tie goes to the earlier incident. |
 
-Two of these are proved because they're checked on every call. The hull refuses any rust that has no
-cause. The poster checks its act, and if that can't be seen, bills the painters, the largest land or
-a spotless hull. That every kind of act does get billed is only tested.
+Three of these are proved because they're checked on every call. The hull refuses any rust that has
+no cause. A name goes only where it passes its checks. The poster checks its act, and if that can't
+be seen, bills the painters, the largest land or a spotless hull. That every kind of act does get
+billed is only tested.
 
 The rest of the rules have no proof.
 
 | Rule | Tested |
 |-|-|
 | A date always shows the same coastlines | The page draws the same coast on coming back to a date, and after a reload or an earlier scrape. A poster is worked out from nothing but the date and the scrape. |
-| Every place in the headline is named, and no land's name is astray without a line | The names, lines and shores are read from the page, at each act with no scrape, and under 34 scrapes that crowd each land in turn. Every land is rightly named, and no line crosses a name. A cape or sea in the headline is named at each act, under 24 scrapes round the hull's edge. |
 | Your empire is announced when it comes | Under thirty scrapes, no poster shows an empire that hasn't been billed. None of them is the exception above. |
 | A scrape cancels no debut or drowning by taking its day | With a scrape on each of those twenty days, at three places, the act is on the next day's poster. Under a direct hit, the rest of the programme is as with no scrape. Stepping and Play show both acts. |
 | No button hides the middle of the ring, unless you've zoomed or moved it there | At fifteen widths from 320 to 2560, no foot of the hull is behind a button, with a phone's camera on the bow, the stern or the conquests. The buttons keep their size, and are clear of the slider. |
@@ -202,8 +203,9 @@ scrape. With each of five scrapes, it looks daily for two months and then every 
 
 - `site/src/rules/` has no vars or views. `logbook` has the damage, `spread` grows it into a `hull`,
   and a `chart` is one day of that. `geography`, `feats` and `programme` find the acts, `headlines`
-  words them, and `voyage` puts it all together. `damages` works out the bill, `occupations`
-  labels the conquests, and `top_billing` finds how far each land will go.
+  words them, and `voyage` puts it all together. `labels` places the names, `running_order` steps
+  from act to act, `damages` works out the bill, `occupations` labels the conquests, and
+  `top_billing` finds how far each land will go.
 - `site/src/state.stet` has the date, the scrape and the switch, and `site/src/views/` draws the
   poster. The circus alphabet in `wood_type.stet` was drawn for this page, so there are no fonts to
   load.

@@ -76,6 +76,8 @@ pub fn keep_clear(poster: Poster) -> List<Rectangle> {
 }
 
 pub fn labels(poster: Poster) -> List<Label> {
+  claim are_apart(result) and every label in result { is_plainly_hers(label, poster.chart) }
+
   var taken = keep_clear(poster), queue = requests(poster)
   loop {
     placed = fit(queue, poster.chart, taken)
@@ -93,9 +95,36 @@ pub fn labels(poster: Poster) -> List<Label> {
   }
 }
 
+// No name lies on another, or is crossed by another's line.
+spec fn are_apart(names: [Label]) -> Bool {
+  every i, one in names {
+    every j, other in names { i == j or is_clear_of(one, other) }
+  }
+}
+
+spec fn fits_among(label: Label, placed: [Label]) -> Bool {
+  every other in placed { is_clear_of(label, other) and is_clear_of(other, label) }
+}
+
+spec fn is_clear_of(one: Label, other: Label) -> Bool {
+  not one.box.overlaps(other.box) and not (one.tie is some(tie) and tie.crosses(other.box))
+}
+
+// A line ends on the name's own place, and a land's name that has none isn't astray.
+spec fn is_plainly_hers(label: Label, chart: Chart) -> Bool {
+  if label.tie is some(tie) { return tie.to == label.pin }
+  label.kind is not :land or any home: Cell {
+    label.pin == centre_of(home) and not may_be_astray(label.box, chart, home)
+  }
+}
+
 fn fit(wanted: [Request], chart: Chart, taken: [Rectangle]) -> List<Label> {
+  claim are_apart(result) and every label in result { is_plainly_hers(label, chart) }
+
   var placed = List<Label>()
   for request in wanted {
+    invariant are_apart(placed) and every label in placed { is_plainly_hers(label, chart) }
+
     label =
       request.beside(chart, taken, placed) else request.tied(chart, taken, placed) else continue
     placed.push(label)
@@ -135,6 +164,8 @@ fn Request.must_be_named(self) -> Bool { @is_billed or @place.kind is :land }
 
 // The name on or beside its place, with no line.
 fn Request.beside(self, chart: Chart, taken: [Rectangle], placed: [Label]) -> Label? {
+  claim if result is some(label) { fits_among(label, placed) and is_plainly_hers(label, chart) }
+
   at = centre_of(@place.cell)
   if @place.kind is not :land and placed.any(label => label.box.overlaps(pin_box(at))) {
     return none
@@ -152,6 +183,8 @@ fn Request.beside(self, chart: Chart, taken: [Rectangle], placed: [Label]) -> La
 
 // The name at the end of a line, which is short unless a longer one gets it off other lands.
 fn Request.tied(self, chart: Chart, taken: [Rectangle], placed: [Label]) -> Label? {
+  claim if result is some(label) { fits_among(label, placed) and is_plainly_hers(label, chart) }
+
   if not @must_be_named() { return none }
   at = centre_of(@place.cell)
   box = try @berths(tie_gaps.map(gap => max(gap, @clearance)))
