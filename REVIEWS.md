@@ -1,5 +1,8 @@
 # Reviews
 
+Bugs 1, 2, 3, 5 and 6 have since been fixed. The owner settled bug 4 and each question as built, and
+README.md gives them as rules.
+
 ## 8 January 2027, at a8f2657
 
 ### What was tried
