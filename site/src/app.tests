@@ -1,4 +1,5 @@
 import test_tabs { BrowserTab, css, open_tab, wait }
+import ./helpers { lands_listed }
 
 with test_tabs
 
@@ -165,8 +166,7 @@ test "the company lists the damage so far, and each date goes back to its debut"
   expect tab.is_visible("Nothing to report.")
 
   tab.type("Date", "746")
-  expect tab.texts(css(".gazetteer td strong"))
-    == ["New Champagne", "Yourope", "Quaysia", "Antiquaysia"]
+  expect lands_listed(tab) == ["New Champagne", "Yourope", "Quaysia", "Antiquaysia"]
 
   tab.click("12 June 1954")
   expect tab.has_text(css(".headline"), "Introducing New Champagne")
@@ -177,28 +177,6 @@ test "the company lists the damage so far, and each date goes back to its debut"
     "a speck of 2 sq ft",
     "a kingdom on 5 March 1973",
   ]
-}
-
-test "on a phone the poster fits, and the camera turns to the act" {
-  set_time_limit(120s)
-  tab = open_tab("/")
-  tab.resize(390, 800)
-  for day in ["162", "1244"] {
-    tab.type("Date", day)
-    wait(1s)
-    ring = tab.bounding_box(css(".ring"))
-    expect ring.x > 0.0 and ring.x + ring.width < 390.0 and ring.width > 45.0
-    expect not tab.overflows_horizontally(css("html"))
-  }
-}
-
-test "on a wide screen the whole ship is in the frame" {
-  set_time_limit(120s)
-  tab = open_tab("/")
-  tab.resize(1440, 900)
-  wait(1s)
-  (ship, frame) = (tab.bounding_box(css(".ship")), tab.bounding_box(css(".stage")))
-  expect (ship.x - frame.x).abs() < 1.0 and (ship.width - frame.width).abs() < 1.0
 }
 
 test "the quay's graze is drawn where the log has it, eight feet long" {

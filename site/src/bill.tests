@@ -1,32 +1,14 @@
 // Page tests of the bill for the visitor's scrape.
 import test_tabs { BrowserTab, css, open_tab }
+import ./helpers { bill_shown, go_to, plaque_at, usurpers_bill }
 import ./rules/calendar { Day, day_of, last_day }
 
 with test_tabs
 
-pub fn bill_shown(tab: BrowserTab) -> List<Text> {
-  (items, amounts) = (tab.texts(css(".invoice .item")), tab.texts(css(".invoice .amount")))
-  List.filled_by(items.size, i => "{items[i]}: {amounts[i]}") + tab.texts(css(".settled"))
-}
-
 fn bill_on(tab: BrowserTab, day: Day) -> List<Text> {
-  tab.type("Date", "{day}")
+  go_to(tab, day)
   bill_shown(tab)
 }
-
-// For the scrape 598-46-13, on 10 April 1984.
-pub const usurpers_bill: List<Text> = [
-  "Seized from Ladelaide wiped off the map: 225",
-  "Seized from Bargentina: 177",
-  "Seized from Hispannerola wiped off the map: 72",
-  "Seized from Tugoslavia: 68",
-  "Seized from Buoyhemia: 24",
-  "Discovered: 932",
-  "Yourope: 1,498",
-  "Spared: 3",
-  "Rust but for you: 7,730",
-  "Rust thanks to you: 8,659",
-]
 
 test "the bill lists the largest seizure first, and the earlier incident in a tie" {
   set_time_limit(120s)
@@ -70,12 +52,6 @@ test "a scrape that founds nothing has nothing to pay, and no scrape has no bill
   expect bill_on(tab, last_day) == ["Nothing to pay."]
   tab.click("Take back your scrape")
   expect tab.count(css(".invoice")) == 0
-}
-
-// The land that the plaque names, and any line after its usual two.
-pub fn plaque_at(tab: BrowserTab, column: Int, row: Int) -> List<Text> {
-  tab.point_at(css(".ship"), F64(10 * column), F64(10 * row))
-  tab.texts(css(".plaque strong, .plaque p:nth-child(n + 3)"))
 }
 
 test "the plaque says what one of Yourope's own feet would have been, and no other foot" {

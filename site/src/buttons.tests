@@ -1,18 +1,10 @@
 // Page tests that no button stands in front of the act.
-import test_tabs { BoundingBox, BrowserTab, css, open_blank_tab, wait }
+import test_tabs { BoundingBox, BrowserTab, css, wait }
+import ./helpers { open_at, yourope }
 import ./rules/coast { centre_of }
 import ./rules/plating { Cell, cell_count, is_steel }
 
 with test_tabs
-
-fn open_at(address: Str, width: Int, height: Int) -> BrowserTab {
-  tab = open_blank_tab()
-  tab.add_touch_screen()
-  tab.resize(width, height)
-  tab.visit(address)
-  wait(1s)
-  tab
-}
 
 fn middle_of(box: BoundingBox) -> BoundingBox {
   BoundingBox { x: box.x + box.width / 2.0, y: box.y + box.height / 2.0, width: 1.0, height: 1.0 }
@@ -22,12 +14,9 @@ test "a scrape at the foot of the bow is behind no button, and Zoom in can still
   set_time_limit(120s)
   (scrape, width, height) =
     each(("3000-212-66", 320, 700), ("3000-212-66", 768, 1024), ("3000-214-65", 360, 800))
-  tab = open_at("/?scrape={scrape}", width, height)
+  tab = open_at("/?scrape={scrape}", width, height, has_touch: true)
   (frame, buttons) = (tab.bounding_box(css(".stage")), tab.bounding_boxes(css("button")))
-  for part in [
-    tab.bounding_box(css("[data-land='17']")),
-    middle_of(tab.bounding_box(css(".ring"))),
-  ] {
+  for part in [tab.bounding_box(css(yourope)), middle_of(tab.bounding_box(css(".ring")))] {
     expect frame.overlaps(part) and not buttons.any(button => button.overlaps(part))
   }
 
@@ -60,7 +49,7 @@ test "at any width, no button hides a foot of the hull, wherever the camera turn
   // The camera is on the bow, on the stern, and then on Yourope while the ring is elsewhere.
   address =
     each("/?scrape=3000-212-66", "/?on=1957-05-29", "/?scrape=598-46-13&on=1988-11-28&conquests=1")
-  tab = open_at(address, 1440, 900)
+  tab = open_at(address, 1440, 900, has_touch: true)
   for width in widths {
     tab.resize(width, 900)
     wait(1s)
@@ -70,7 +59,7 @@ test "at any width, no button hides a foot of the hull, wherever the camera turn
 
 test "at any width, the zoom's buttons keep their size, and are clear of the slider and its notices" {
   set_time_limit(120s)
-  tab = open_at("/?scrape=14000-120-52", 1440, 900)
+  tab = open_at("/?scrape=14000-120-52", 1440, 900, has_touch: true)
   for width in widths {
     tab.resize(width, 900)
     (poster, below) = (tab.bounding_box(css(".poster")), tab.bounding_box(css(".timeline")))

@@ -1,25 +1,37 @@
 // Page tests of where the camera looks at sea. painters.tests has those for dry dock.
 import test_tabs { BrowserTab, css, open_tab, wait }
+import ./helpers { headline_shown, is_in_frame, switch, yourope }
 import ./rules/docks { dock_days }
 
 with test_tabs
 
-pub fn open_phone(address: Str) -> BrowserTab {
-  tab = open_tab(address)
+test "on a phone the poster fits, and the camera turns to the act" {
+  set_time_limit(120s)
+  tab = open_tab("/")
   tab.resize(390, 800)
-  wait(1s)
-  tab
+  for day in ["162", "1244"] {
+    tab.type("Date", day)
+    wait(1s)
+    ring = tab.bounding_box(css(".ring"))
+    expect ring.x > 0.0 and ring.x + ring.width < 390.0 and ring.width > 45.0
+    expect not tab.overflows_horizontally(css("html"))
+  }
 }
 
-pub fn is_in_frame(tab: BrowserTab, selector: Str) -> Bool {
-  (frame, part) = (tab.bounding_box(css(".stage")), tab.bounding_box(css(selector)))
-  frame.x < part.x + part.width / 2.0 < frame.x + frame.width
-    and frame.y < part.y + part.height / 2.0 < frame.y + frame.height
+test "on a wide screen the whole ship is in the frame" {
+  set_time_limit(120s)
+  tab = open_tab("/")
+  tab.resize(1440, 900)
+  wait(1s)
+  (ship, frame) = (tab.bounding_box(css(".ship")), tab.bounding_box(css(".stage")))
+  expect (ship.x - frame.x).abs() < 1.0 and (ship.width - frame.width).abs() < 1.0
 }
 
 test "a phone turns to the act that returns when a scrape is taken back" {
   set_time_limit(120s)
-  tab = open_phone("/?scrape=1244-220-20")
+  tab = open_tab("/?scrape=1244-220-20")
+  tab.resize(390, 800)
+  wait(1s)
   tab.click("Take back your scrape")
   wait(1s)
   expect tab.has_text(css(".headline"), "Introducing Tugoslavia")
@@ -36,12 +48,14 @@ test "a phone shows whatever has the headline, even if no act has opened to put 
 
   // A scrape on new paint is held over as the largest land, until an old one overtakes it.
   (dock, link) = each((0, "4186-232-16"), (1, "8446-180-48"), (2, "11634-61-35"))
-  tab = open_phone("/?scrape={link}")
+  tab = open_tab("/?scrape={link}")
+  tab.resize(390, 800)
+  wait(1s)
   var headlines = Set<Text>()
   for days in 220..=430 by 30 {
     tab.type("Date", "{dock_days[dock] + days}")
     expect shows_the_act(tab)
-    _ = headlines.add(tab.texts(css(".headline"))[0])
+    _ = headlines.add(headline_shown(tab))
   }
 
   tab.click("Take back your scrape")
@@ -50,7 +64,9 @@ test "a phone shows whatever has the headline, even if no act has opened to put 
 
 test "the keyboard's crosshairs can be seen when a narrow screen was showing the stern" {
   set_time_limit(120s)
-  tab = open_phone("/")
+  tab = open_tab("/")
+  tab.resize(390, 800)
+  wait(1s)
   tab.type("Date", "1244")
   wait(1s)
   tab.click("Make your one scrape")
@@ -81,14 +97,14 @@ test "wherever the keys take the crosshairs, at any zoom, they stay in a frame t
   }
 }
 
-const yourope = "[data-land='17']"
-
 test "the switch turns a phone to Yourope, until the next act turns it" {
   set_time_limit(120s)
-  tab = open_phone("/?scrape=598-46-13")
+  tab = open_tab("/?scrape=598-46-13")
+  tab.resize(390, 800)
+  wait(1s)
   tab.type("Date", "11057")
   expect shows_the_act(tab) and not is_in_frame(tab, yourope)
-  tab.click("Show my conquests")
+  tab.click(switch)
   tab.press_in("Date", "shift+right")
   wait(1s)
   expect is_in_frame(tab, yourope)
@@ -100,10 +116,10 @@ test "the switch turns a phone to Yourope, until the next act turns it" {
   }
 
   // This time, the camera has yet to turn to the act.
-  tab.click("Show my conquests")
+  tab.click(switch)
   tab.type("Date", "162")
   tab.type("Date", "11057")
-  tab.click("Show my conquests")
+  tab.click(switch)
   wait(1s)
   expect is_in_frame(tab, yourope)
 }
@@ -118,16 +134,18 @@ test "the switch moves nothing while Yourope has no rust, or on a wide screen" {
   tab.click("Zoom in")
   wait(1s)
   before = tab.bounding_box(css(".ship"))
-  tab.click("Show my conquests")
+  tab.click(switch)
   wait(1s)
   expect tab.bounding_box(css(".ship")) == before
 }
 
 test "in dry dock the switch turns a phone to Yourope, and the painters have it back the next day" {
   set_time_limit(120s)
-  tab = open_phone("/?scrape=0-170-40")
+  tab = open_tab("/?scrape=0-170-40")
+  tab.resize(390, 800)
+  wait(1s)
   tab.type("Date", "{dock_days[1] + 10}")
-  tab.click("Show my conquests")
+  tab.click(switch)
   wait(1s)
   expect is_in_frame(tab, yourope) and not is_in_frame(tab, ".brush")
   tab.press_in("Date", "shift+right")

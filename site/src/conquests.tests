@@ -1,6 +1,6 @@
 // Page tests of the switch that shows the visitor's conquests, and of what it draws.
 import test_tabs { BrowserTab, css, open_tab }
-import ./bill { bill_shown, plaque_at, usurpers_bill }
+import ./helpers { bill_shown, plaque_at, switch, usurpers_bill, yourope }
 import ./retreat { Spot, curves_in, distance_inland }
 import ./rules/calendar { day_of, last_day }
 import ./rules/hull { Land }
@@ -11,7 +11,6 @@ import ./rules/voyage { Voyage }
 
 with test_tabs
 
-const switch = "Show my conquests"
 const heyday = day_of(1984, 4, 10)
 const steel = List.filled_by(cell_count, cell => Cell(cell)).filter(is_steel)
 
@@ -103,8 +102,8 @@ fn poster_shown(tab: BrowserTab) -> (List<Text>, List<Text?>) {
     tab.texts(css(".headline, .causes li, .place-name, .tally, .patter, .gazetteer td")),
     [
       tab.attribute(css(".coast"), "d"),
-      tab.attribute(css("[data-land='{visitor_land}']"), "d"),
-      tab.attribute(css("[data-land='{visitor_land}']"), "fill"),
+      tab.attribute(css(yourope), "d"),
+      tab.attribute(css(yourope), "fill"),
       tab.attribute(css(".bare-steel"), "d"),
       tab.attribute(css(".ring"), "transform"),
     ],

@@ -1,15 +1,9 @@
 // Page tests of a scrape that's made on another act's day.
-import test_tabs { BrowserTab, css, open_tab, wait }
-import ./rules/calendar { Day, day_of }
+import test_tabs { css, open_tab, wait }
+import ./helpers { headline_on, headline_shown }
+import ./rules/calendar { day_of }
 
 with test_tabs
-
-fn headline(tab: BrowserTab) -> Text { tab.texts(css(".headline"))[0] }
-
-fn headline_on(tab: BrowserTab, day: Day) -> Text {
-  tab.type("Date", "{day}")
-  headline(tab)
-}
 
 test "a debut that a scrape displaces opens on the next day, over its own day's log" {
   tab = open_tab("/?scrape=398-120-50")
@@ -37,16 +31,16 @@ test "stepping and Play show both the scrape and the act that it displaced" {
     each(("398-120-50", "Introducing Quaysia"), ("4084-230-10", "The known world will now drown"))
   tab = open_tab("/?scrape={link}")
   tab.click("Next act")
-  expect headline(tab).starts_with(displaced)
+  expect headline_shown(tab).starts_with(displaced)
   tab.click("Previous act")
-  expect headline(tab).starts_with("Introducing Yourope")
+  expect headline_shown(tab).starts_with("Introducing Yourope")
 
   tab.set_frame_rate(5)
   tab.click("Play")
   wait(2s)
-  expect headline(tab).starts_with("Introducing Yourope")
+  expect headline_shown(tab).starts_with("Introducing Yourope")
   wait(2s)
-  expect headline(tab).starts_with(displaced)
+  expect headline_shown(tab).starts_with(displaced)
 }
 
 test "the finale gives way to a scrape on the last day" {

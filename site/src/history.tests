@@ -1,15 +1,14 @@
 // Page tests that Back and Forward show what a fresh load of the address shows.
-import test_tabs { BrowserTab, css, open_tab }
+import test_tabs { BrowserTab, open_tab }
+import ./helpers { date_shown, switch }
 import ./rules/grain { scatter }
 
 with test_tabs
 
-const switch = "Show my conquests"
-
 // What an address decides: the date, whether there's a scrape, and the switch.
 fn setting(tab: BrowserTab) -> (Text, Bool, Bool) {
   has_scrape = tab.is_visible(switch)
-  (tab.texts(css(".date"))[0], has_scrape, has_scrape and tab.is_checked(switch))
+  (date_shown(tab), has_scrape, has_scrape and tab.is_checked(switch))
 }
 
 // Leaves the poster showing something that its address doesn't say.

@@ -1,5 +1,6 @@
 // Page tests that the ship and her markings are drawn where the rules have them.
 import test_tabs { BoundingBox, BrowserTab, css, open_tab }
+import ./helpers { headline_shown }
 import ./rules/feats { Landmark }
 import ./rules/links { read_scrape }
 import ./rules/plating { Cell, cell_count, column_of, columns, row_of, rows, steel_at }
@@ -106,7 +107,7 @@ test "when a headline says that rust has reached something, the ring is on its d
   var seen = Set<Boast>()
   for act in voyage.acts.filter(act => act.feat is :arrival(_, _, _)) {
     tab.type("Date", "{act.day}")
-    boast = boast_in(tab.texts(css(".headline"))[0])
+    boast = boast_in(headline_shown(tab))
     ring = middle_of(box_in_feet(tab, ".ring"))
     is_at_edge = edge.any(corner => feet_between(corner, ring) < 1.5)
     expect match boast {

@@ -1,22 +1,10 @@
 // Page tests of the link that shows a friend the bill.
-import test_tabs { BrowserTab, css, open_blank_tab, open_tab, wait }
-import ./bill { bill_shown, usurpers_bill }
-import ./camera { is_in_frame }
+import test_tabs { css, open_tab }
+import ./helpers { bill_shown, date_shown, is_in_frame, open_at, switch, usurpers_bill, yourope }
 
 with test_tabs
 
-const switch = "Show my conquests"
 const boast = "/?scrape=598-46-13&on=1984-04-10&conquests=1"
-
-fn date_shown(tab: BrowserTab) -> Text { tab.texts(css(".date"))[0] }
-
-fn open_on_phone(address: Str) -> BrowserTab {
-  tab = open_blank_tab()
-  tab.resize(390, 800)
-  tab.visit(address)
-  wait(1s)
-  tab
-}
 
 test "the bill ends with a link to the scrape, the date and the switch" {
   set_time_limit(120s)
@@ -33,10 +21,10 @@ test "the bill ends with a link to the scrape, the date and the switch" {
 
 test "a friend's phone opens on that date and bill, with Yourope hatched and in the picture" {
   set_time_limit(120s)
-  tab = open_on_phone(boast)
+  tab = open_at(boast, 390, 800)
   expect date_shown(tab) == "10 April 1984" and bill_shown(tab) == usurpers_bill
   expect tab.is_checked(switch) and tab.count(css(".seized")) == 5
-  (frame, land) = (tab.bounding_box(css(".stage")), tab.bounding_box(css("[data-land='17']")))
+  (frame, land) = (tab.bounding_box(css(".stage")), tab.bounding_box(css(yourope)))
   expect frame.x < land.x and land.x + land.width < frame.x + frame.width
   expect not tab.overflows_horizontally(css("html"))
 
@@ -48,8 +36,8 @@ test "a friend's phone opens on that date and bill, with Yourope hatched and in 
 test "a link into dry dock shows a phone Yourope, and without the switch, the painters" {
   set_time_limit(120s)
   link = "/?scrape=0-170-40&on=1976-09-16"
-  expect is_in_frame(open_on_phone("{link}&conquests=1"), "[data-land='17']")
-  expect is_in_frame(open_on_phone(link), ".brush")
+  expect is_in_frame(open_at("{link}&conquests=1", 390, 800), yourope)
+  expect is_in_frame(open_at(link, 390, 800), ".brush")
 }
 
 test "a date works without a scrape, and before the scrape's day" {

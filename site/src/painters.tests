@@ -1,18 +1,13 @@
 // Page tests of what the camera shows in dry dock.
 import test_tabs { BrowserTab, css, open_tab, wait }
+import ./helpers { go_to }
 import ./rules/calendar { Day, day_of }
 import ./rules/docks { days_in_dock, dock_days }
 
 with test_tabs
 
-fn open_phone(address: Str) -> BrowserTab {
-  tab = open_tab(address)
-  tab.resize(390, 800)
-  tab
-}
-
 fn settle_on(tab: BrowserTab, day: Day) {
-  tab.type("Date", "{day}")
+  go_to(tab, day)
   wait(1s)
 }
 
@@ -31,7 +26,8 @@ fn shows_painters(tab: BrowserTab) -> Bool {
 
 test "a phone shows two men and one brush early, midway and late in the first dry dock" {
   set_time_limit(120s)
-  tab = open_phone("/")
+  tab = open_tab("/")
+  tab.resize(390, 800)
   for day in [day_of(1965, 3, 18), day_of(1965, 4, 16), day_of(1965, 5, 17)] {
     settle_on(tab, day)
     expect tab.has_text(css(".headline"), "two men, one brush") and shows_painters(tab)
@@ -40,7 +36,8 @@ test "a phone shows two men and one brush early, midway and late in the first dr
 
 test "the painters are in a phone's frame on every day of a drag, with no time to settle" {
   set_time_limit(5m)
-  tab = open_phone("/")
+  tab = open_tab("/")
+  tab.resize(390, 800)
   for day in dock_days[0]..dock_days[0] + days_in_dock {
     tab.type("Date", "{day}")
     expect shows_painters(tab)
@@ -49,7 +46,8 @@ test "the painters are in a phone's frame on every day of a drag, with no time t
 
 test "stepping into any dry dock, from either side, finds the painters" {
   set_time_limit(120s)
-  tab = open_phone("/")
+  tab = open_tab("/")
+  tab.resize(390, 800)
   for first in dock_days {
     for (from, button) in [(first - 1, "Next act"), (first + days_in_dock, "Previous act")] {
       settle_on(tab, from)
@@ -61,7 +59,8 @@ test "stepping into any dry dock, from either side, finds the painters" {
 
 test "a phone keeps up with the painters while the show plays" {
   set_time_limit(5m)
-  tab = open_phone("/")
+  tab = open_tab("/")
+  tab.resize(390, 800)
   tab.set_frame_rate(10)
   settle_on(tab, dock_days[1] - 5)
   tab.click("Play")
@@ -79,7 +78,8 @@ test "a phone keeps up with the painters while the show plays" {
 
 test "a scrape in dry dock has the camera until the painters cover it and take the headline back" {
   set_time_limit(120s)
-  tab = open_phone("/?scrape={dock_days[0] + 5}-200-40")
+  tab = open_tab("/?scrape={dock_days[0] + 5}-200-40")
+  tab.resize(390, 800)
   settle_on(tab, dock_days[0] + 79)
   expect tab.has_text(css(".headline"), "two men, one brush") and shows_painters(tab)
 
@@ -91,7 +91,8 @@ test "a scrape in dry dock has the camera until the painters cover it and take t
 
 test "the visitor can move the picture off the painters, until the date changes" {
   set_time_limit(120s)
-  tab = open_phone("/")
+  tab = open_tab("/")
+  tab.resize(390, 800)
   settle_on(tab, day_of(1965, 4, 16))
   tab.point_at(css(".stage"), 340.0, 200.0)
   tab.pointer_down()
@@ -105,7 +106,8 @@ test "the visitor can move the picture off the painters, until the date changes"
 
 test "the camera follows the painters at whatever scale the visitor chose" {
   set_time_limit(120s)
-  tab = open_phone("/")
+  tab = open_tab("/")
+  tab.resize(390, 800)
   settle_on(tab, dock_days[2] + 40)
   for (button, scale) in [("Zoom in", 4.6), ("Zoom in", 5.0), ("Show all", 1.0)] {
     tab.click(button)

@@ -1,5 +1,6 @@
 // Page tests of stepping to an act that leaves the poster early.
 import test_tabs { BrowserTab, css, open_tab }
+import ./helpers { headline_shown }
 import ./rules/calendar { day_of }
 
 with test_tabs
@@ -7,7 +8,7 @@ with test_tabs
 // Presses the button, checks the headline that it stops on, and returns the day.
 fn step_to(tab: BrowserTab, button: Str, news: Str) -> Int {
   tab.click(button)
-  expect tab.texts(css(".headline"))[0].first_bytes(news.size) == news
+  expect headline_shown(tab).first_bytes(news.size) == news
   tab.value("Date").to_int() else panic("the slider has no day")
 }
 

@@ -1,47 +1,38 @@
 // Page tests of the list's last column, which says how far each land will go.
-import test_tabs { BrowserTab, css, in_row, open_tab, wait }
-import ./rules/calendar { Day, day_of, last_day }
+import test_tabs { css, in_row, open_tab, wait }
+import ./helpers { Listing, go_to, lands_listed, listing_of }
+import ./rules/calendar { day_of, last_day }
 
 with test_tabs
 
 const usurper = "/?scrape=598-46-13&on=1984-04-10"
 
-fn names(tab: BrowserTab) -> List<Text> { tab.texts(css(".gazetteer td strong")) }
-
-// What a land's row has under "Now" and "Top billing".
-fn row_of(tab: BrowserTab, name: Str) -> (Text, Text) {
-  cells = tab.texts(css(".gazetteer td"))
-  at = cells.find_where(cell => cell == name) else panic("{name} isn't listed")
-  (cells[at + 1], cells[at + 2])
-}
-
-fn top_of(tab: BrowserTab, name: Str) -> Text { row_of(tab, name).1 }
-fn go_to(tab: BrowserTab, day: Day) { tab.type("Date", "{day}") }
-
 test "the last column gives each land's highest rank, on a day that's behind or ahead" {
   tab = open_tab("/")
   expect tab.texts(css(".gazetteer th"))
     == ["Logged", "The mate's remarks", "Appearing as", "Now", "Top billing"]
-  expect top_of(tab, "Quaysia") == "an empire on 7 December 1964"
-  expect top_of(tab, "Antiquaysia") == "an empire on 14 November 1968"
-  expect top_of(tab, "Hispannerola") == "a duchy on 2 March 1981"
-  expect row_of(tab, "Portugoole") == ("a kingdom of 370 sq ft", "a continent on 28 March 1989")
+  expect listing_of(tab, "Quaysia").top_billing == "an empire on 7 December 1964"
+  expect listing_of(tab, "Antiquaysia").top_billing == "an empire on 14 November 1968"
+  expect listing_of(tab, "Hispannerola").top_billing == "a duchy on 2 March 1981"
+  expect listing_of(tab, "Portugoole")
+    == Listing { now: "a kingdom of 370 sq ft", top_billing: "a continent on 28 March 1989" }
 }
 
 test "a land has its top billing while it's a speck, and keeps it under the paint" {
   tab = open_tab("/?on=1955-02-03")
   (champagne, quaysia) = ("a kingdom on 5 March 1973", "an empire on 7 December 1964")
-  expect names(tab) == ["New Champagne", "Quaysia"]
-  expect row_of(tab, "New Champagne").0.starts_with("a speck")
-  expect top_of(tab, "New Champagne") == champagne
-  expect row_of(tab, "Quaysia") == ("a speck of 8 sq ft", quaysia)
+  expect lands_listed(tab) == ["New Champagne", "Quaysia"]
+  expect listing_of(tab, "New Champagne").now.starts_with("a speck")
+  expect listing_of(tab, "New Champagne").top_billing == champagne
+  expect listing_of(tab, "Quaysia") == Listing { now: "a speck of 8 sq ft", top_billing: quaysia }
 
   go_to(tab, day_of(1965, 5, 27))
-  expect row_of(tab, "New Champagne") == ("drowned under paint", champagne)
-  expect row_of(tab, "Quaysia") == ("drowned under paint", quaysia)
+  expect listing_of(tab, "New Champagne")
+    == Listing { now: "drowned under paint", top_billing: champagne }
+  expect listing_of(tab, "Quaysia") == Listing { now: "drowned under paint", top_billing: quaysia }
 
   go_to(tab, last_day)
-  expect top_of(tab, "Tapmania") == "a speck on 7 April 1992"
+  expect listing_of(tab, "Tapmania").top_billing == "a speck on 7 April 1992"
 }
 
 test "pressing the date stops the show on that day's poster, whatever has the headline" {
@@ -49,32 +40,32 @@ test "pressing the date stops the show on that day's poster, whatever has the he
   tab.click("Play")
   tab.click(in_row("Quaysia", "7 December 1964"))
   expect tab.texts(css(".date")) == ["7 December 1964"] and tab.is_visible("Play")
-  expect row_of(tab, "Quaysia").0 == "an empire of 1,000 sq ft"
+  expect listing_of(tab, "Quaysia").now == "an empire of 1,000 sq ft"
   expect tab.has_text(css(".headline"), "Portugoole dives to the keel")
   tab.press_in("Date", "shift+left")
-  expect row_of(tab, "Quaysia").0 == "a continent of 999 sq ft"
+  expect listing_of(tab, "Quaysia").now == "a continent of 999 sq ft"
 }
 
 test "Yourope has a top billing, and spoils her neighbours' until the scrape is taken back" {
   set_time_limit(120s)
   tab = open_tab(usurper)
-  expect top_of(tab, "Yourope") == "an empire on 10 January 1969"
-  expect top_of(tab, "Tugoslavia") == "a continent on 24 January 1975"
-  expect top_of(tab, "Bargentina") == "a kingdom on 27 December 1974"
-  expect top_of(tab, "Ladelaide") == "never appears"
-  expect top_of(tab, "Hispannerola") == "never appears"
-  expect tab.count(css(".top-billing button")) == names(tab).size - 2
+  expect listing_of(tab, "Yourope").top_billing == "an empire on 10 January 1969"
+  expect listing_of(tab, "Tugoslavia").top_billing == "a continent on 24 January 1975"
+  expect listing_of(tab, "Bargentina").top_billing == "a kingdom on 27 December 1974"
+  expect listing_of(tab, "Ladelaide").top_billing == "never appears"
+  expect listing_of(tab, "Hispannerola").top_billing == "never appears"
+  expect tab.count(css(".top-billing button")) == lands_listed(tab).size - 2
 
   tab.click("Take back your scrape")
-  expect top_of(tab, "Bargentina") == "a continent on 30 March 1983"
-  expect top_of(tab, "Ladelaide") == "a kingdom on 15 November 1968"
+  expect listing_of(tab, "Bargentina").top_billing == "a continent on 30 March 1983"
+  expect listing_of(tab, "Ladelaide").top_billing == "a kingdom on 15 November 1968"
 }
 
 test "a usurped land keeps its top billing, and a direct hit never appears" {
   set_time_limit(120s)
-  expect row_of(open_tab("/?scrape=4140-15-21&on=1994-01-01"), "Tugoslavia")
-    == ("nowhere to be seen", "a kingdom on 3 September 1962")
-  expect top_of(open_tab("/?scrape=4000-84-40"), "Yourope") == "never appears"
+  expect listing_of(open_tab("/?scrape=4140-15-21&on=1994-01-01"), "Tugoslavia")
+    == Listing { now: "nowhere to be seen", top_billing: "a kingdom on 3 September 1962" }
+  expect listing_of(open_tab("/?scrape=4000-84-40"), "Yourope").top_billing == "never appears"
 }
 
 test "on the eve of a scrape the list is as with no scrape, and the next day it's spoilt" {
@@ -83,21 +74,21 @@ test "on the eve of a scrape the list is as with no scrape, and the next day it'
   go_to(plain, 4139)
   go_to(tab, 4139)
   expect tab.texts(css(".gazetteer td")) == plain.texts(css(".gazetteer td"))
-  expect top_of(tab, "Tugoslavia").starts_with("a continent")
+  expect listing_of(tab, "Tugoslavia").top_billing.starts_with("a continent")
   go_to(tab, 4140)
-  expect top_of(tab, "Tugoslavia") == "a kingdom on 3 September 1962"
+  expect listing_of(tab, "Tugoslavia").top_billing == "a kingdom on 3 September 1962"
 }
 
 test "each date in the column leads to a poster on which the land has just got that rank" {
   set_time_limit(120s)
   tab = open_tab(usurper)
-  for name in names(tab) {
+  for name in lands_listed(tab) {
     go_to(tab, last_day)
-    (rank, some(date)) = top_of(tab, name).cut_text(" on ") else continue
+    (rank, some(date)) = listing_of(tab, name).top_billing.cut_text(" on ") else continue
     tab.click(in_row(name, css(".top-billing button")))
-    expect tab.texts(css(".date")) == [date] and row_of(tab, name).0.starts_with("{rank} of ")
+    expect tab.texts(css(".date")) == [date] and listing_of(tab, name).now.starts_with("{rank} of ")
     tab.press_in("Date", "shift+left")
-    expect not row_of(tab, name).0.starts_with(rank)
+    expect not listing_of(tab, name).now.starts_with(rank)
   }
 }
 
@@ -136,13 +127,13 @@ const highest_first: List<Text> = [
 test "the column sorts by rank and then by day, and a tie goes to the earlier incident either way" {
   tab = open_tab(usurper)
   tab.click("Top billing")
-  expect names(tab) == highest_first[13..] + highest_first[..13].reversed()
+  expect lands_listed(tab) == highest_first[13..] + highest_first[..13].reversed()
   tab.click("Top billing")
-  expect names(tab) == highest_first
+  expect lands_listed(tab) == highest_first
 
   // The order stays as the date moves, among the lands that have been logged.
   go_to(tab, day_of(1958, 11, 4))
-  expect names(tab)
+  expect lands_listed(tab)
     == ["Quaysia", "Antiquaysia", "Yourope", "Tugoslavia", "New Champagne", "Ladelaide"]
 }
 
@@ -151,20 +142,20 @@ test "a phone can sort its cards by top billing" {
   tab = open_tab(usurper)
   tab.resize(390, 800)
   tab.type("Sort by", "Top billing, descending")
-  expect names(tab) == highest_first
+  expect lands_listed(tab) == highest_first
 }
 
 test "Yourope wins a tie with a land whose incident came after the scrape" {
   tab = open_tab("/?scrape=13267-35-43&on=1994-01-01")
-  expect top_of(tab, "Yourope") == top_of(tab, "Gullgaria")
+  expect listing_of(tab, "Yourope").top_billing == listing_of(tab, "Gullgaria").top_billing
   for _ in 0..2 {
     tab.click("Top billing")
-    expect names(tab).join(", ").contains("Yourope, Gullgaria")
+    expect lands_listed(tab).join(", ").contains("Yourope, Gullgaria")
   }
 }
 
 test "under Now, Yourope still comes after the lands that have her area" {
   tab = open_tab("/?scrape=300-120-30&on=1965-05-27")
   tab.click("Now")
-  expect names(tab).size == 9 and names(tab).last() == "Yourope"
+  expect lands_listed(tab).size == 9 and lands_listed(tab).last() == "Yourope"
 }
