@@ -2,7 +2,7 @@
 import test_tabs { BoundingBox, BrowserTab, css, wait }
 import ./helpers { open_at, yourope }
 import ./rules/coast { centre_of }
-import ./rules/plating { Cell, cell_count, is_steel }
+import ./rules/sketches { steel }
 
 with test_tabs
 
@@ -25,8 +25,6 @@ test "a scrape at the foot of the bow is behind no button, and Zoom in can still
   wait(1s)
   expect tab.bounding_box(css(".ship")).width > 1.9 * before
 }
-
-const steel = List.filled_by(cell_count, cell => Cell(cell)).filter(is_steel)
 
 // The ring can be on any foot, and the camera isn't always on the ring. So no foot may be hidden.
 fn feet_behind_buttons(tab: BrowserTab) -> Int {

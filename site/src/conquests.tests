@@ -1,18 +1,18 @@
 // Page tests of the switch that shows the visitor's conquests, and of what it draws.
 import test_tabs { BrowserTab, css, open_tab }
 import ./helpers { bill_shown, plaque_at, switch, usurpers_bill, yourope }
-import ./retreat { Spot, curves_in, distance_inland }
 import ./rules/calendar { day_of, last_day }
 import ./rules/hull { Land }
 import ./rules/links { read_scrape }
 import ./rules/logbook { name_of, visitor_land }
-import ./rules/plating { Cell, cell_count, column_of, is_steel, row_of }
+import ./rules/plating { Cell, column_of, row_of }
+import ./rules/sketches { steel }
 import ./rules/voyage { Voyage }
+import ./tracing { Spot, curves_in, distance_inland }
 
 with test_tabs
 
 const heyday = day_of(1984, 4, 10)
-const steel = List.filled_by(cell_count, cell => Cell(cell)).filter(is_steel)
 
 fn open_conquests(scrape: Str, day: Int) -> BrowserTab {
   tab = open_tab("/?scrape={scrape}")

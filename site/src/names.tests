@@ -1,12 +1,12 @@
 // Page tests of who is who. They read the names, the lines and the lands as they're drawn.
 import test_tabs { BrowserTab, css, open_tab }
-import ./retreat { Curve, Spot, curves_in, distance_inland }
 import ./rules/calendar { Day, day_of, last_day }
 import ./rules/grain { scatter }
 import ./rules/links { write_scrape }
 import ./rules/logbook { Scrape, logged_damage, name_of, visitor_land }
 import ./rules/plating { column_of, row_of, steel_at }
 import ./rules/voyage { Voyage }
+import ./tracing { Curve, Spot, curves_in, distance_inland }
 
 with test_tabs
 

@@ -12,6 +12,7 @@ import ./place_names { without_article }
 import ./places { capes_and_seas, centre_of_attention }
 import ./plating { cell_at, is_steel }
 import ./sceptic { Boast, boast_in, is_borne_out }
+import ./sketches { scattered_cell }
 import ./voyage { Poster, Voyage }
 
 // This goes by the words of the headline, as a reader would, and not by the feat behind them.
@@ -83,7 +84,7 @@ test "wherever the scrape is, each headline's words are true of the hull" {
   days = [0, 162, dock_days[0] + 5, dock_days[0] + 79, dock_days[1] + 100, dock_days[2] + 229]
   for trial in 0..24 {
     day = days.get(trial) else (scatter(trial, 1) * last_day / 1000)
-    cell = cell_at(30 + scatter(trial, 2) % 175, 9 + scatter(trial, 3) % 60)
+    cell = scattered_cell(trial, (2, 3))
     _ = read_posters_after(logged, Scrape { day, cell })
   }
 }

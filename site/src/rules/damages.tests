@@ -1,8 +1,8 @@
 import ./calendar { Day, day_of, last_day }
 import ./docks { dock_days }
-import ./grain { scatter }
 import ./logbook { Scrape, name_of }
 import ./plating { cell_at }
+import ./sketches { scattered_cell }
 import ./voyage { Voyage }
 
 const usurper = Scrape { day: 598, cell: cell_at(46, 13) }
@@ -62,7 +62,7 @@ test "wherever the scrape is, the bill balances against the two posters" {
   set_time_limit(120s)
   logged = Voyage()
   for trial in 0..12 {
-    cell = cell_at(30 + scatter(trial, 11) % 175, 9 + scatter(trial, 12) % 60)
+    cell = scattered_cell(trial, (11, 12))
     scrape = Scrape { day: trial * 700, cell }
     voyage = logged.with_scrape(scrape)
     for day in [scrape.day, dock_days[1] + 40, dock_days[2] - 1, dock_days[2] + 400, last_day] {

@@ -1,11 +1,11 @@
 import ./calendar { day_of, last_day }
 import ./coast { Point }
 import ./docks { dock_days }
-import ./grain { scatter }
 import ./labels { labels, ring_radius }
 import ./logbook { Scrape, visitor_land }
 import ./places { limelight }
 import ./plating { cell_at, cell_count }
+import ./sketches { scattered_cell }
 import ./voyage { Voyage }
 
 test "four of the usurper's five victims have room for a label" {
@@ -26,7 +26,7 @@ test "a label is on its own victim's ground, and hides no coast, ring, scratch o
   logged = Voyage()
   var seen = 0
   for trial in 0..12 {
-    cell = cell_at(30 + scatter(trial, 13) % 175, 9 + scatter(trial, 14) % 60)
+    cell = scattered_cell(trial, (13, 14))
     voyage = logged.with_scrape(Scrape { day: trial * 100, cell })
     for day in [3000, dock_days[1] - 1, dock_days[1] + 30, 10_000, 11_057, 13_000, last_day] {
       (poster, before) = (voyage.poster_on(day), logged.poster_on(day).chart)

@@ -3,7 +3,8 @@ import ./docks { days_in_dock, dock_days }
 import ./grain { scatter }
 import ./headlines { headline_for }
 import ./logbook { Scrape }
-import ./plating { cell_at }
+import ./plating { cell_at, column_of }
+import ./sketches { scattered_cell }
 
 fn acts_on(days: [Day]) -> List<Act> { days.map(day => Act { day, feat: :spotless }) }
 
@@ -48,7 +49,7 @@ test "stepping either way skips just the stops that repeat a land's rank" {
   logged = Voyage()
   var skipped = 0
   for trial in 0..20 {
-    cell = cell_at(30 + scatter(trial, 5) % 175, 9 + scatter(trial, 6) % 60)
+    cell = scattered_cell(trial, (5, 6))
     voyage = logged.with_scrape(Scrape { day: trial * 180, cell })
     stops = best_days(voyage.acts)
     var last = stops[0]
@@ -82,11 +83,11 @@ test "stepping through a dry dock shows each headline that's new on any of its d
   logged = Voyage()
   var moved = 0
   for trial in 0..24 {
-    (first, column) = (dock_days[trial % 3], 30 + scatter(trial, 7) % 175)
+    (first, cell) = (dock_days[trial % 3], scattered_cell(trial, (7, 9)))
 
     // The painters reach the scrape within a month, and end its act early.
-    day = max(first, first + column / 3 - 1 - scatter(trial, 8) % 30)
-    voyage = logged.with_scrape(Scrape { day, cell: cell_at(column, 9 + scatter(trial, 9) % 60) })
+    day = max(first, first + column_of(cell) / 3 - 1 - scatter(trial, 8) % 30)
+    voyage = logged.with_scrape(Scrape { day, cell })
     last = first + days_in_dock
     billed = Set.of(List.filled_by(days_in_dock, days => news_on(voyage, first + days))).keys()
     var stops = List<Day>(), at = first - 1

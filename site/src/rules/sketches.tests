@@ -1,8 +1,16 @@
-// Charts with shapes that are drawn by hand, for other tests to use.
+// Cells, and charts with shapes that are drawn by hand, for other tests to use.
 import ./chart { Chart, chart_on }
+import ./grain { scatter }
 import ./hull { Damage }
-import ./plating { Cell, cell_at }
+import ./plating { Cell, cell_at, cell_count, is_steel }
 import ./spread { weather }
+
+pub const steel = List.filled_by(cell_count, cell => Cell(cell)).filter(is_steel)
+
+// A spot to scrape, between the counter and the stem. Each pair of seeds has its own series.
+pub fn scattered_cell(trial: Int, seeds: (Int, Int)) -> Cell {
+  cell_at(30 + scatter(trial, seeds.0) % 175, 9 + scatter(trial, seeds.1) % 60)
+}
 
 pub fn block(left: Int, top: Int, width: Int, height: Int) -> List<Cell> {
   List.filled_by(width * height, i => cell_at(left + i % width, top + i / width))

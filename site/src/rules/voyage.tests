@@ -1,7 +1,7 @@
 import ./calendar { day_of, last_day }
 import ./docks { days_in_dock, dock_days }
-import ./grain { scatter }
 import ./plating { cell_at }
+import ./sketches { scattered_cell }
 import ./spread { paint_guarantee }
 
 test "a scrape changes its own day, but not the day before" {
@@ -58,7 +58,7 @@ test "wherever the scrape is, no poster shows the visitor an empire that hasn't 
   logged = Voyage()
   var empires = 0
   for trial in 0..30 {
-    cell = cell_at(30 + scatter(trial, 7) % 175, 9 + scatter(trial, 8) % 60)
+    cell = scattered_cell(trial, (7, 8))
     voyage = logged.with_scrape(Scrape { day: trial * 300, cell })
     for act in voyage.acts[1..] {
       eve = voyage.poster_on(act.day - 1)
