@@ -1,6 +1,9 @@
 // Page tests of where the camera looks at sea. painters.tests has those for dry dock.
 import test_tabs { BrowserTab, css, open_tab, wait }
-import ./helpers { headline_shown, is_in_frame, switch, yourope }
+import ./helpers {
+  date_shown, headline_shown, is_in_frame, is_wholly_in_frame, open_at, shows_whole_ship, switch,
+  yourope,
+}
 import ./rules/docks { dock_days }
 
 with test_tabs
@@ -23,8 +26,7 @@ test "on a wide screen the whole ship is in the frame" {
   tab = open_tab("/")
   tab.resize(1440, 900)
   wait(1s)
-  (ship, frame) = (tab.bounding_box(css(".ship")), tab.bounding_box(css(".stage")))
-  expect (ship.x - frame.x).abs() < 1.0 and (ship.width - frame.width).abs() < 1.0
+  expect shows_whole_ship(tab)
 }
 
 test "a phone turns to the act that returns when a scrape is taken back" {
@@ -122,6 +124,37 @@ test "the switch turns a phone to Yourope, until the next act turns it" {
   tab.click(switch)
   wait(1s)
   expect is_in_frame(tab, yourope)
+}
+
+test "turning the switch off moves nothing, and the next act then turns the picture" {
+  set_time_limit(120s)
+  tab = open_at("/?scrape=598-46-13&on=1984-04-10", 390, 800)
+  expect not is_in_frame(tab, yourope)
+  tab.click(switch)
+  wait(1s)
+  expect is_in_frame(tab, yourope)
+
+  on_yourope = tab.bounding_box(css(".ship"))
+  tab.click(switch)
+  wait(2s)
+  expect tab.bounding_box(css(".ship")) == on_yourope
+
+  tab.click("Next act")
+  wait(1s)
+  expect date_shown(tab) == "10 October 1984"
+  expect headline_shown(tab).starts_with("Quaysia meets Bargentina")
+  expect is_in_frame(tab, ".ring") and tab.bounding_box(css(".ship")) != on_yourope
+}
+
+test "a switch that's turned on at a wide screen shows all of Yourope once the window is narrowed" {
+  set_time_limit(120s)
+  tab = open_at("/?scrape=598-46-13&on=1984-04-10", 1440, 900)
+  tab.click(switch)
+  wait(1s)
+  expect shows_whole_ship(tab)
+  tab.resize(390, 800)
+  wait(1s)
+  expect is_wholly_in_frame(tab, yourope)
 }
 
 test "the switch moves nothing while Yourope has no rust, or on a wide screen" {

@@ -34,6 +34,23 @@ pub fn is_in_frame(tab: BrowserTab, selector: Str) -> Bool {
     and frame.y < part.y + part.height / 2.0 < frame.y + frame.height
 }
 
+// Whether there are any such parts of the picture, and all of each is in view.
+pub fn is_wholly_in_frame(tab: BrowserTab, selector: Str) -> Bool {
+  (frame, parts) = (tab.bounding_box(css(".stage")), tab.bounding_boxes(css(selector)))
+  not parts.is_empty()
+    and parts.all(
+      part => frame.x <= part.x
+        and part.x + part.width <= frame.x + frame.width
+        and frame.y <= part.y
+        and part.y + part.height <= frame.y + frame.height
+    )
+}
+
+pub fn shows_whole_ship(tab: BrowserTab) -> Bool {
+  (ship, frame) = (tab.bounding_box(css(".ship")), tab.bounding_box(css(".stage")))
+  (ship.x - frame.x).abs() < 1.0 and (ship.width - frame.width).abs() < 1.0
+}
+
 // The land that the plaque names, and any line after its usual two.
 pub fn plaque_at(tab: BrowserTab, column: Int, row: Int) -> List<Text> {
   tab.point_at(css(".ship"), F64(10 * column), F64(10 * row))

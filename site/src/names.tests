@@ -106,6 +106,28 @@ test "with no scrape, all fifteen lands are rightly named at Trolleynesia's debu
   expect named.has("Trolleynesia") and named.size == 15
 }
 
+test "Trolleynesia gives up her name and her line to the plaque, while she's pointed at" {
+  set_time_limit(120s)
+  tab = open_tab("/?on=1988-11-28")
+  names = names_shown(tab)
+  expect names.size == 23 and tab.count(css(".tie")) == 1
+  expect line_from(tab, "Trolleynesia") is not none
+
+  tab.point_at(css(".ship"), 590.0, 670.0)
+  expect tab.texts(css(".plaque p"))[0] == "Trolleynesia, a speck of 3 sq ft"
+  expect names_shown(tab) == names.filter(name => name.words != "Trolleynesia")
+  expect tab.count(css(".place-name")) == 22 and tab.count(css(".tie")) == 0
+
+  tab.hover("Play")
+  expect names_shown(tab) == names
+}
+
+test "when the twelve names for seas have run out, the first is used again" {
+  tab = open_tab("/?scrape=598-46-13&on=1991-07-16")
+  expect tab.has_text(css(".headline"), "The Mediocre Sea, Again is surrounded")
+  expect tab.texts(css(".place-name")).has("The Mediocre Sea, Again")
+}
+
 test "Tugoslavia is named on each day that she meets Yourope, though the ring has her middle" {
   set_time_limit(120s)
   tab = open_tab("/?scrape=13974-26-22")

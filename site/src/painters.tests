@@ -1,6 +1,6 @@
 // Page tests of what the camera shows in dry dock.
 import test_tabs { BrowserTab, css, open_tab, wait }
-import ./helpers { go_to }
+import ./helpers { go_to, is_wholly_in_frame, shows_whole_ship }
 import ./rules/calendar { Day, day_of }
 import ./rules/docks { days_in_dock, dock_days }
 
@@ -13,15 +13,7 @@ fn settle_on(tab: BrowserTab, day: Day) {
 
 // Whether both men and the brush are wholly inside the frame.
 fn shows_painters(tab: BrowserTab) -> Bool {
-  frame = tab.bounding_box(css(".stage"))
-  parts = tab.bounding_boxes(css(".painter, .brush"))
-  parts.size == 3
-    and parts.all(
-      part => frame.x <= part.x
-        and part.x + part.width <= frame.x + frame.width
-        and frame.y <= part.y
-        and part.y + part.height <= frame.y + frame.height
-    )
+  tab.count(css(".painter, .brush")) == 3 and is_wholly_in_frame(tab, ".painter, .brush")
 }
 
 test "a phone shows two men and one brush early, midway and late in the first dry dock" {
@@ -126,9 +118,7 @@ test "a wide screen shows the whole ship in dry dock, and doesn't follow when it
   tab.resize(1440, 900)
   for days_in in [0, 79] {
     settle_on(tab, dock_days[0] + days_in)
-    (ship, frame) = (tab.bounding_box(css(".ship")), tab.bounding_box(css(".stage")))
-    expect (ship.x - frame.x).abs() < 1.0 and (ship.width - frame.width).abs() < 1.0
-    expect shows_painters(tab)
+    expect shows_whole_ship(tab) and shows_painters(tab)
   }
 
   tab.click("Zoom in")

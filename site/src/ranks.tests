@@ -1,6 +1,6 @@
 // Page tests of the headlines that give a land's rank.
 import test_tabs { css, open_tab }
-import ./helpers { headline_on, headline_shown, listing_of }
+import ./helpers { Listing, headline_on, headline_shown, listing_of }
 import ./rules/calendar { day_of }
 
 with test_tabs
@@ -94,4 +94,25 @@ test "Yourope is billed as an empire on the day that it becomes one" {
   headline = headline_on(tab, day)
   expect listing_of(tab, "Yourope").now.starts_with("an empire")
   expect headline == "Yourope is now an empire on which the paint never sets"
+}
+
+test "an empire that's reached as a dry dock begins, and cut down the next day, waits to be billed" {
+  set_time_limit(120s)
+  tab = open_tab("/?scrape=2033-28-22")
+  top_billing = "an empire on 8 March 1965"
+  for (day, now) in [
+    (day_of(1965, 3, 8), "an empire of 1,000 sq ft"),
+    (day_of(1965, 3, 9), "a continent of 993 sq ft"),
+  ] {
+    expect headline_on(tab, day).starts_with("The known world will now drown")
+    expect listing_of(tab, "Yourope") == Listing { now, top_billing }
+  }
+
+  for (day, news) in [
+    (day_of(1967, 9, 28), "Sri Anchor rises again"),
+    (day_of(1967, 9, 29), "Yourope is now an empire"),
+  ] {
+    expect headline_on(tab, day).starts_with(news)
+    expect listing_of(tab, "Yourope").top_billing == top_billing
+  }
 }

@@ -1,5 +1,5 @@
-// Page tests of stepping to an act that leaves the poster early.
-import test_tabs { BrowserTab, css, open_tab }
+// Page tests of stepping and playing through an act that leaves the poster early.
+import test_tabs { BrowserTab, css, open_tab, wait }
 import ./helpers { headline_shown }
 import ./rules/calendar { day_of }
 
@@ -41,4 +41,33 @@ test "Next act stops on a direct hit before the painters reach its scratch" {
   hit = step_to(tab, "Next act", "Antiquaysia takes a direct hit")
   expect day_of(1976, 10, 8) <= hit <= day_of(1976, 10, 28)
   expect step_to(tab, "Next act", "Not one speck of rust") == day_of(1977, 1, 24)
+}
+
+test "stepping either way may show Held over twice running" {
+  set_time_limit(120s)
+  held_over = "Held over: Yourope"
+  tab = open_tab("/?scrape=11506-48-36&on=1985-09-30")
+  expect headline_shown(tab).starts_with(held_over)
+  expect step_to(tab, "Next act", held_over) == day_of(1986, 2, 27)
+  expect step_to(tab, "Next act", "Antiquaysia rises again") == day_of(1986, 7, 22)
+  expect step_to(tab, "Previous act", held_over) == day_of(1986, 2, 27)
+  expect step_to(tab, "Previous act", held_over) == day_of(1985, 9, 30)
+}
+
+test "in Play, an empire that's cut down shares its three seconds with the drowning" {
+  set_time_limit(120s)
+  tab = open_tab("/?scrape=483-112-39&on=1965-03-27")
+  tab.set_frame_rate(10)
+  tab.click("Play")
+
+  // These looks come after a fifth of a second, one second, two, and three and a half.
+  for (pause, news) in [
+    (200ms, empire),
+    (800ms, drowning),
+    (1s, drowning),
+    (1.5s, "Not one speck of rust"),
+  ] {
+    wait(pause)
+    expect headline_shown(tab).starts_with(news)
+  }
 }

@@ -159,3 +159,10 @@ test "under Now, Yourope still comes after the lands that have her area" {
   tab.click("Now")
   expect lands_listed(tab).size == 9 and lands_listed(tab).last() == "Yourope"
 }
+
+test "under Logged, a scrape comes after the incident of its day, whichever way the list runs" {
+  tab = open_tab("/?scrape=398-120-50&on=1956-01-17")
+  expect lands_listed(tab) == ["New Champagne", "Quaysia", "Yourope", "Antiquaysia"]
+  tab.click("Logged")
+  expect lands_listed(tab) == ["Antiquaysia", "Quaysia", "Yourope", "New Champagne"]
+}
