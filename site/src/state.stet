@@ -4,7 +4,7 @@ import ./rules/calendar { Day, day_of, last_day }
 import ./rules/links { read_day, read_scrape, write_scrape }
 import ./rules/logbook { Scrape }
 import ./rules/plating { Cell }
-import ./rules/running_order { play_on }
+import ./rules/playback { play_on }
 import ./rules/voyage { Voyage }
 
 // The page opens on its best act, unless its address has a date or a scrape to show.

@@ -1,4 +1,4 @@
-// The running order. The ringmaster visits the hull every few months, and books the best thing
+// The programme. The ringmaster visits the hull every few months, and books the best thing
 // there that he hasn't booked before. Damage, dry docks and the visitor's empire have their own
 // days, and a debut or a drowning that loses its day to the visitor's scrape has the next.
 import ./calendar { Day, last_day }
@@ -33,11 +33,22 @@ pub spec fn is_in_order(acts: [Act]) -> Bool {
   }
 }
 
-// Whether this is the latest act to have opened by `day`.
-pub spec fn is_showing(acts: [Act], number: Int, day: Int) -> Bool {
+// Whether this is the latest act to have opened by `day`. An act that's booked may have left the
+// poster, as `top_of_the_bill` decides.
+pub spec fn is_booked(acts: [Act], number: Int, day: Int) -> Bool {
   0 <= number < acts.size
     and acts[number].day <= day
     and (number == acts.size - 1 or day < acts[number + 1].day)
+}
+
+// The act that's booked for `day` runs from its opening day until the eve of its closing day, when
+// the next one opens.
+pub fn opening_day(acts: [Act], day: Day) -> Day {
+  acts.last_where(act => act.day <= day)?.day else 0
+}
+
+pub fn closing_day(acts: [Act], day: Day) -> Day {
+  acts.first_where(act => act.day > day)?.day else last_day
 }
 
 // There's an act on the last day, and it isn't one that stepping could skip.

@@ -1,27 +1,17 @@
-// Getting about the programme: stepping from act to act, and playing it through.
+// Stepping from act to act.
 import ./calendar { Day, last_day }
-import ./programme { Act, is_in_order, is_showing }
+import ./programme { Act, closing_day, is_booked, is_in_order, opening_day }
 import ./voyage { Voyage }
-
-const seconds_an_act = 2.8
 
 // Stepping stops a little way into an act, when there's more to see than on its first day.
 fn best_days(acts: [Act]) -> List<Day> {
   acts.map(act => Day(act.day + min(60, (closing_day(acts, act.day) - act.day) / 2)))
 }
 
-fn opening_day(acts: [Act], day: Day) -> Day { acts.last_where(act => act.day <= day)?.day else 0 }
-
-fn closing_day(acts: [Act], day: Day) -> Day {
-  acts.first_where(act => act.day > day)?.day else last_day
-}
-
 pub fn next_stop(acts: [Act], day: Day) -> Day? {
   claim if is_in_order(acts) {
     if result is some(stop) {
-      any number in 0..acts.size {
-        is_next(acts, number, day) and is_showing(acts, number, stop)
-      }
+      any number in 0..acts.size { is_next(acts, number, day) and is_booked(acts, number, stop) }
     } else {
       every act in acts { act.day <= day }
     }
@@ -50,7 +40,7 @@ proof fn opened_acts_come_first(acts: [Act], day: Day) {
 fn latest_stop(acts: [Act], day: Day) -> Day? {
   claim if is_in_order(acts) {
     every number in 0..acts.size {
-      is_showing(acts, number, day) == (result is some(stop) and is_showing(acts, number, stop))
+      is_booked(acts, number, day) == (result is some(stop) and is_booked(acts, number, stop))
     }
   }
 
@@ -62,7 +52,7 @@ pub fn previous_stop(acts: [Act], day: Day) -> Day? {
   claim if is_in_order(acts) {
     if result is some(stop) {
       any number in 1..acts.size {
-        is_showing(acts, number, day) and is_showing(acts, number - 1, stop)
+        is_booked(acts, number, day) and is_booked(acts, number - 1, stop)
       }
     } else {
       every number in 1..acts.size { day < acts[number].day }
@@ -78,13 +68,13 @@ pub fn previous_stop(acts: [Act], day: Day) -> Day? {
 fn in_time(voyage: Voyage, planned: Day) -> Day {
   claim is_worth_stopping_on(voyage, result)
   claim every number in 0..voyage.acts.size {
-    is_showing(voyage.acts, number, result) == is_showing(voyage.acts, number, planned)
+    is_booked(voyage.acts, number, result) == is_booked(voyage.acts, number, planned)
   }
 
   claim every number in 0..voyage.acts.size {
     if is_on_the_poster(voyage, number, planned) {
       result == planned
-    } else if is_showing(voyage.acts, number, planned) {
+    } else if is_booked(voyage.acts, number, planned) {
       every day: Day {
         if is_on_the_poster(voyage, number, day) { result <= day }
       }
@@ -95,7 +85,7 @@ fn in_time(voyage: Voyage, planned: Day) -> Day {
   for day in opening_day(voyage.acts, planned)..closing_day(voyage.acts, planned) {
     invariant every number in 0..voyage.acts.size {
       every earlier in 0..day {
-        not (is_showing(voyage.acts, number, planned) and is_on_the_poster(voyage, number, earlier))
+        not (is_booked(voyage.acts, number, planned) and is_on_the_poster(voyage, number, earlier))
       }
     }
 
@@ -108,7 +98,7 @@ fn in_time(voyage: Voyage, planned: Day) -> Day {
 // Only a land's own promotion puts a rank on the poster.
 fn has_its_act(voyage: Voyage, day: Day) -> Bool {
   claim every number in 0..voyage.acts.size {
-    if is_showing(voyage.acts, number, day) { result == is_on_the_poster(voyage, number, day) }
+    if is_booked(voyage.acts, number, day) { result == is_on_the_poster(voyage, number, day) }
   }
 
   headliner = voyage.poster_on(day).headliner
@@ -150,7 +140,7 @@ spec fn skips_only_repeats(voyage: Voyage, from: Day, to: Day) -> Bool {
         and voyage.acts[number].feat is :promotion(booked, _)
         and booked == land
         and any day: Day {
-          is_showing(voyage.acts, number, day)
+          is_booked(voyage.acts, number, day)
             and voyage.poster_on(day).headliner == :promotion(land, rank)
         }
     }
@@ -159,7 +149,7 @@ spec fn skips_only_repeats(voyage: Voyage, from: Day, to: Day) -> Bool {
 
 // Whether the day's headline is this act's. A promotion may have gone on to a higher rank.
 spec fn is_on_the_poster(voyage: Voyage, number: Int, day: Day) -> Bool {
-  is_showing(voyage.acts, number, day)
+  is_booked(voyage.acts, number, day)
     and voyage.poster_on(day) returns _
     and (voyage.poster_on(day).headliner == voyage.acts[number].feat
       or (voyage.acts[number].feat is :promotion(booked, _)
@@ -171,7 +161,7 @@ spec fn is_on_the_poster(voyage: Voyage, number: Int, day: Day) -> Bool {
 spec fn is_worth_stopping_on(voyage: Voyage, stop: Day) -> Bool {
   every number in 0..voyage.acts.size {
     every day: Day {
-      if is_showing(voyage.acts, number, stop) and is_on_the_poster(voyage, number, day) {
+      if is_booked(voyage.acts, number, stop) and is_on_the_poster(voyage, number, day) {
         is_on_the_poster(voyage, number, stop)
       }
     }
@@ -200,7 +190,7 @@ pub fn step_back(voyage: Voyage, day: Day) -> Day? {
 // Whether, on one of its days, this act bills the land and the rank that are billed on `day`.
 spec fn repeats(voyage: Voyage, number: Int, day: Day) -> Bool {
   any other_day: Day {
-    is_showing(voyage.acts, number, other_day) and has_same_rank(voyage, day, other_day)
+    is_booked(voyage.acts, number, other_day) and has_same_rank(voyage, day, other_day)
   }
 }
 
@@ -260,17 +250,4 @@ spec fn has_only_repeats(voyage: Voyage, first: Day, day: Day) -> Bool {
 fn bills_same_rank(voyage: Voyage, day: Day, other_day: Day) -> Bool {
   headliner = voyage.poster_on(day).headliner
   headliner is :promotion(_, _) and voyage.poster_on(other_day).headliner == headliner
-}
-
-// Where the show has got to after one more frame. These days have fractions.
-pub fn play_on(acts: [Act], exact_day: F64, seconds: F64) -> F64 {
-  day = exact_day.to_int_clamped(0, last_day)
-
-  // A frame stops where the next act opens, since that has a speed of its own.
-  min(exact_day + seconds * days_a_second(acts, day), F64(closing_day(acts, day)))
-}
-
-// Time runs at whatever speed leaves each headline up for long enough to read.
-fn days_a_second(acts: [Act], day: Day) -> F64 {
-  F64(max(1, closing_day(acts, day) - opening_day(acts, day))) / seconds_an_act
 }

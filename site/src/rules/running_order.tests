@@ -4,9 +4,7 @@ import ./grain { scatter }
 import ./headlines { headline_for }
 import ./logbook { Scrape }
 import ./plating { cell_at, column_of }
-import ./sketches { scattered_cell }
-
-fn acts_on(days: [Day]) -> List<Act> { days.map(day => Act { day, feat: :spotless }) }
+import ./sketches { acts_on, scattered_cell }
 
 test "stepping visits each act once, even one that lasts a day" {
   acts = acts_on([0, 80, 81, last_day])
@@ -14,32 +12,6 @@ test "stepping visits each act once, even one that lasts a day" {
   expect next_stop(acts, 81) == last_day and next_stop(acts, last_day) is none
   expect previous_stop(acts, last_day) == 141 and previous_stop(acts, 5000) == 80
   expect previous_stop(acts, 80) == 40 and previous_stop(acts, 79) is none
-}
-
-test "a long act plays faster than a short one" {
-  acts = acts_on([0, 28, 308])
-  expect days_a_second(acts, 27).round() == 10.0 and days_a_second(acts, 28).round() == 100.0
-}
-
-type Run = Int where 1 <= it <= 600
-type FrameRate = Int where 4 <= it <= 120
-
-test "each act plays for long enough to read, whatever comes before it" (
-  runs: (Run, Run, Run),
-  rate: FrameRate,
-) {
-  days: List<Day> = [0, runs.0, runs.0 + runs.1, runs.0 + runs.1 + runs.2]
-  acts = acts_on(days)
-  var exact_day = 0.0
-  for closing in days[1..] {
-    var seconds = 0.0
-    while exact_day < F64(closing) and seconds < 10.0 {
-      exact_day = play_on(acts, exact_day, 1.0 / F64(rate))
-      seconds += 1.0 / F64(rate)
-    }
-
-    expect 2.5 < seconds < 3.5
-  }
 }
 
 fn news_on(voyage: Voyage, day: Day) -> Text { headline_for(voyage.poster_on(day).headliner).news }

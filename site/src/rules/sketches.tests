@@ -1,8 +1,10 @@
-// Cells, and charts with shapes that are drawn by hand, for other tests to use.
+// Cells, charts and programmes that are made up by hand, for other tests to use.
+import ./calendar { Day }
 import ./chart { Chart, chart_on }
 import ./grain { scatter }
 import ./hull { Damage }
 import ./plating { Cell, cell_at, cell_count, is_steel }
+import ./programme { Act }
 import ./spread { weather }
 
 pub const steel = List.filled_by(cell_count, cell => Cell(cell)).filter(is_steel)
@@ -25,3 +27,6 @@ pub fn sketch(lands: [List<Cell>]) -> Chart {
 pub fn atoll() -> List<Cell> {
   block(100, 30, 6, 6).filter(cell => not block(101, 31, 4, 4).has(cell))
 }
+
+// A programme in which an act opens on each of these days.
+pub fn acts_on(days: [Day]) -> List<Act> { days.map(day => Act { day, feat: :spotless }) }

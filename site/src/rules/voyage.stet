@@ -12,7 +12,7 @@ import ./hull {
 import ./logbook { Scrape, logged_damage, visitor_land }
 import ./plating { Cell, cell_count }
 import ./programme {
-  Act, acts_until, book_acts, has_closing_act, is_in_order, is_showing, top_of_the_bill,
+  Act, acts_until, book_acts, has_closing_act, is_booked, is_in_order, top_of_the_bill,
 }
 import ./spread { weather, weather_again }
 import ./top_billing { TopBilling, is_kept, top_billing_of }
@@ -106,7 +106,7 @@ pub fn Voyage.poster_on(self, day: Day) -> Poster {
   }
 
   claim every number in 0..@acts.size {
-    if is_showing(@acts, number, day) and result.headliner is :promotion(land, _) {
+    if is_booked(@acts, number, day) and result.headliner is :promotion(land, _) {
       @acts[number].feat is :promotion(booked, _) and booked == land
     }
   }
