@@ -3,7 +3,7 @@ import icons { Icon }
 import ../rules/calendar { Day, date_text, day_of, last_day, launch_year, years }
 import ../rules/docks { dock_days }
 import ../rules/plating { steel_area }
-import ../rules/running_order { next_stop, previous_stop, step_back, step_forward }
+import ../rules/stepping { can_step_back, can_step_forward, step_back, step_forward }
 import ../state
 
 pub view Timeline() {
@@ -55,7 +55,7 @@ pub view Transport() {
     </Step>
     <Step
       label="Previous act"
-      disabled={previous_stop(state.voyage.acts, state.day) is none}
+      disabled={not can_step_back(state.voyage, state.day)}
       on.click={if step_back(state.voyage, state.day) is some(day) { state.go_to(day) }}
     >
       <Icon name={icons.chevron_left}/>
@@ -69,7 +69,7 @@ pub view Transport() {
     </button>
     <Step
       label="Next act"
-      disabled={next_stop(state.voyage.acts, state.day) is none}
+      disabled={not can_step_forward(state.day)}
       on.click={if step_forward(state.voyage, state.day) is some(day) { state.go_to(day) }}
     >
       <Icon name={icons.chevron_right}/>

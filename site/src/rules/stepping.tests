@@ -4,14 +4,17 @@ import ./grain { scatter }
 import ./headlines { headline_for }
 import ./logbook { Scrape }
 import ./plating { cell_at, column_of }
+import ./programme { opening_day }
 import ./sketches { acts_on, scattered_cell }
 
-test "stepping visits each act once, even one that lasts a day" {
+fn best_days(acts: [Act]) -> List<Day> {
+  List.filled_by(acts.size, number => best_day(acts, number))
+}
+
+test "each act has a day of its own to stop on, even one that lasts a day" {
   acts = acts_on([0, 80, 81, last_day])
-  expect next_stop(acts, 0) == 80 and next_stop(acts, 80) == 141
-  expect next_stop(acts, 81) == last_day and next_stop(acts, last_day) is none
-  expect previous_stop(acts, last_day) == 141 and previous_stop(acts, 5000) == 80
-  expect previous_stop(acts, 80) == 40 and previous_stop(acts, 79) is none
+  expect best_days(acts) == [40, 80, 141, last_day]
+  expect [0, 79, 80, 81, 5000, last_day].map(day => act_booked_on(acts, day)) == [0, 0, 1, 2, 2, 3]
 }
 
 fn news_on(voyage: Voyage, day: Day) -> Text { headline_for(voyage.poster_on(day).headliner).news }
@@ -40,6 +43,18 @@ test "stepping either way skips just the stops that repeat a land's rank" {
   }
 
   expect skipped > 0
+}
+
+test "each button is enabled just when its step goes somewhere, at either end of the programme" {
+  logged = Voyage()
+  scrape_day = each(0, 1, last_day - 1, last_day)
+  voyage = logged.with_scrape(Scrape { day: scrape_day, cell: cell_at(120, 52) })
+  for act in voyage.acts[..3] + voyage.acts[voyage.acts.size - 2..] {
+    for day in [max(0, act.day - 1), act.day] {
+      expect can_step_back(voyage, day) == (step_back(voyage, day) is not none)
+      expect can_step_forward(day) == (step_forward(voyage, day) is not none)
+    }
+  }
 }
 
 test "whether the next act is a repeat goes by the headline on the day that's shown" {
