@@ -137,7 +137,7 @@ fn fit(wanted: [Request], chart: Chart, taken: [Rectangle]) -> List<Label> {
 fn requests(poster: Poster) -> List<Request> {
   news = headline_for(poster.headliner).news
   var wanted = List<Request>()
-  for land, cell in capitals(poster.chart) {
+  for land, cell in capitals(poster.chart, poster.chart.lands()) {
     area = poster.chart.area(land)
     span = F64(area).sqrt().to_int_clamped(0, 50)
     wanted.push(Request {

@@ -55,7 +55,7 @@ test "a name keeps off a scratch, even one at the very middle of its land" {
   logged = Voyage()
   for day in [3000, 12_500] {
     chart = logged.poster_on(day).chart
-    for _, cell in capitals(chart) {
+    for _, cell in capitals(chart, chart.lands()) {
       scrape = Scrape { day, cell }
       voyage = logged.with_scrape(scrape)
       reaches_paint = scrape.damage().cells.any(foot => chart.is_sea(foot))

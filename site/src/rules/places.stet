@@ -13,25 +13,23 @@ pub const small_area = 70
 pub type PlaceKind = land | cape | sea
 pub data Place { name: Text, kind: PlaceKind, cell: Cell }
 
-// The most central cell of each land that is above water.
-pub fn capitals(chart: Chart) -> Map<Land, Cell> {
-  var cells = Map<Land, List<Cell>>()
+// The most central cell of each of these lands that is above water. It takes one pass over the
+// hull, however many are asked for.
+pub fn capitals(chart: Chart, lands: [Land]) -> Map<Land, Cell> {
+  var grounds = List.filled(lands.size, List<Cell>())
   for cell, speck in chart.rust {
-    if speck is some(rust) { cells.get_or_insert(rust.land, []).push(cell) }
+    if speck is some(rust) and lands.find(rust.land) is some(at) { grounds[at].push(cell) }
   }
 
-  Map.of(chart.lands(), land => (land, most_central(cells[land])))
-}
-
-// The same for one land, which is quicker.
-pub fn capital_of(chart: Chart, land: Land) -> Cell? {
-  var cells = List<Cell>()
-  for cell, speck in chart.rust {
-    if speck?.land == land { cells.push(cell) }
+  var found = Map<Land, Cell>()
+  for at, ground in grounds {
+    if not ground.is_empty() { found[lands[at]] = most_central(ground) }
   }
 
-  if cells.is_empty() { none } else { most_central(cells) }
+  found
 }
+
+pub fn capital_of(chart: Chart, land: Land) -> Cell? { capitals(chart, [land]).get(land) }
 
 pub fn most_central(cells: [Cell]) -> Cell {
   middle = cell_at(cells.sum(column_of) / cells.size, cells.sum(row_of) / cells.size)
@@ -71,7 +69,8 @@ pub fn limelight(poster: Poster) -> Limelight {
     :touch(border) | :hemispheres(border) => :ring(border.cell)
     :cape(_, _) | :sea(_, _) =>
       :ring(place_named_by(poster.headliner, chart)?.cell else panic("a headliner is visible"))
-    :debut(land) if chart.area(land) < small_area => :ring(capitals(chart)[land])
+    :debut(land) if chart.area(land) < small_area =>
+      :ring(capital_of(chart, land) else panic("a headliner is visible"))
     :debut(land) | :encore(land) | :promotion(land, _) | :reign(land) | :finale(land) =>
       :outline(land)
   }
@@ -81,6 +80,6 @@ pub fn centre_of_attention(poster: Poster) -> Cell? {
   match limelight(poster) {
     :whole_hull => none
     :ring(cell) => cell
-    :outline(land) => capitals(poster.chart)[land]
+    :outline(land) => capital_of(poster.chart, land) else panic("a headliner is visible")
   }
 }
