@@ -2,55 +2,28 @@
 // room beside her, or would be astray there, is tied to her by a line. A cape's or a sea's is left
 // off, unless it's in the headline. A name that's in the headline may hang over the edge, and so
 // may a land's as a last resort.
+import ./boxes { Rectangle, Tie }
 import ./chart { Chart }
-import ./coast { Point, centre_of, units_a_cell }
+import ./coast { Point, centre_of }
 import ./headlines { headline_for }
-import ./hull { Land }
-import ./place_names { without_article }
 import ./logbook { name_of, visitor_land }
-import ./places { Place, PlaceKind, capes_and_seas, capitals, limelight, small_area }
-import ./plating { Cell, columns, rows, steel_at }
+import ./place_names { without_article }
+import ./places {
+  Place, PlaceKind, capes_and_seas, capitals, limelight, ring_clearance, small_area,
+}
+import ./plating { Cell }
+import ./straying { is_at_home, may_be_astray, percent_abroad, roughly_abroad }
 import ./voyage { Poster }
 
-pub const ring_radius = 54
-const ring_clearance = 80
 const scratch_size = 24
-const rigging_height = 180
 
 // How far from its place a tied name may be. The longest gets it past the ring from any side.
 const tie_gaps = [26, 56, 86, 126, 176, 236]
 
 pub data Label { key name: Text, kind: PlaceKind, size: Int, pin: Point, box: Rectangle, tie: Tie? }
-pub data Rectangle { centre: Point, width: Int, height: Int }
-
-// A line from the edge of a name to its place.
-pub data Tie { from: Point, to: Point }
 
 // A name that's waiting for room, which has to keep `clearance` from the place itself.
 data Request { place: Place, size: Int, clearance: Int, is_billed: Bool, was_shut_in: Bool = false }
-
-pub fn Rectangle.overlaps(self, other: Rectangle) -> Bool {
-  2 * (@centre.x - other.centre.x).abs() < @width + other.width
-    and 2 * (@centre.y - other.centre.y).abs() < @height + other.height
-}
-
-fn Tie.new(box: Rectangle, to: Point) -> Tie {
-  x = to.x.clamp(box.centre.x - box.width / 2, box.centre.x + box.width / 2)
-  y = to.y.clamp(box.centre.y - box.height / 2, box.centre.y + box.height / 2)
-  Tie { from: Point { x, y }, to }
-}
-
-fn Tie.span(self) -> Int { (@to.x - @from.x).abs() + (@to.y - @from.y).abs() }
-
-// They're apart if either lies wholly to one side of the other. The line's ink is six units wide.
-fn Tie.crosses(self, box: Rectangle) -> Bool {
-  (across, down) = (@to.x - @from.x, @to.y - @from.y)
-  (x, y) = (@from.x + @to.x - 2 * box.centre.x, @from.y + @to.y - 2 * box.centre.y)
-  (width, height) = (box.width + 6, box.height + 6)
-  x.abs() < width + across.abs()
-    and y.abs() < height + down.abs()
-    and (x * down - y * across).abs() < width * down.abs() + height * across.abs()
-}
 
 pub fn Label.is_in_the_way_of(self, box: Rectangle) -> Bool {
   @box.overlaps(box) or pin_box(@pin).overlaps(box) or (@tie is some(tie) and tie.crosses(box))
@@ -174,9 +147,9 @@ fn Request.beside(self, chart: Chart, taken: [Rectangle], placed: [Label]) -> La
   var berths = @berths([@clearance, max(@clearance, ring_clearance) + 6])
   if @clearance == 0 { berths.insert(0, @box_at(at)) }
   box = try berths
-    .filter(berth => is_on_hull(berth) or (@is_billed and is_in_picture(berth)))
+    .filter(berth => berth.is_on_hull() or (@is_billed and berth.is_in_picture()))
     .filter(berth => is_free(berth, taken, placed))
-    .min_by(berth => (not is_on_hull(berth), trespass(berth, chart, @place.cell)))
+    .min_by(berth => (not berth.is_on_hull(), roughly_abroad(berth, chart, @place.cell)))
   if @place.kind is :land and may_be_astray(box, chart, @place.cell) { return none }
   @label(box, none)
 }
@@ -188,12 +161,12 @@ fn Request.tied(self, chart: Chart, taken: [Rectangle], placed: [Label]) -> Labe
   if not @must_be_named() { return none }
   at = centre_of(@place.cell)
   box = try @berths(tie_gaps.map(gap => max(gap, @clearance)))
-    .filter(berth => is_on_hull(berth) or ((@is_billed or @was_shut_in) and is_in_picture(berth)))
+    .filter(berth => berth.is_on_hull() or ((@is_billed or @was_shut_in) and berth.is_in_picture()))
     .filter(berth => is_free(berth, taken, placed))
     .filter(berth => not placed.any(label => label.is_crossed_by(Tie(berth, at))))
     .min_by(
       berth => (
-        not (@is_billed or is_on_hull(berth)),
+        not (@is_billed or berth.is_on_hull()),
         Tie(berth, at).span() + percent_abroad(berth, chart, @place.cell),
       )
     )
@@ -229,67 +202,4 @@ fn Request.berths(self, gaps: [Int]) -> List<Rectangle> {
 fn is_free(berth: Rectangle, taken: [Rectangle], placed: [Label]) -> Bool {
   not taken.any(other => other.overlaps(berth))
     and not placed.any(label => label.is_in_the_way_of(berth))
-}
-
-// The steel under a corner, the middle of an edge or the centre, as the two signs choose.
-fn Rectangle.steel_under(self, across: Int, down: Int) -> Cell? {
-  (x, y) = (@centre.x + across * @width / 2, @centre.y + down * @height / 2)
-  steel_at(x / units_a_cell, y / units_a_cell)
-}
-
-fn is_on_hull(berth: Rectangle) -> Bool {
-  [-1, 1].all(across => [-1, 1].all(down => berth.steel_under(across, down) is not none))
-}
-
-// The picture has room in the rigging, but little past the ends of the ship or under her keel.
-fn is_in_picture(berth: Rectangle) -> Bool {
-  berth.width / 2 <= berth.centre.x <= columns * units_a_cell - berth.width / 2
-    and -rigging_height <= berth.centre.y <= rows * units_a_cell
-}
-
-// A name that lies on someone else's land would seem to be theirs. An inland sea's has no choice.
-fn trespass(berth: Rectangle, chart: Chart, home: Cell) -> Int {
-  if berth.centre == centre_of(home) or chart.is_sea(home) { return 0 }
-  [-1, 0, 1].count(
-    across => berth.steel_under(across, 0) is some(cell)
-      and chart.land_at(cell) is some(land)
-      and land != chart.land_at(home)
-  )
-}
-
-// A name is astray if its middle is off her own rust, and more than a quarter of it lies on other
-// lands. A shore may be drawn anywhere between two feet, so a spot that's in doubt counts as
-// theirs.
-fn may_be_astray(berth: Rectangle, chart: Chart, home: Cell) -> Bool {
-  not is_at_home(berth, chart, home) and percent_abroad(berth, chart, home) > 25
-}
-
-fn is_at_home(berth: Rectangle, chart: Chart, home: Cell) -> Bool {
-  lands_round(berth.centre, chart).all(land => land == chart.land_at(home))
-}
-
-// How many of a hundred spots, spread evenly over the name, may be on another land.
-fn percent_abroad(berth: Rectangle, chart: Chart, home: Cell) -> Int {
-  var count = 0
-  for down in -2..=2 {
-    for across in -19..=19 by 2 {
-      x = berth.centre.x + across * berth.width / 40
-      y = berth.centre.y + down * berth.height / 5
-      if lands_round(Point { x, y }, chart)
-          .any(land => land is not none and land != chart.land_at(home)) {
-        count += 1
-      }
-    }
-  }
-
-  count
-}
-
-// Whose are the four feet that a spot lies between. At the very middle of a foot, all are that one.
-fn lands_round(spot: Point, chart: Chart) -> List<Land?> {
-  (left, right) = (spot.x.floor_div(units_a_cell), spot.x.ceil_div(units_a_cell))
-  (top, bottom) = (spot.y.floor_div(units_a_cell), spot.y.ceil_div(units_a_cell))
-  [(left, top), (right, top), (left, bottom), (right, bottom)].map(
-    ((column, row)) => chart.land_at(try steel_at(column, row))
-  )
 }

@@ -1,10 +1,11 @@
 // Fits a label such as "Occupied Ladelaide" on to each victim's ground, in whatever room the place
 // names have left. It stays inside Yourope, so that it hides no coast.
+import ./boxes { Rectangle }
 import ./chart { Chart }
 import ./coast { centre_of, units_a_cell }
 import ./damages { Bill }
 import ./hull { Land }
-import ./labels { Label, Rectangle, keep_clear }
+import ./labels { Label, keep_clear }
 import ./logbook { name_of, visitor_land }
 import ./places { most_central }
 import ./plating { Cell, column_of, columns, distance_squared, row_of, steel_at }

@@ -1,9 +1,9 @@
 import ./calendar { day_of, last_day }
 import ./coast { Point }
 import ./docks { dock_days }
-import ./labels { labels, ring_radius }
+import ./labels { labels }
 import ./logbook { Scrape, visitor_land }
-import ./places { limelight }
+import ./places { limelight, ring_radius }
 import ./plating { cell_at, cell_count }
 import ./sketches { scattered_cell }
 import ./voyage { Voyage }

@@ -61,6 +61,10 @@ fn place_named_by(feat: Feat, chart: Chart) -> Place? {
 // How the poster points out what its headline is about.
 pub type Limelight = whole_hull | ring(cell: Cell) | outline(land: Land)
 
+// The ring's size, and how far names keep from its middle, in the poster's units.
+pub const ring_radius = 54
+pub const ring_clearance = 80
+
 pub fn limelight(poster: Poster) -> Limelight {
   chart = poster.chart
   match poster.headliner {

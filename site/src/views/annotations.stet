@@ -1,8 +1,10 @@
 // What is drawn over the map: place names, scratches, and the ring of lights round the current act.
+import ../rules/boxes { Tie }
 import ../rules/coast { Point, centre_of }
-import ../rules/labels { Label, Tie, ring_radius }
+import ../rules/labels { Label }
 import ../rules/logbook { name_of }
 import ../rules/occupations { Occupation, first_line, letter_width }
+import ../rules/places { ring_radius }
 import ../rules/plating { Cell }
 
 pub view Ties(labels: [Label]) {

@@ -1,8 +1,7 @@
 // Everything round the hull that doesn't rust.
 import ../rules/calendar { Day }
 import ../rules/coast { centre_of, units_a_cell }
-import ../rules/labels { ring_radius }
-import ../rules/places { Limelight }
+import ../rules/places { Limelight, ring_radius }
 import ../rules/plating { bottom_edge, top_edge }
 
 fn deck_at(x: Int) -> F64 { top_edge(F64(x) / F64(units_a_cell)) * F64(units_a_cell) }
