@@ -20,10 +20,21 @@ const scratch_size = 24
 // How far from its place a tied name may be. The longest gets it past the ring from any side.
 const tie_gaps = [26, 56, 86, 126, 176, 236]
 
+// How much longer a line may be, for each percent of the name that this gets off other lands. So a
+// name that's wholly on them will go ten feet further to be clear.
+const line_worth_one_percent = 1
+
 pub data Label { key name: Text, kind: PlaceKind, size: Int, pin: Point, box: Rectangle, tie: Tie? }
 
-// A name that's waiting for room, which has to keep `clearance` from the place itself.
-data Request { place: Place, size: Int, clearance: Int, is_billed: Bool, was_shut_in: Bool = false }
+// A name that's waiting for room, which has to keep `clearance` from the place itself. One that
+// `is_billed` is in the headline, and may always hang over the edge.
+data Request {
+  place: Place,
+  size: Int,
+  clearance: Int,
+  is_billed: Bool,
+  may_overhang_if_tied: Bool = false,
+}
 
 pub fn Label.is_in_the_way_of(self, box: Rectangle) -> Bool {
   @box.overlaps(box) or pin_box(@pin).overlaps(box) or (@tie is some(tie) and tie.crosses(box))
@@ -51,20 +62,23 @@ pub fn keep_clear(poster: Poster) -> List<Rectangle> {
 pub fn labels(poster: Poster) -> List<Label> {
   claim are_apart(result) and every label in result { is_plainly_hers(label, poster.chart) }
 
-  var taken = keep_clear(poster), queue = requests(poster)
+  var taken = keep_clear(poster), queue = requests(poster), jumped = Set<Text>()
   loop {
     placed = fit(queue, poster.chart, taken)
 
-    // No line can reach a place that other names have shut in. So it jumps the queue, just once,
-    // and nothing may be written on the spot where its line would end.
+    // No line can reach a place that other names have shut in. So it jumps the queue, just once.
     position = queue.find_where(
       request => request.must_be_named()
-        and not request.was_shut_in
+        and not jumped.has(request.place.name)
         and not placed.any(label => label.name == request.place.name)
     ) else return placed
-    jumper = Request { ..queue.remove(position), was_shut_in: true }
+    jumper = queue.remove(position)
+    _ = jumped.add(jumper.place.name)
+
+    // Nothing may be written on the spot where its line would end. It can't jump again, so it may
+    // also hang over the edge.
     taken.push(pin_box(centre_of(jumper.place.cell)))
-    queue.insert(0, jumper)
+    queue.insert(0, Request { ..jumper, may_overhang_if_tied: true })
   }
 }
 
@@ -135,7 +149,9 @@ fn requests(poster: Poster) -> List<Request> {
 
 fn Request.must_be_named(self) -> Bool { @is_billed or @place.kind is :land }
 
-// The name on or beside its place, with no line.
+// The name on or beside its place, with no line. With nothing to lead the eye, it keeps to the hull
+// if it can, even when it's billed. The berths come nearest first, so of two that are alike it
+// takes the nearer.
 fn Request.beside(self, chart: Chart, taken: [Rectangle], placed: [Label]) -> Label? {
   claim if result is some(label) { fits_among(label, placed) and is_plainly_hers(label, chart) }
 
@@ -146,32 +162,32 @@ fn Request.beside(self, chart: Chart, taken: [Rectangle], placed: [Label]) -> La
 
   var berths = @berths([@clearance, max(@clearance, ring_clearance) + 6])
   if @clearance == 0 { berths.insert(0, @box_at(at)) }
-  box = try berths
-    .filter(berth => berth.is_on_hull() or (@is_billed and berth.is_in_picture()))
-    .filter(berth => is_free(berth, taken, placed))
+  box = try vacant(berths, taken, placed, may_overhang: @is_billed)
     .min_by(berth => (not berth.is_on_hull(), roughly_abroad(berth, chart, @place.cell)))
   if @place.kind is :land and may_be_astray(box, chart, @place.cell) { return none }
   @label(box, none)
 }
 
-// The name at the end of a line, which is short unless a longer one gets it off other lands.
+// The name at the end of a line. A billed name takes the best berth even if that's over the edge,
+// since the line says whose it is. Any other goes there only if the hull has none.
 fn Request.tied(self, chart: Chart, taken: [Rectangle], placed: [Label]) -> Label? {
   claim if result is some(label) { fits_among(label, placed) and is_plainly_hers(label, chart) }
 
   if not @must_be_named() { return none }
   at = centre_of(@place.cell)
-  box = try @berths(tie_gaps.map(gap => max(gap, @clearance)))
-    .filter(berth => berth.is_on_hull() or ((@is_billed or @was_shut_in) and berth.is_in_picture()))
-    .filter(berth => is_free(berth, taken, placed))
+  berths = @berths(tie_gaps.map(gap => max(gap, @clearance)))
+  box = try vacant(berths, taken, placed, may_overhang: @is_billed or @may_overhang_if_tied)
     .filter(berth => not placed.any(label => label.is_crossed_by(Tie(berth, at))))
     .min_by(
-      berth => (
-        not (@is_billed or berth.is_on_hull()),
-        Tie(berth, at).span() + percent_abroad(berth, chart, @place.cell),
-      )
+      berth => (not (@is_billed or berth.is_on_hull()), cost_of_tying(berth, chart, @place.cell))
     )
   if @place.kind is :land and is_at_home(box, chart, @place.cell) { return @label(box, none) }
   @label(box, Tie(box, at))
+}
+
+// A line is short, unless a longer one gets the name off other lands. The cost is in units of line.
+fn cost_of_tying(berth: Rectangle, chart: Chart, home: Cell) -> Int {
+  Tie(berth, centre_of(home)).span() + line_worth_one_percent * percent_abroad(berth, chart, home)
 }
 
 fn Request.label(self, box: Rectangle, tie: Tie?) -> Label {
@@ -199,7 +215,16 @@ fn Request.berths(self, gaps: [Int]) -> List<Rectangle> {
   berths
 }
 
-fn is_free(berth: Rectangle, taken: [Rectangle], placed: [Label]) -> Bool {
-  not taken.any(other => other.overlaps(berth))
-    and not placed.any(label => label.is_in_the_way_of(berth))
+// The berths that are on the hull, or hang over its edge if they may, and have nothing in the way.
+fn vacant(
+  berths: [Rectangle],
+  taken: [Rectangle],
+  placed: [Label],
+  may_overhang: Bool,
+) -> List<Rectangle> {
+  berths.filter(
+    berth => (berth.is_on_hull() or (may_overhang and berth.is_in_picture()))
+      and not taken.any(other => other.overlaps(berth))
+      and not placed.any(label => label.is_in_the_way_of(berth))
+  )
 }
