@@ -10,6 +10,7 @@ import ../rules/voyage { Poster }
 import ../state
 import ./panel { Panel }
 
+// The table sorts by these fields, so all that a row needs of a top billing is its prominence.
 pub data Row {
   land: Int,
   day: Int,
@@ -17,13 +18,27 @@ pub data Row {
   name: Text,
   area: Int,
   fortunes: Text,
-  top_billing: TopBilling?,
   prominence: Int,
 }
 
 pub Row is fields.Fields
 
-fn rows(poster: Poster, sorts: [data_table.Sort]) -> List<Row> {
+// Rows that tie go by their dates, or else by the order of the lands, in which Yourope is last.
+type TieBreak = by_date | by_land
+
+table Column  | field: Str   | heading: Str         | ties: TieBreak {
+  logged      | "day"        | "Logged"             | :by_land
+  remarks     | "entry"      | "The mate's remarks" | :by_land
+  land        | "name"       | "Appearing as"       | :by_land
+  now         | "area"       | "Now"                | :by_land
+  top_billing | "prominence" | "Top billing"        | :by_date
+}
+
+fn column_for(field: Str) -> Column {
+  Column.all.first_where(column => column.field == field) else panic("{field} isn't a column")
+}
+
+fn rows(poster: Poster) -> List<Row> {
   var found = List<Row>()
   for land in 0..=visitor_land {
     if land == visitor_land and poster.scrape is none { continue }
@@ -36,31 +51,36 @@ fn rows(poster: Poster, sorts: [data_table.Sort]) -> List<Row> {
       name: name_of(land),
       area: poster.chart.area(land),
       fortunes: fortunes(poster.chart, land),
-      top_billing: poster.top_billings[land],
       prominence: prominence(poster.top_billings[land]),
     })
   }
 
-  // The table leaves rows that tie as they are, and Yourope is the last land whatever her date.
-  if sorts.any(sort => sort.field == "prominence") { found.sort_by(row => row.day) }
   found
+}
+
+// Whichever way it sorts, the table leaves rows that tie in the order that it's given them. A
+// field can't break a tie, since the winner would change with the direction.
+fn with_ties_broken(take listed: List<Row>, sorts: [data_table.Sort]) -> List<Row> {
+  if sorts.any(sort => column_for(sort.field).ties is :by_date) { listed.sort_by(row => row.day) }
+  listed
 }
 
 pub view Gazetteer() {
   var query = data_table.Query {}
-  live columns = [
-    data_table.column("day", "Logged"),
-    data_table.column("entry", "The mate's remarks", sortable: false),
-    data_table.column("name", "Appearing as"),
-    data_table.column("area", "Now", numeric: true),
-    data_table.column("prominence", "Top billing"),
-  ]
+  live columns = Column.all.map(
+    column => data_table.column(
+      column.field,
+      column.heading,
+      sortable: column is not :remarks,
+      numeric: column is :now,
+    )
+  )
   live table = data_table.table(
-    rows(state.poster, data_table.read_sorts(@query.sort)),
+    with_ties_broken(rows(state.poster), data_table.read_sorts(@query.sort)),
     row => row.name,
     @columns,
     @query,
-    default_sort: "day",
+    default_sort: Column.logged.field,
     on.query: @query = value,
   )
 
@@ -71,12 +91,12 @@ pub view Gazetteer() {
     <div class="gazetteer">
       <data_table.Table table={@table} label="Logged damage" empty="Nothing to report.">
         view cell(row, field) {
-          match field {
-            "day" => <DateButton day={row.day}/>
-            "entry" => <span class="remarks">{row.entry}</span>
-            "name" => <strong>{row.name}</strong>
-            "area" => "{row.fortunes}"
-            else => <Prospects top={row.top_billing}/>
+          match column_for(field) {
+            :logged => <DateButton day={row.day}/>
+            :remarks => <span class="remarks">{row.entry}</span>
+            :land => <strong>{row.name}</strong>
+            :now => "{row.fortunes}"
+            :top_billing => <Prospects top={state.poster.top_billings[row.land]}/>
           }
         }
       </data_table.Table>
