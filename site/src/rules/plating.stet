@@ -33,6 +33,8 @@ pub fn distance_squared(a: Cell, b: Cell) -> Int {
   across * across + down * down
 }
 
+pub const amidships = cell_at(120, 36)
+
 pub const stern = 0.5
 pub const bow = 238.5
 const keel = 68.5

@@ -1,87 +1,79 @@
-// A frame in which the ship can be zoomed. On a phone it starts close up, and turns to each act.
+// A frame in which the ship can be zoomed. On a phone it starts close up. rules/camerawork.stet
+// says when it turns by itself, and to what.
 import extra/zoomable { Zoom, Zoomable }
-import ../rules/calendar { Day }
-import ../rules/feats { Feat }
+import ../rules/camerawork { Director, Scene, Shot, Subject }
+import ../rules/docks { columns_painted }
+import ../rules/logbook { visitor_land }
+import ../rules/places { capital_of, centre_of_attention }
+import ../rules/plating { Cell, amidships }
+import ../rules/voyage { Poster }
 import ../screen
+import ../state
+import ./picture { as_fractions, position_of }
+import ./scenery { painters_at }
 
 // At this scale the picture is just as tall as a phone's frame.
 const close_up = 2.3
 
-// The frame draws whatever it's given, so this has to stop at the picture's edge.
-fn aimed_at(subject: (F64, F64), scale: F64) -> Zoom {
-  frame_height = if screen.is_narrow { close_up } else { 1.0 }
-  (side, top) = (0.5 / scale, min(0.5, 0.5 * frame_height / scale))
-  Zoom(scale: scale, x: subject.0.clamp(side, 1.0 - side), y: subject.1.clamp(top, 1.0 - top))
-}
-
-// `subject` is how far across and down the picture the act is, each from 0 to 1. `crosshairs` is
-// the same for the spot that the keyboard is pointing at, and `yourope` for the middle of her rust,
-// while the conquests are shown.
-pub view Camera(
-  act: Feat,
-  day: Day,
-  subject: (F64, F64),
-  is_moving: Bool,
-  crosshairs: (F64, F64)?,
-  shows_conquests: Bool,
-  yourope: (F64, F64)?,
-  children: view(),
-) {
+// `crosshairs` is the spot that the keyboard is pointing at.
+pub view Camera(crosshairs: Cell?, children: view()) {
   var zoom = Zoom()
+  var director = Director()
+  live scene = Scene {
+    act: state.poster.headliner,
+    day: state.day,
+    is_narrow: screen.is_narrow,
+    shows_conquests: state.shows_conquests,
+    yourope_has_rust: state.poster.chart.area(visitor_land) > 0,
+    crosshairs,
+  }
 
-  // When the switch turned the picture to Yourope. She has it until the act changes, or moves on.
-  var detour: (Feat, Day)? = none
-  live is_on_detour =
-    @detour is some((during, since)) and during == act and (since == day or not is_moving)
-  live target = if @is_on_detour and yourope is some(spot) { spot } else { subject }
-
-  task turn_to_yourope {
-    run while shows_conquests
-
-    if yourope is some(spot) {
-      @detour = (act, day)
-      if screen.is_narrow { @zoom = aimed_at(spot, min(@zoom.scale, close_up)) }
+  fn turn(shot: Shot) {
+    scale = match shot.scale {
+      :to_suit_the_screen => if screen.is_narrow { close_up } else { 1.0 }
+      :close_up_at_most => min(@zoom.scale, close_up)
+      :as_chosen => @zoom.scale
     }
+
+    @zoom = aimed_at(as_fractions(locate(shot.subject, state.poster)), scale)
   }
 
-  // Coming back to the same act later shows the act.
-  task end_the_detour {
-    restart on @is_on_detour
+  task watch_the_scene {
+    restart on @scene
 
-    if not @is_on_detour { @detour = none }
+    if @director.watch(@scene) is some(shot) { turn(shot) }
   }
 
-  task fit_screen {
-    restart on screen.is_narrow
-
-    @zoom = aimed_at(@target, if screen.is_narrow { close_up } else { 1.0 })
-  }
-
-  task follow_the_act {
+  task settle_on_the_act {
     run while screen.is_narrow
-    restart on act
+    restart on @scene.act
 
     // Waiting keeps the picture still while someone drags through many acts.
     await sleep(300ms)
-    @zoom = aimed_at(@target, min(@zoom.scale, close_up))
-  }
-
-  // This can't wait, since the date never rests during play. It keeps the scale that the visitor
-  // chose, and the picture is theirs to move until the date changes.
-  task keep_up_with_the_act {
-    run while screen.is_narrow and is_moving
-    restart on day
-
-    @zoom = aimed_at(@target, @zoom.scale)
-  }
-
-  task follow_the_keys {
-    restart on crosshairs
-
-    if crosshairs is some(spot) { @zoom = aimed_at(spot, @zoom.scale) }
+    turn(@director.settle(@scene))
   }
 
   <Zoomable label="The ship" most={5.0} fills={screen.is_narrow} zoom={edit @zoom}>
     children()
   </Zoomable>
+}
+
+// Where the subject is, in the poster's units.
+fn locate(subject: Subject, poster: Poster) -> (F64, F64) {
+  match subject {
+    :crosshairs(cell) => position_of(cell)
+    :yourope => position_of(
+      capital_of(poster.chart, visitor_land) else panic("she's the subject only while she has rust")
+    )
+    :act if poster.headliner is :deluge and columns_painted(poster.chart.day) is some(columns) =>
+      painters_at(columns)
+    :act => position_of(centre_of_attention(poster) else amidships)
+  }
+}
+
+// The frame draws whatever it's given, so this has to stop at the picture's edge.
+fn aimed_at(spot: (F64, F64), scale: F64) -> Zoom {
+  frame_height = if screen.is_narrow { close_up } else { 1.0 }
+  (side, top) = (0.5 / scale, min(0.5, 0.5 * frame_height / scale))
+  Zoom(scale: scale, x: spot.0.clamp(side, 1.0 - side), y: spot.1.clamp(top, 1.0 - top))
 }

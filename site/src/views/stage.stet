@@ -1,35 +1,22 @@
 // The ship in its ring, and what the pointer does there.
-import ../rules/coast { centre_of, units_a_cell }
+import ../rules/calendar { date_text }
 import ../rules/docks { columns_painted }
 import ../rules/enquiries { but_for_you, fortunes, land_pointed_at }
-import ../rules/calendar { date_text }
 import ../rules/headlines { founding }
 import ../rules/hull { Land }
 import ../rules/labels { labels }
-import ../rules/logbook { name_of, visitor_land }
+import ../rules/logbook { name_of }
 import ../rules/occupations { occupations }
-import ../rules/places { capital_of, centre_of_attention, limelight }
-import ../rules/plating { Cell, cell_at, column_of, row_of, steel_at }
-import ../rules/voyage { Poster }
+import ../rules/places { limelight }
+import ../rules/plating { Cell, amidships, column_of, row_of, steel_at }
 import ../state
 import ./annotations {
   OccupiedNames, PlaceNames, Reticle, RingOfLights, SceneOfIncident, Scratches, Ties,
 }
 import ./camera { Camera }
-import ./scenery { DryDock, Upperworks, Wave, painters_at }
+import ./picture { cell_under, view_box }
+import ./scenery { DryDock, Upperworks, Wave }
 import ./world { World }
-
-// The part of the drawing that's shown, in the poster's units.
-const left = -90.0
-const top = -222.0
-const width = 2580.0
-const height = 1000.0
-
-fn cell_under(event: PointerEvent) -> Cell? {
-  x = (left + event.x * width / event.width) / F64(units_a_cell)
-  y = (top + event.y * height / event.height) / F64(units_a_cell)
-  steel_at(try x.round().to_int(), try y.round().to_int())
-}
 
 table arrow_direction(key: Str) -> (Int, Int)? {
   "ArrowLeft"  => (-1, 0)
@@ -39,38 +26,11 @@ table arrow_direction(key: Str) -> (Int, Int)? {
   else         => none
 }
 
-const amidships = cell_at(120, 36)
-
-// Where to look for what the headline announces, in the poster's units.
-fn subject_of(poster: Poster) -> (F64, F64) {
-  if poster.headliner is :deluge and columns_painted(poster.chart.day) is some(columns) {
-    return painters_at(columns)
-  }
-
-  position_of(centre_of_attention(poster) else amidships)
-}
-
-fn position_of(cell: Cell) -> (F64, F64) {
-  centre = centre_of(cell)
-  (F64(centre.x), F64(centre.y))
-}
-
-fn as_fractions(position: (F64, F64)) -> (F64, F64) {
-  ((position.0 - left) / width, (position.1 - top) / height)
-}
-
 pub view Stage() {
   var pointer: Cell? = none
 
   // Where the keys last put the pointer. The camera follows them, and never the mouse.
   var steered_to: Cell? = none
-  live subject = subject_of(state.poster)
-  live yourope = if state.shows_conquests {
-    capital_of(state.poster.chart, visitor_land)
-  } else {
-    none
-  }
-
   live pointed_land = if not state.is_aiming and @pointer is some(cell) {
     land_pointed_at(state.poster.chart, cell)
   } else {
@@ -102,15 +62,7 @@ pub view Stage() {
   }
 
   <div class="stage">
-    <Camera
-      act={state.poster.headliner}
-      day={state.day}
-      subject={as_fractions(@subject)}
-      is_moving={state.poster.headliner is :deluge}
-      crosshairs={@steered_to.map(cell => as_fractions(position_of(cell)))}
-      shows_conquests={state.shows_conquests}
-      yourope={@yourope.map(cell => as_fractions(position_of(cell)))}
-    >
+    <Camera crosshairs={@steered_to}>
       <div
         id="hull-control"
         class="hull-control"
@@ -126,7 +78,7 @@ pub view Stage() {
       >
         <svg
           class="ship"
-          viewBox="{left} {top} {width} {height}"
+          viewBox={view_box}
           role="presentation"
           on.pointermove={@pointer = cell_under(event)}
           on.click={choose(cell_under(event))}
