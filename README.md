@@ -283,8 +283,9 @@ bill. The alphabet in `wood_type` was drawn for this page, so there are no fonts
 
 A rule's tests are beside it, and the page's tests are in `site/src/`. They share `helpers.tests` to
 work the page, `tracing.tests` to read a drawn shore, and `rules/sketches.tests` for made-up charts
-and scrapes. `sceptic.tests`, `top_billings_by_looking`, the measuring in `names.tests` and the
-claims' spec functions are written apart from the code that they check, and have to stay so.
+and scrapes. `sceptic.tests`, `top_billings_by_looking`, the measuring in `names.tests` and the spec
+functions `is_true` and `has_same_rank` are written apart from the code that they check, and have to
+stay so.
 
 The page uses Stet's look, icons, tooltips, extra/zoomable and extra/data_table. The plaque isn't a
 tooltip, since it goes by a position on the hull and not by an element, and has to work by touch.

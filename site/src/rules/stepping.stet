@@ -74,7 +74,7 @@ fn start_of_repeats(voyage: Voyage, day: Day) -> Day {
   first
 }
 
-// The stop of the act before, unless the day's own act has been on the poster and has left it.
+// The stop of the act before. Once the day's own act has left the poster, it's that one's instead.
 fn stop_before(voyage: Voyage, day: Day) -> Day? {
   claim if result is some(stop) { stop < day and is_worth_stopping_on(voyage, stop) }
   claim every number in 0..voyage.acts.size {
