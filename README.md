@@ -79,7 +79,7 @@ bills the painters, the largest land or a spotless hull.
 - "Over a quarter" means more than a quarter of the steel and no more than half, and so on up.
 - Lands that meet touch, if only at a corner, and hemispheres are both empires.
 - A land that's introduced has rust, and a rank is the one that she has that day.
-- No land is larger than one that's held over or takes the bow, and the bow is on the last day.
+- No land is larger than one that's held over, or that "takes a bow", which is on the last day.
 - The drowning is in dry dock, and "Not one speck" means none.
 
 It's only tested that every kind of act gets billed, that the ring is on the act, that no scenery
